@@ -1,0 +1,96 @@
+// A thicket, and what an eye sees in it.
+import ./color { Color }
+import ./habitat { Habitat }
+import ./outline { Outline, most_height }
+import ./pose { Glance, Pose }
+import ./stance
+import ./vector { Frame, Vector }
+
+const furthest_eye = F64(stance.most_across).hypot(F64(stance.most_rise))
+
+// A leaf or a stem. Each side of its rib is one flat color.
+pub data Blade { outline: Outline, pose: Pose, lit: Color, shaded: Color, vein: Color }
+
+// A circle that holds a blade from every stance and in every gust, once it has slid with the eye.
+data Bounds { x: F64, y: F64, depth: F64, radius: F64 }
+
+// The blades go from back to front. A blade's place in that order is its *layer*.
+pub type Thicket {
+  pub readonly habitat: Habitat,
+  pub readonly blades: List<Blade>,
+  bounds: List<Bounds>,
+}
+
+pub fn Thicket.new(habitat: Habitat, blades: [Blade]) -> Thicket {
+  sorted = blades.sorted_by(blade => -blade.pose.depth)
+  bounds = sorted.map(blade => bounds_of(blade.pose))
+  Thicket { habitat, blades: sorted, bounds }
+}
+
+fn bounds_of(pose: Pose) -> Bounds {
+  middle = pose.rest.place(Vector { x: 0.5 })
+  (half, side) = (pose.rest.along / 2.0, pose.rest.across * most_height)
+  tilt = (pose.tip_tilt.abs() / 2.0 + pose.side_tilt.abs() * most_height) * furthest_eye
+  flutter = 2.0 * side.length() * pose.sway.flutter
+  swing = max(pose.sway.base.length(), pose.sway.tip.length()) + flutter
+  Bounds {
+    x: middle.x,
+    y: middle.y,
+    depth: pose.depth + pose.tip_tilt / 2.0,
+    radius: max((half + side).length(), (half - side).length()) + tilt + swing,
+  }
+}
+
+// How many blades are behind something at this depth.
+pub fn Thicket.layer_at(self, depth: F64) -> Int {
+  @blades.partition_point(blade => blade.pose.depth > depth)
+}
+
+// A blade, as one glance sees it.
+pub data Seen { layer: Int, outline: Outline, frame: Frame }
+
+// The blades that may show within `reach` of a point, across and down, from back to front.
+pub fn Thicket.seen_near(self, middle: Vector, reach: Vector, glance: Glance) -> List<Seen> {
+  var seen = List<Seen>()
+  for layer, bounds in @bounds {
+    if (bounds.x + glance.eye.x * bounds.depth - middle.x).abs() <= reach.x + bounds.radius
+        and (bounds.y + glance.eye.y * bounds.depth - middle.y).abs() <= reach.y + bounds.radius {
+      blade = @blades[layer]
+      seen.push(Seen { layer, outline: blade.outline, frame: blade.pose.frame(glance) })
+    }
+  }
+
+  seen
+}
+
+// Whether any of these blades, from this layer forward, is over a point.
+pub fn is_covered(seen: [Seen], layer: Int, point: Vector) -> Bool {
+  seen.any(it => it.layer >= layer and it.outline.half_at(it.frame.locate(point)) is not none)
+}
+
+// The color that shows at a point if this layer and all that's in front of it is taken away.
+pub fn Thicket.color_behind(self, seen: [Seen], layer: Int, point: Vector, eye: Vector) -> Color {
+  for it in reverse seen {
+    if it.layer >= layer { continue }
+    half = it.outline.half_at(it.frame.locate(point)) else continue
+    return if half == :low { @blades[it.layer].lit } else { @blades[it.layer].shaded }
+  }
+
+  @sky_at(point, eye)
+}
+
+// The sky is a round glow, which has turned to haze at this share of its radius.
+pub const sky_radius = 1500.0
+pub const haze_share = 0.42
+
+pub fn sun_seen_by(eye: Vector) -> Vector { Vector { x: -120.0, y: -260.0 } + eye * 0.65 }
+
+fn Thicket.sky_at(self, point: Vector, eye: Vector) -> Color {
+  share = min((point - sun_seen_by(eye)).length() / sky_radius, 1.0)
+  haze = Color.hex(@habitat.haze)
+  if share < haze_share {
+    Color.hex(@habitat.glow).mixed(haze, share / haze_share)
+  } else {
+    haze.mixed(Color.hex(@habitat.gloom), (share - haze_share) / (1.0 - haze_share))
+  }
+}
