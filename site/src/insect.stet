@@ -1,0 +1,84 @@
+// An insect on its perch, and how much of it shows.
+//
+// Each point of its skin has the color of whatever lies behind that point from the starting
+// viewpoint. So from there it can't be seen at all, and from anywhere else it wears a piece of the
+// thicket that has slid out of place.
+import ./anatomy { body_radius }
+import ./color { Color }
+import ./pose { Glance, Pose, breeze_period }
+import ./species { Species }
+import ./stance { Stance }
+import ./thicket { Seen, Thicket, is_covered }
+import ./vector { Vector }
+
+// `layer` is how many of the thicket's blades are behind it.
+pub data Insect { species: Species, pose: Pose, layer: Int }
+
+pub fn Insect.middle(self, glance: Glance) -> Vector { @pose.frame(glance).origin }
+pub fn Insect.radius(self) -> F64 { @pose.rest.along.length() * body_radius * 1.01 }
+
+// The blades that may be behind it or over it.
+pub fn Insect.surroundings(self, thicket: Thicket, glance: Glance) -> List<Seen> {
+  thicket.seen_near(@middle(glance), Vector { x: @radius(), y: @radius() }, glance)
+}
+
+// Where each of its spots appears.
+pub fn Insect.spots(self, glance: Glance) -> List<Vector> {
+  frame = @pose.frame(glance)
+  @species.spots().map(spot => frame.place(spot))
+}
+
+// The color behind each spot.
+pub fn Insect.backdrop(self, thicket: Thicket, glance: Glance) -> List<Color> {
+  seen = @surroundings(thicket, glance)
+  @spots(glance).map(spot => thicket.color_behind(seen, @layer, spot, glance.eye))
+}
+
+pub fn Insect.skin(self, thicket: Thicket, time: F64) -> List<Color> {
+  @backdrop(thicket, Glance { time })
+}
+
+// The mean contrast between two lists of colors, spot for spot.
+fn mismatch(skin: [Color], backdrop: [Color]) -> F64 {
+  var total = 0.0
+  for i, color in skin { total += color.contrast(backdrop[i]) }
+  total / F64(skin.size)
+}
+
+// How far its skin is from what's behind it.
+pub fn Insect.contrast(self, thicket: Thicket, glance: Glance) -> F64 {
+  mismatch(@skin(thicket, glance.time), @backdrop(thicket, glance))
+}
+
+// The share of it that has nothing in front.
+pub fn Insect.openness(self, thicket: Thicket, glance: Glance) -> F64 {
+  seen = @surroundings(thicket, glance)
+  spots = @spots(glance)
+  F64(spots.count(spot => not is_covered(seen, @layer, spot))) / F64(spots.size)
+}
+
+pub const clear_openness = 0.9
+pub const clear_contrast = 0.13
+
+pub fn Insect.is_clear(self, thicket: Thicket, glance: Glance) -> Bool {
+  @openness(thicket, glance) >= clear_openness and @contrast(thicket, glance) >= clear_contrast
+}
+
+// Five moments, which fall at evenly spaced points of a gust's swing.
+const moments: List<F64> = List.filled_by(5, i => F64(i) * breeze_period / 5.0 + 0.3)
+
+// Being clear in one lucky gust isn't enough.
+pub fn Insect.is_exposed(self, thicket: Thicket, stance: Stance) -> Bool {
+  moments.all(time => @is_clear(thicket, Glance { eye: stance.eye(), time }))
+}
+
+// How well it matches the thicket, on average over every lookout. It's 1 for a perfect match.
+pub fn Insect.blend(self, thicket: Thicket) -> F64 {
+  skin = @skin(thicket, 0.0)
+  var total = 0.0
+  for lookout in stance.lookouts {
+    total += mismatch(skin, @backdrop(thicket, Glance { eye: lookout.eye() }))
+  }
+
+  max(0.0, 1.0 - 2.0 * total / F64(stance.lookouts.size))
+}
