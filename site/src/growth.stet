@@ -11,7 +11,7 @@ import ./vector { Frame, Vector }
 
 const nearest = -0.34
 const furthest = 0.48
-const rows = 14
+const rows = 12
 const bark = Color.hex(0x4a3a22)
 
 // Fills a picture that reaches this far from its middle, whatever the searcher's stance.
@@ -22,7 +22,7 @@ pub fn grow(habitat: Habitat, reach: Vector, edit rng: Rng) -> Thicket {
     row_reach = reach + Vector { x: 900.0, y: 300.0 } * depth.abs()
 
     // The front rows are thin, so that there are windows to look through.
-    gap = if depth < -0.15 { 1500.0 } else if depth < 0.0 { 900.0 } else { 560.0 - depth * 300.0 }
+    gap = if depth < -0.15 { 2000.0 } else if depth < 0.0 { 1200.0 } else { 700.0 - depth * 500.0 }
     var x = -row_reach.x + gap * rng.float()
     while x < row_reach.x {
       foot = Vector { x, y: row_reach.y + 100.0 }
@@ -86,13 +86,14 @@ fn grow_sprig(
 ) {
   blades.push(stem(habitat, plant, sprig))
   age = rng.float()
+  shade = rng.float().powi(2) * 0.62
   gap = plant.length * plant.spacing * scale_at(sprig.depth) / sprig.rest.along.length()
   var side = either_side(edit rng)
   var share = 1.0
   while share > 0.16 {
     pose = leaf_on(sprig, plant, share, side, edit rng)
     leaf_age = (age * 0.6 + (1.0 - share) * 0.4 + spread(edit rng, 0.14)).clamp(0.0, 1.0)
-    blades.push(leaf(habitat, plant, pose, leaf_age))
+    blades.push(leaf(habitat, plant, pose, leaf_age, shade))
     side = -side
     share -= gap
   }
@@ -115,9 +116,11 @@ fn leaf_on(sprig: Pose, plant: Plant, share: F64, side: F64, edit rng: Rng) -> P
   }
 }
 
-fn leaf(habitat: Habitat, plant: Plant, pose: Pose, age: F64) -> Blade {
-  color = Color.hex(plant.young).mixed(Color.hex(plant.old), age)
+// Some sprigs are in the sun and some in shade, which gives a slipped patch something to show
+// against.
+fn leaf(habitat: Habitat, plant: Plant, pose: Pose, age: F64, shade: F64) -> Blade {
   (glow, gloom) = (Color.hex(habitat.glow), Color.hex(habitat.gloom))
+  color = Color.hex(plant.young).mixed(Color.hex(plant.old), age).mixed(gloom, shade)
   Blade {
     outline: plant.outline,
     pose,

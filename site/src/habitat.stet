@@ -37,7 +37,7 @@ pub fn Habitat.of_thicket(number: Int) -> Habitat {
 // A color as it looks through the air between it and the searcher.
 pub fn Habitat.at_depth(self, color: Color, depth: F64) -> Color {
   if depth > 0.0 {
-    color.mixed(Color.hex(@haze), min(depth * 1.6, 0.8))
+    color.mixed(Color.hex(@haze), min(depth * 1.35, 0.8))
   } else {
     color.mixed(Color.hex(@gloom), min(depth * -1.7, 0.7))
   }

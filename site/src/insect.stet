@@ -15,6 +15,12 @@ import ./vector { Vector }
 pub data Insect { species: Species, pose: Pose, layer: Int }
 
 pub fn Insect.middle(self, glance: Glance) -> Vector { @pose.frame(glance).origin }
+
+// Where its middle would be if there were no breeze.
+pub fn Insect.still_middle(self, stance: Stance) -> Vector {
+  @pose.rest.origin + stance.eye() * @pose.depth
+}
+
 pub fn Insect.radius(self) -> F64 { @pose.rest.along.length() * body_radius * 1.01 }
 
 // The blades that may be behind it or over it.
@@ -64,21 +70,25 @@ pub fn Insect.is_clear(self, thicket: Thicket, glance: Glance) -> Bool {
   @openness(thicket, glance) >= clear_openness and @contrast(thicket, glance) >= clear_contrast
 }
 
-// Five moments, which fall at evenly spaced points of a gust's swing.
-const moments: List<F64> = List.filled_by(5, i => F64(i) * breeze_period / 5.0 + 0.3)
+// Every half second of the breeze. They're out of order, so that a bad one turns up early.
+const moments: List<F64> = List.filled_by(24, i => F64(i * 7 % 24) * breeze_period / 24.0)
 
 // Being clear in one lucky gust isn't enough.
 pub fn Insect.is_exposed(self, thicket: Thicket, stance: Stance) -> Bool {
   moments.all(time => @is_clear(thicket, Glance { eye: stance.eye(), time }))
 }
 
-// How well it matches the thicket, on average over every lookout. It's 1 for a perfect match.
-pub fn Insect.blend(self, thicket: Thicket) -> F64 {
+// The first places that a searcher is likely to look from.
+const peeks: List<Stance> = [-450, -250, -100, 100, 250, 450].map(across => Stance { across })
+  + [-200, 200].map(rise => Stance { rise })
+
+// How well it still matches the thicket once the searcher has moved. It's 1000 for a perfect match.
+pub fn Insect.blend(self, thicket: Thicket) -> Int {
   skin = @skin(thicket, 0.0)
   var total = 0.0
-  for lookout in stance.lookouts {
-    total += mismatch(skin, @backdrop(thicket, Glance { eye: lookout.eye() }))
+  for peek in peeks {
+    total += mismatch(skin, @backdrop(thicket, Glance { eye: peek.eye() }))
   }
 
-  max(0.0, 1.0 - 2.0 * total / F64(stance.lookouts.size))
+  (1000.0 - 2500.0 * total / F64(peeks.size)).to_int_clamped(0, 1000)
 }

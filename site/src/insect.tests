@@ -32,7 +32,7 @@ test "the skin is the color behind it from the start, and shows once that has sl
   expect insect.contrast(thicket, Glance {}) == 0.0
   expect insect.contrast(thicket, Glance { eye: far_right.eye() }).is_near(0.2, 0.000001)
   expect insect.is_exposed(thicket, far_right) and not insect.is_exposed(thicket, stance.start)
-  expect 0.6 < insect.blend(thicket) < 1.0
+  expect 500 < insect.blend(thicket) < 1000
 }
 
 test "an insect isn't exposed while a leaf is in the way" {
@@ -47,6 +47,6 @@ test "an insect isn't exposed while a leaf is in the way" {
 
 test "an insect on a plain wall blends perfectly, and is never exposed" (place: Stance) {
   thicket = Thicket(:grove, [leaf(9000.0, 0.5, gray)])
-  expect insect_in(thicket).blend(thicket) == 1.0
+  expect insect_in(thicket).blend(thicket) == 1000
   expect not insect_in(thicket).is_exposed(thicket, place)
 }

@@ -1,0 +1,103 @@
+// A thicket with its insects in it. Nothing can change a Hideout once it has been grown, so no
+// insect moves to a new perch.
+import math { pi }
+import random { Rng }
+import ./growth
+import ./insect { Insect, clear_openness }
+import ./outline { Outline }
+import ./perch { Perch, blocks, is_in_view }
+import ./plan { Field, Plan, arrivals, perches_compared }
+import ./pose { Glance, Pose, Sway }
+import ./species { Species }
+import ./stance { start }
+import ./thicket { Thicket }
+import ./vector { Vector }
+
+pub type Hideout {
+  pub readonly thicket: Thicket,
+  pub readonly field: Field,
+  pub readonly perches: List<Perch>,
+}
+  // Each insect has a stance from which it's on the screen and clearly exposed.
+  claim every it in @perches {
+    is_in_view(it.insect, @field, it.giveaway) and it.insect.is_exposed(@thicket, it.giveaway)
+  }
+  // No other insect is in the way there.
+  claim every i, hider in @perches {
+    every j, other in @perches {
+      i == j or not blocks(other.insect, hider.insect, hider.giveaway)
+    }
+  }
+
+// The foliage goes on past the field, to fill a window of another shape.
+const margin = Vector { x: 420.0, y: 280.0 }
+
+// An insect that finds no fair perch among about this many doesn't come, and isn't counted.
+const most_scouted = 600
+
+pub fn Hideout.grow(plan: Plan) -> Hideout {
+  var rng = random.stream(plan.seed, plan.number)
+  thicket = growth.grow(plan.habitat(), plan.field.reach() + margin, edit rng)
+  var hideout = Hideout { thicket, field: plan.field, perches: [] }
+  for species in arriving_species(plan, edit rng) {
+    for _ in 0..most_scouted / perches_compared(plan.number) {
+      if hideout.settle(hideout.scout(plan, species, edit rng)) { break }
+    }
+  }
+
+  hideout
+}
+
+// Returns whether any of the options was fair.
+fn Hideout.settle(edit self, options: [Insect]) -> Bool {
+  chosen = perch.choose(options, @thicket, @field, @perches) else return false
+  @perches.push(chosen)
+  true
+}
+
+// Each thicket brings one more species, until they've all been met.
+fn arriving_species(plan: Plan, edit rng: Rng) -> List<Species> {
+  known = min(plan.number, Species.all.size)
+  var arriving: List<Species> = [Species.all[known - 1]]
+  while arriving.size < arrivals(plan.number) { arriving.push(Species.all[rng.below(known)]) }
+  arriving.sorted_by(species => Int(species))
+}
+
+// The perches that one insect compares.
+fn Hideout.scout(self, plan: Plan, species: Species, edit rng: Rng) -> List<Insect> {
+  twigs = @thicket.blades.filter(it => it.outline == :stem and -0.16 < it.pose.depth < 0.2)
+  wanted = perches_compared(plan.number)
+  var options = List<Insect>()
+  for _ in 0..wanted * 200 {
+    twig = rng.choice(twigs) else break
+    pose = pose_on(twig.pose, species, plan.insect_scale(), edit rng)
+    insect = Insect { species, pose, layer: @thicket.layer_at(pose.depth) }
+    if @is_worth_a_look(insect) { options.push(insect) }
+    if options.size == wanted { break }
+  }
+
+  options
+}
+
+// A perch has to be free, and in plain sight from the start. It's color that hides these insects.
+fn Hideout.is_worth_a_look(self, insect: Insect) -> Bool {
+  is_in_view(insect, @field, start)
+    and @perches.all(it => perch.leaves_room(insect, it))
+    and insect.openness(@thicket, Glance {}) >= clear_openness
+}
+
+// An insect sits just in front of its twig's leaves, swings with the twig, and rocks by itself too.
+fn pose_on(twig: Pose, species: Species, scale: F64, edit rng: Rng) -> Pose {
+  length = species.length * scale * (1.0 - twig.depth * 0.5)
+  along = Vector.polar(-pi / 2.0 + (rng.float() - 0.5) * 3.6, length)
+
+  // Its legs are toward the ground, whichever way it faces.
+  across = along.turned() * 1.0.copysign(along.x)
+  grip = Outline.stem.rib.point_at(0.2 + 0.75 * rng.float())
+  pose = twig.carrying(grip, along, across)
+  Pose {
+    ..pose,
+    depth: min(pose.depth, twig.depth) - 0.025,
+    sway: Sway { ..pose.sway, flutter: 0.07, flutter_phase: rng.float() * 2.0 * pi },
+  }
+}

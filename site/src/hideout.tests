@@ -1,0 +1,52 @@
+import ./pose { breeze_period }
+import ./stance { Stance }
+
+test "every insect that comes finds a perch" {
+  set_time_limit(120s)
+  for field in Field.all {
+    for i, number in [1, 2, 3, 4, 5, 6, 7, 9, 1_000_000] {
+      hideout = Hideout.grow(Plan { seed: u32(i * 7919), number, field })
+      expect hideout.perches.size == [3, 4, 5, 5, 6, 6, 6, 6, 6][i]
+    }
+  }
+}
+
+test "a plan always grows the same perches, and another seed grows others" {
+  perches = Hideout.grow(Plan { seed: 5 }).perches
+  expect perches == Hideout.grow(Plan { seed: 5 }).perches
+  expect perches != Hideout.grow(Plan { seed: 6 }).perches
+}
+
+// The proof covers five moments of the breeze, and this tries the moments between them.
+test "an insect keeps to its perch, unseen from the start and plain from its giveaway" {
+  set_time_limit(120s)
+  for number in 1..=7 {
+    hideout = Hideout.grow(Plan { seed: u32(number), number })
+    for it in hideout.perches {
+      for tick in 0..60 {
+        time = F64(tick) * breeze_period / 60.0
+        glance = Glance { eye: it.giveaway.eye(), time }
+        swing = it.insect.middle(glance) - it.insect.still_middle(it.giveaway)
+        expect swing.length() <= perch.most_swing
+        expect it.insect.contrast(hideout.thicket, Glance { time }) == 0.0
+        expect it.insect.openness(hideout.thicket, glance) >= 0.8
+        expect it.insect.contrast(hideout.thicket, glance) >= 0.11
+      }
+    }
+  }
+}
+
+fn mean_blend(number: Int) -> Int {
+  blends = [0, 1, 2, 3].flat_map(seed => {
+    Hideout.grow(Plan { seed: u32(seed), number }).perches.map(it => it.blend)
+  })
+
+  blends.sum() / blends.size
+}
+
+// Thickets that are five apart have the same habitat.
+test "later insects blend in better" {
+  set_time_limit(120s)
+  expect mean_blend(6) >= mean_blend(1) + 25
+  expect mean_blend(7) >= mean_blend(2) + 15
+}

@@ -1,0 +1,90 @@
+// How an insect chooses among perches: it takes the one where it blends in best, out of those that
+// give the searcher a fair chance.
+import ./insect { Insect }
+import ./plan { Field }
+import ./pose { Glance }
+import ./stance { Stance, lookouts, start }
+import ./thicket { Thicket }
+
+// `giveaway` is a stance from which the insect is clearly exposed.
+pub data Perch { insect: Insect, blend: Int, giveaway: Stance }
+
+// The breeze never carries an insect further than this.
+pub const most_swing = 12.0
+
+pub fn is_in_view(insect: Insect, field: Field, stance: Stance) -> Bool {
+  field.holds(insect.still_middle(stance), insect.radius() + most_swing)
+}
+
+fn are_apart(one: Insect, other: Insect, stance: Stance) -> Bool {
+  gap = (one.still_middle(stance) - other.still_middle(stance)).length()
+  gap > one.radius() + other.radius() + 2.0 * most_swing
+}
+
+// Whether one insect could be in the way of another.
+pub fn blocks(one: Insect, other: Insect, stance: Stance) -> Bool {
+  one.pose.depth <= other.pose.depth and not are_apart(one, other, stance)
+}
+
+// Whether a newcomer keeps clear of a settled insect, both from the start and from where that one
+// is given away.
+pub fn leaves_room(newcomer: Insect, settled: Perch) -> Bool {
+  are_apart(newcomer, settled.insect, start)
+    and not blocks(newcomer, settled.insect, settled.giveaway)
+}
+
+// Whether a stance shows the insect clearly, on the screen, with no other insect in the way.
+fn gives_away(
+  stance: Stance,
+  insect: Insect,
+  thicket: Thicket,
+  field: Field,
+  settled: [Perch],
+) -> Bool {
+  is_in_view(insect, field, stance)
+    and settled.all(perch => not blocks(perch.insect, insect, stance))
+    and insect.is_exposed(thicket, stance)
+}
+
+pub spec fn is_fair(insect: Insect, thicket: Thicket, field: Field, settled: [Perch]) -> Bool {
+  settled.all(perch => leaves_room(insect, perch))
+    and lookouts.any(stance => gives_away(stance, insect, thicket, field, settled))
+}
+
+// The lookout that shows an insect best, or none if its perch isn't fair.
+fn find_giveaway(insect: Insect, thicket: Thicket, field: Field, settled: [Perch]) -> Stance? {
+  claim (result is not none) == is_fair(insect, thicket, field, settled)
+  claim if result is some(stance) { gives_away(stance, insect, thicket, field, settled) }
+
+  if not settled.all(perch => leaves_room(insect, perch)) { return none }
+  lookouts
+    .filter(stance => gives_away(stance, insect, thicket, field, settled))
+    .max_by(stance => insect.contrast(thicket, Glance { eye: stance.eye() }))
+}
+
+pub fn choose(options: [Insect], thicket: Thicket, field: Field, settled: [Perch]) -> Perch? {
+  claim (result is none) == not options.any(it => is_fair(it, thicket, field, settled))
+  claim if result is some(best) {
+    (any option in options { identical(option, best.insect) })
+      and best.blend == best.insect.blend(thicket)
+      and gives_away(best.giveaway, best.insect, thicket, field, settled)
+      and settled.all(perch => leaves_room(best.insect, perch))
+  }
+
+  // No fair perch that it passed over would have hidden it better.
+  claim if result is some(best) {
+    every option in options {
+      if is_fair(option, thicket, field, settled) { option.blend(thicket) <= best.blend }
+    }
+  }
+
+  var best: Perch? = none
+  for insect in options {
+    blend = insect.blend(thicket)
+    if best is some(rival) and rival.blend >= blend { continue }
+    giveaway = find_giveaway(insect, thicket, field, settled) else continue
+    best = Perch { insect, blend, giveaway }
+  }
+
+  best
+}
