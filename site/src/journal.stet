@@ -52,21 +52,7 @@ pub proof fn a_find_counts_once(before: Page, after: Page, find: Find, insects: 
   claim after.remaining(insects)
     == before.remaining(insects) - (if 0 <= find.perch < insects { 1 } else { 0 })
 
-  if insects > 0 {
-    last = insects - 1
-    a_find_counts_once(before, after, find, last)
-    one_more_insect(before, last)
-    one_more_insect(after, last)
-    prove after.has_found(last) == (before.has_found(last) or find.perch == last)
-  }
-}
-
-proof fn one_more_insect(page: Page, last: Size) {
-  require last < 1 << 56
-  claim page.remaining(last + 1)
-    == page.remaining(last) + (if page.has_found(last) { 0 } else { 1 })
-
-  prove range_list(0, last + 1) == range_list(0, last) + [last]
+  if insects > 0 { a_find_counts_once(before, after, find, insects - 1) }
 }
 
 // Turns to a new page, but only once the search of this plan's thicket is over.
