@@ -22,7 +22,7 @@ pub fn grow(habitat: Habitat, reach: Vector, edit rng: Rng) -> Thicket {
     row_reach = reach + Vector { x: 900.0, y: 300.0 } * depth.abs()
 
     // The front rows are thin, so that there are windows to look through.
-    gap = if depth < -0.15 { 2000.0 } else if depth < 0.0 { 1200.0 } else { 700.0 - depth * 500.0 }
+    gap = if depth < -0.15 { 2000.0 } else if depth < 0.0 { 1200.0 } else { 680.0 - depth * 700.0 }
     var x = -row_reach.x + gap * rng.float()
     while x < row_reach.x {
       foot = Vector { x, y: row_reach.y + 100.0 }
@@ -42,13 +42,13 @@ fn either_side(edit rng: Rng) -> F64 {
 }
 
 // Far things look smaller.
-fn scale_at(depth: F64) -> F64 { 1.0 - depth * 0.75 }
+fn scale_at(depth: F64) -> F64 { 1.0 - depth * 0.6 }
 
 fn grow_cane(habitat: Habitat, foot: Vector, depth: F64, edit rng: Rng, edit blades: List<Blade>) {
   plant = habitat.plants[rng.below(3)]
   height = foot.y * 2.0
   bend = either_side(edit rng) * (130.0 + 70.0 * rng.float()) * scale_at(depth)
-  along = Vector { x: spread(edit rng, 260.0) - bend, y: -height }
+  along = Vector { x: spread(edit rng, 420.0) - bend, y: -height }
   cane = Pose { rest: Frame { origin: foot, along, across: Vector { x: bend } }, depth }
   blades.push(stem(habitat, plant, cane))
 
@@ -124,13 +124,13 @@ fn leaf(habitat: Habitat, plant: Plant, pose: Pose, age: F64, shade: F64) -> Bla
   Blade {
     outline: plant.outline,
     pose,
-    lit: habitat.at_depth(color.mixed(glow, 0.08), pose.depth),
-    shaded: habitat.at_depth(color.mixed(gloom, 0.18), pose.depth),
-    vein: habitat.at_depth(color.mixed(glow, 0.3), pose.depth),
+    lit: habitat.through_air(color.mixed(glow, 0.08), pose),
+    shaded: habitat.through_air(color.mixed(gloom, 0.18), pose),
+    vein: habitat.through_air(color.mixed(glow, 0.3), pose),
   }
 }
 
 fn stem(habitat: Habitat, plant: Plant, pose: Pose) -> Blade {
-  color = habitat.at_depth(bark.mixed(Color.hex(plant.old), 0.35), pose.depth)
+  color = habitat.through_air(bark.mixed(Color.hex(plant.old), 0.35), pose)
   Blade { outline: :stem, pose, lit: color, shaded: color, vein: color }
 }

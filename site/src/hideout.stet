@@ -33,10 +33,24 @@ pub type Hideout {
 const margin = Vector { x: 420.0, y: 280.0 }
 
 // An insect that finds no fair perch among about this many doesn't come, and isn't counted.
-const most_scouted = 600
+const most_scouted = 300
+
+// Now and then a thicket has too few fair perches, and is grown again, up to this many times.
+const most_regrowths = 5
 
 pub fn Hideout.grow(plan: Plan) -> Hideout {
   var rng = random.stream(plan.seed, plan.number)
+  var fullest = grow_once(plan, edit rng)
+  for _ in 0..most_regrowths {
+    if fullest.perches.size == arrivals(plan.number) { break }
+    another = grow_once(plan, edit rng)
+    if another.perches.size > fullest.perches.size { fullest = another }
+  }
+
+  fullest
+}
+
+fn grow_once(plan: Plan, edit rng: Rng) -> Hideout {
   thicket = growth.grow(plan.habitat(), plan.field.reach() + margin, edit rng)
   var hideout = Hideout { thicket, field: plan.field, perches: [] }
   for species in arriving_species(plan, edit rng) {

@@ -1,5 +1,4 @@
 import ./pose { breeze_period }
-import ./stance { Stance }
 
 test "every insect that comes finds a perch" {
   set_time_limit(120s)

@@ -24,7 +24,7 @@ pub const most_height = 1.05
 
 pub table Outline | low: Curve                       | rib: Curve                 | high: Curve {
   oval            | curve(0.0, -0.3, -1.7, 0.0)      | curve(0.0, 0.0, 0.3, 0.0)  | curve(0.0, 0.4, 1.95, 0.0)
-  heart           | curve(0.0, -1.6, -1.0, 0.15)     | curve(0.0, 0.0, 0.0, 0.15) | curve(0.0, 1.6, 0.9, 0.15)
+  heart           | curve(0.0, -1.0, -1.7, 0.15)     | curve(0.0, 0.0, 0.0, 0.15) | curve(0.0, 1.0, 1.6, 0.15)
   sickle          | curve(0.0, -0.3, -1.9, 0.9)      | curve(0.0, 0.0, -0.4, 0.9) | curve(0.0, 0.3, 1.3, 0.9)
   lobe            | curve(0.0, -0.6, -1.7, 0.0)      | curve(0.0, 0.0, 0.0, 0.0)  | curve(0.0, 0.6, 1.7, 0.0)
   stem            | curve(-0.04, -0.04, -0.03, 0.99) | curve(0.0, 0.0, 0.0, 1.0)  | curve(0.04, 0.04, 0.03, 1.01)

@@ -76,21 +76,5 @@ pub fn Thicket.color_behind(self, seen: [Seen], layer: Int, point: Vector, eye: 
     return if half == :low { @blades[it.layer].lit } else { @blades[it.layer].shaded }
   }
 
-  @sky_at(point, eye)
-}
-
-// The sky is a round glow, which has turned to haze at this share of its radius.
-pub const sky_radius = 1500.0
-pub const haze_share = 0.42
-
-pub fn sun_seen_by(eye: Vector) -> Vector { Vector { x: -120.0, y: -260.0 } + eye * 0.65 }
-
-fn Thicket.sky_at(self, point: Vector, eye: Vector) -> Color {
-  share = min((point - sun_seen_by(eye)).length() / sky_radius, 1.0)
-  haze = Color.hex(@habitat.haze)
-  if share < haze_share {
-    Color.hex(@habitat.glow).mixed(haze, share / haze_share)
-  } else {
-    haze.mixed(Color.hex(@habitat.gloom), (share - haze_share) / (1.0 - haze_share))
-  }
+  @habitat.sky_at(point, eye)
 }

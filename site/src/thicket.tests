@@ -33,7 +33,7 @@ test "only a leaf in front covers a point" {
 
 test "the sky shows where there's no leaf" {
   thicket = Thicket(:grove, [])
-  expect color_at(thicket, 0, sun_seen_by(Vector {}), Vector {}) == Color.hex(0xfff6c4)
+  expect color_at(thicket, 0, habitat.sun_seen_by(Vector {}), Vector {}) == Color.hex(0xfff6c4)
   expect color_at(thicket, 0, Vector { x: 9000.0 }, Vector {}) == Color.hex(0x0b2218)
 }
 
