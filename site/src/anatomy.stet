@@ -89,8 +89,8 @@ pub fn katydid() -> Anatomy {
 pub fn moth() -> Anatomy {
   side = [
     limb(at(0.23, 0.01), at(0.42, 0.14), 0.02),
-    blade(:lobe, at(0.03, 0.02), at(-0.34, 0.33), 0.16),
-    blade(:lobe, at(0.08, 0.02), at(0.2, 0.6), 0.175),
+    blade(:heart, at(-0.33, 0.33), at(0.08, -0.01), 0.17),
+    blade(:heart, at(0.19, 0.57), at(0.07, -0.03), 0.195),
   ]
 
   trunk = [limb(at(0.17, 0.0), at(-0.27, 0.0), 0.055), limb(at(0.26, 0.0), at(0.13, 0.0), 0.048)]

@@ -53,6 +53,18 @@ pub fn Palette.paint(self, pen: CanvasRenderingContext2D, blade: Seen, lens: Len
   if ink.vein is some(vein) { fill(pen, stencil.veins, vein) }
 }
 
+// The same coats in the other order, for a pen that paints beneath what's already there.
+pub fn Palette.paint_underneath(self, pen: CanvasRenderingContext2D, blade: Seen, lens: Lens) {
+  (stencil, ink) = (@stencils[Int(blade.outline)], @inks[blade.layer])
+  hold(pen, lens.project(blade.frame))
+  if blade.outline != :stem {
+    if ink.vein is some(vein) { fill(pen, stencil.veins, vein) }
+    fill(pen, stencil.low_half, ink.lit)
+  }
+
+  fill(pen, stencil.whole, ink.shaded)
+}
+
 pub fn Palette.paint_sky(self, pen: CanvasRenderingContext2D, eye: Vector, lens: Lens) {
   sun = lens.pixel_of(sun_seen_by(eye))
   sky = pen.create_radial_gradient(sun.x, sun.y, 0, sun.x, sun.y, sky_radius * lens.scale)

@@ -70,6 +70,13 @@ pub fn Insect.is_clear(self, thicket: Thicket, glance: Glance) -> Bool {
   @openness(thicket, glance) >= clear_openness and @contrast(thicket, glance) >= clear_contrast
 }
 
+// How far its outline has come loose, from 0 while its skin still passes for the thicket, to 1 once
+// the contrast is clear. This leaves out the breeze, which would make the outline flicker.
+pub fn Insect.looseness(self, thicket: Thicket, eye: Vector) -> F64 {
+  share = min(@contrast(thicket, Glance { eye }) / clear_contrast, 1.0)
+  share.powi(3)
+}
+
 // Every half second of the breeze. They're out of order, so that a bad one turns up early.
 const moments: List<F64> = List.filled_by(24, i => F64(i * 7 % 24) * breeze_period / 24.0)
 

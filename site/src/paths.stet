@@ -58,3 +58,20 @@ fn side_vein(rib: Curve, edge: Curve, x: F64, frame: Frame) -> Text {
 pub fn silhouette(anatomy: Anatomy) -> Text {
   anatomy.parts.map(part => whole(part.outline, frame: part.frame)).join("")
 }
+
+// The veins with which an insect's broad parts pass for leaves.
+pub fn markings(anatomy: Anatomy) -> Text {
+  blades = anatomy.parts.filter(part => part.kind == :blade)
+  blades.map(part => veins(part.outline, frame: part.frame)).join("")
+}
+
+// The edges of those broad parts.
+pub fn trunk(anatomy: Anatomy) -> Text {
+  blades = anatomy.parts.filter(part => part.kind == :blade)
+  blades.map(part => whole(part.outline, frame: part.frame)).join("")
+}
+
+pub fn eyes(anatomy: Anatomy) -> Text {
+  circle = "a 0.016 0.016 0 1 0 0.032 0 a 0.016 0.016 0 1 0 -0.032 0 Z "
+  anatomy.eyes.map(eye => "M {point(unit, eye.x - 0.016, eye.y)} {circle}").join("")
+}

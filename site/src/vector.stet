@@ -10,6 +10,11 @@ pub fn Vector.polar(angle: F64, length: F64) -> Vector {
 
 pub fn Vector.length(self) -> F64 { (@x * @x + @y * @y).sqrt() }
 
+// The nearest point that's no further from (0, 0) than `reach`, across or down.
+pub fn Vector.within(self, reach: Vector) -> Vector {
+  Vector { x: min(max(@x, -reach.x), reach.x), y: min(max(@y, -reach.y), reach.y) }
+}
+
 // A quarter turn clockwise.
 pub fn Vector.turned(self) -> Vector { Vector { x: -@y, y: @x } }
 

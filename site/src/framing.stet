@@ -1,0 +1,41 @@
+// Which part of the field is on the screen.
+import ./lens { Lens }
+import ./plan { Field }
+import ./vector { Vector }
+
+pub const most_zoom = 4.0
+
+// The canvas is `size` pixels, and its clearing is the part that no control covers.
+pub data Screen { size: Vector, clearing_middle: Vector, clearing_size: Vector }
+
+// The scale at which the whole field fits in the clearing.
+pub fn Screen.fit(self, field: Field) -> F64 {
+  fit = min(@clearing_size.x / field.half_width, @clearing_size.y / field.half_height) / 2.0
+  max(fit, 0.05)
+}
+
+// `middle` is the point of the picture that's in the middle of the clearing.
+pub data Framing { zoom: F64 = 1.0, middle: Vector = Vector {} }
+
+pub fn Framing.lens(self, screen: Screen, field: Field) -> Lens {
+  Lens.aimed(screen.size, @middle, screen.clearing_middle, screen.fit(field) * @zoom)
+}
+
+// Zooms about a point of the picture, which stays where it is on the screen.
+pub fn Framing.zoomed(self, factor: F64, about: Vector, field: Field) -> Framing {
+  zoom = (@zoom * factor).clamp(1.0, most_zoom)
+  Framing { zoom, middle: about + (@middle - about) * (@zoom / zoom) }.panned(Vector {}, field)
+}
+
+// The view can go as far as the field's edges, and no further.
+pub fn Framing.panned(self, by: Vector, field: Field) -> Framing {
+  Framing { zoom: @zoom, middle: (@middle + by).within(field.reach() * (1.0 - 1.0 / @zoom)) }
+}
+
+// Goes a share of the way to the goal. Easing the view's width, and not its zoom, keeps the point
+// that's being zoomed about still.
+pub fn Framing.toward(self, goal: Framing, share: F64) -> Framing {
+  if (@zoom - goal.zoom).abs() < 0.001 and (@middle - goal.middle).length() < 0.2 { return goal }
+  width = 1.0 / @zoom + (1.0 / goal.zoom - 1.0 / @zoom) * share
+  Framing { zoom: 1.0 / width, middle: @middle + (goal.middle - @middle) * share }
+}

@@ -1,0 +1,29 @@
+const laptop = Screen {
+  size: Vector { x: 760.0, y: 600.0 },
+  clearing_middle: Vector { x: 380.0, y: 280.0 },
+  clearing_size: Vector { x: 760.0, y: 440.0 },
+}
+
+const corner = Vector { x: 760.0, y: 370.0 }
+
+test "the whole field fits the clearing at first" {
+  lens = Framing {}.lens(laptop, :wide)
+  expect lens.pixel_of(corner) == Vector { x: 760.0, y: 465.0 }
+  expect lens.point_at(Vector { x: 0.0, y: 95.0 }) == -corner
+}
+
+test "the point that's zoomed about stays still, all the way in" {
+  about = Vector { x: 400.0, y: -100.0 }
+  goal = Framing {}.zoomed(2.0, about, :wide)
+  for framing in [goal, Framing {}.toward(goal, 0.3)] {
+    expect (framing.lens(laptop, :wide).pixel_of(about) - Vector { x: 580.0, y: 230.0 }).length()
+      < 0.001
+  }
+}
+
+test "a close view reaches the field's corner, and zooming out shows it all again" {
+  close = Framing {}.zoomed(100.0, Vector {}, :wide).panned(corner * 9.0, :wide)
+  expect close.zoom == most_zoom
+  expect close.lens(laptop, :wide).pixel_of(corner) == Vector { x: 760.0, y: 465.0 }
+  expect close.zoomed(0.001, corner, :wide) == Framing {}
+}

@@ -1,0 +1,38 @@
+// What the page tests share.
+import json
+import test_tabs { BrowserTab, css, open_blank_tab, wait }
+import ./color { Color }
+import ./journal { Journal }
+import ./plan { Field }
+import ./vector { Vector }
+
+pub const thicket_canvas = css(".thicket")
+
+// Opens the page on a saved journal. In still air, a test knows just where everything is.
+pub fn open_walk(
+  journal: Journal,
+  is_still: Bool = true,
+  width: Int = 1280,
+  height: Int = 800,
+) -> BrowserTab {
+  tab = open_blank_tab()
+  tab.resize(width, height)
+  tab.set_reduced_motion(is_still)
+  tab.store(:local, "journal", json.encode(journal))
+  tab.visit("/")
+  tab.set_frame_rate(4)
+  wait(1s)
+  tab
+}
+
+// Where a point of the picture is on the screen when nothing is zoomed.
+pub fn pixel_of(tab: BrowserTab, point: Vector, field: Field = :wide) -> Vector {
+  box = tab.bounding_box(css("#clearing"))
+  scale = min(box.width / field.half_width, box.height / field.half_height) / 2.0
+  Vector { x: box.x + box.width / 2.0, y: box.y + box.height / 2.0 } + point * scale
+}
+
+pub fn color_on(tab: BrowserTab, canvas: Str, pixel: Vector) -> Color {
+  color = tab.color_at(canvas, pixel.x, pixel.y)
+  Color { red: F64(color.r), green: F64(color.g), blue: F64(color.b) }
+}

@@ -1,0 +1,74 @@
+// The canvas that fills the window, and the loop that paints it.
+import browser
+import ./framing { Screen }
+import ./painter { Painter, Shot, Showing }
+import ./searcher
+import ./vector { Vector }
+import ./walk
+
+// A larger canvas than this costs frames, and looks no better.
+const most_pixels = 3_500_000.0
+
+live eye = searcher.glance.eye
+
+live showings = walk.hideout.perches.map(it => Showing {
+  looseness: it.insect.looseness(walk.hideout.thicket, @eye),
+})
+
+pub view Stage() {
+  <canvas
+    class="thicket"
+    key={walk.plan}
+    role="img"
+    aria-label="The thicket"
+    on.mount={await animate(element)}
+  ></canvas>
+}
+
+fn animate(canvas: HTMLCanvasElement) {
+  pen = canvas.get_context("2d") else return
+  hideout = walk.hideout
+  painter = Painter(hideout.value)
+  var painted: Shot? = none
+  var last_frame = await Window.next_frame()
+  loop {
+    measure(canvas)
+    shot = Shot {
+      glance: searcher.glance,
+      lens: searcher.lens.sharpened(pixel_ratio()),
+      showings: @showings,
+    }
+
+    if painted != some(shot) {
+      resize(canvas, shot.lens.size)
+      painter.paint(pen, hideout.value, shot)
+      painted = shot
+    }
+
+    // A hidden tab gets no frames, so a long gap counts as a short one.
+    now = await Window.next_frame()
+    seconds = min(now - last_frame, 250.0) / 1000.0
+    last_frame = now
+    searcher.advance(seconds, Window.matches_media("(prefers-reduced-motion: reduce)"))
+  }
+}
+
+fn measure(canvas: HTMLCanvasElement) {
+  size = Vector { x: F64(canvas.client_width), y: F64(canvas.client_height) }
+  clearing = document.element("div#clearing").get_bounding_client_rect()
+  clearing_size = Vector { x: clearing.width, y: clearing.height }
+  clearing_middle = Vector { x: clearing.x, y: clearing.y } + clearing_size / 2.0
+  searcher.fit_to(Screen { size, clearing_middle, clearing_size })
+}
+
+fn pixel_ratio() -> F64 {
+  size = searcher.screen.size
+  min(min(window.device_pixel_ratio, 2.0), (most_pixels / max(size.x * size.y, 1.0)).sqrt())
+}
+
+// Setting a canvas's size wipes it, even if the size is the same.
+fn resize(canvas: HTMLCanvasElement, size: Vector) {
+  (width, height) = (size.x.to_int_clamped(1, 16384), size.y.to_int_clamped(1, 16384))
+  if canvas.width != width { canvas.width = width }
+  if canvas.height != height { canvas.height = height }
+}

@@ -1,0 +1,80 @@
+import test_tabs { BrowserTab, open_tab, wait }
+import ./color { Color }
+import ./helpers { color_on, open_walk, pixel_of, thicket_canvas }
+import ./hideout { Hideout }
+import ./insect { Insect }
+import ./journal { Journal }
+import ./plan { Plan }
+import ./pose { Glance }
+
+with test_tabs
+
+const first = Plan { seed: 1 }
+
+// What the rules say would show at each of an insect's spots if there were no insects at all.
+fn without_insects(hideout: Hideout, insect: Insect, glance: Glance) -> List<Color> {
+  seen = insect.surroundings(hideout.thicket, glance)
+  front = hideout.thicket.blades.size
+  insect.spots(glance).map(spot => hideout.thicket.color_behind(seen, front, spot, glance.eye))
+}
+
+fn painted(tab: BrowserTab, insect: Insect, glance: Glance) -> List<Color> {
+  insect.spots(glance).map(spot => color_on(tab, thicket_canvas, pixel_of(tab, spot)))
+}
+
+// Veins and the soft edges of leaves aren't in the rules, so some spots are bound to differ.
+fn percent_alike(one: [Color], other: [Color]) -> Int {
+  List.filled_by(one.size, i => one[i].contrast(other[i])).count(it => it < 0.01) * 100 / one.size
+}
+
+test "from the start, each insect is painted as the thicket behind it" {
+  set_time_limit(120s)
+  hideout = Hideout.grow(first)
+  tab = open_walk(Journal(first))
+  for it in hideout.perches {
+    expect percent_alike(
+      painted(tab, it.insect, Glance {}),
+      without_insects(hideout, it.insect, Glance {}),
+    ) >= 55
+  }
+}
+
+test "two steps away, each insect's skin has slid out of place" {
+  set_time_limit(120s)
+  hideout = Hideout.grow(first)
+  tab = open_walk(Journal(first))
+  tab.click("Step right")
+  tab.click("Step right")
+  wait(1s)
+  glance = Glance { eye: Vector { x: 600.0 } }
+  insects = hideout.perches.map(it => it.insect).filter(it => it.is_clear(hideout.thicket, glance))
+  expect not insects.is_empty()
+  for insect in insects {
+    expect percent_alike(painted(tab, insect, glance), without_insects(hideout, insect, glance))
+      <= 15
+  }
+}
+
+fn row_of_colors(tab: BrowserTab) -> List<Color> {
+  List.filled_by(30, i => color_on(tab, thicket_canvas, Vector { x: F64(i) * 40.0, y: 400.0 }))
+}
+
+test "the thicket sways, unless motion is reduced" {
+  is_still = each(false, true)
+  tab = open_walk(Journal(first), is_still: is_still)
+  before = row_of_colors(tab)
+  wait(1500ms)
+  expect (row_of_colors(tab) == before) == is_still
+}
+
+test "a first visit's thicket is still there after a reload" {
+  tab = open_tab("/")
+  tab.set_frame_rate(4)
+  tab.set_reduced_motion(true)
+  tab.reload()
+  wait(1s)
+  before = row_of_colors(tab)
+  tab.reload()
+  wait(1s)
+  expect tab.stored(:local, "journal") is not none and row_of_colors(tab) == before
+}
