@@ -5,17 +5,19 @@ import ./habitat { Habitat, haze_share, sky_radius, sun_seen_by }
 import ./lens { Lens }
 import ./outline { Outline }
 import ./paths
-import ./thicket { Seen, Thicket }
+import ./thicket { Blade, Seen, Thicket }
 import ./vector { Frame, Vector }
 
 data Stencil { whole: Path2D, low_half: Path2D, veins: Path2D }
-data Ink { lit: Text, shaded: Text, vein: Text? }
+
+// A coat that wouldn't show is left out, since each one costs as much as a whole leaf.
+data Ink { shaded: Text, lit: Text?, vein: Text? }
 
 // What a thicket is painted with. It's worked out once, and not for every frame.
 pub type Palette { habitat: Habitat, stencils: List<Stencil>, inks: List<Ink> }
 
 // Veins are lost in the haze beyond this depth.
-const deepest_veins = 0.3
+const deepest_veins = 0.22
 
 pub fn Palette.new(thicket: Thicket) -> Palette {
   stencils = Outline.all.map(outline => Stencil {
@@ -25,12 +27,16 @@ pub fn Palette.new(thicket: Thicket) -> Palette {
   })
 
   inks = thicket.blades.map(blade => Ink {
-    lit: blade.lit.css(),
     shaded: blade.shaded.css(),
-    vein: if blade.pose.depth < deepest_veins { blade.vein.css() } else { none },
+    lit: if blade.lit != blade.shaded { blade.lit.css() } else { none },
+    vein: if shows_veins(blade) { blade.vein.css() } else { none },
   })
 
   Palette { habitat: thicket.habitat, stencils, inks }
+}
+
+fn shows_veins(blade: Blade) -> Bool {
+  blade.outline is :oval | :heart and blade.pose.depth < deepest_veins
 }
 
 // Makes the pen draw in a shape's own space.
@@ -48,8 +54,7 @@ pub fn Palette.paint(self, pen: CanvasRenderingContext2D, blade: Seen, lens: Len
   (stencil, ink) = (@stencils[Int(blade.outline)], @inks[blade.layer])
   hold(pen, lens.project(blade.frame))
   fill(pen, stencil.whole, ink.shaded)
-  if blade.outline == :stem { return }
-  fill(pen, stencil.low_half, ink.lit)
+  if ink.lit is some(lit) { fill(pen, stencil.low_half, lit) }
   if ink.vein is some(vein) { fill(pen, stencil.veins, vein) }
 }
 
@@ -57,11 +62,8 @@ pub fn Palette.paint(self, pen: CanvasRenderingContext2D, blade: Seen, lens: Len
 pub fn Palette.paint_underneath(self, pen: CanvasRenderingContext2D, blade: Seen, lens: Lens) {
   (stencil, ink) = (@stencils[Int(blade.outline)], @inks[blade.layer])
   hold(pen, lens.project(blade.frame))
-  if blade.outline != :stem {
-    if ink.vein is some(vein) { fill(pen, stencil.veins, vein) }
-    fill(pen, stencil.low_half, ink.lit)
-  }
-
+  if ink.vein is some(vein) { fill(pen, stencil.veins, vein) }
+  if ink.lit is some(lit) { fill(pen, stencil.low_half, lit) }
   fill(pen, stencil.whole, ink.shaded)
 }
 

@@ -12,6 +12,10 @@ import ./vector { Frame, Vector }
 const nearest = -0.34
 const furthest = 0.48
 const rows = 12
+
+// Beyond this depth, the haze makes both halves of a leaf one color.
+const deepest_gloss = 0.3
+
 const bark = Color.hex(0x4a3a22)
 
 // Fills a picture that reaches this far from its middle, whatever the searcher's stance.
@@ -121,11 +125,12 @@ fn leaf_on(sprig: Pose, plant: Plant, share: F64, side: F64, edit rng: Rng) -> P
 fn leaf(habitat: Habitat, plant: Plant, pose: Pose, age: F64, shade: F64) -> Blade {
   (glow, gloom) = (Color.hex(habitat.glow), Color.hex(habitat.gloom))
   color = Color.hex(plant.young).mixed(Color.hex(plant.old), age).mixed(gloom, shade)
+  gloss = if pose.depth < deepest_gloss { 1.0 } else { 0.0 }
   Blade {
     outline: plant.outline,
     pose,
-    lit: habitat.through_air(color.mixed(glow, 0.08), pose),
-    shaded: habitat.through_air(color.mixed(gloom, 0.18), pose),
+    lit: habitat.through_air(color.mixed(glow, 0.08 * gloss), pose),
+    shaded: habitat.through_air(color.mixed(gloom, 0.18 * gloss), pose),
     vein: habitat.through_air(color.mixed(glow, 0.3), pose),
   }
 }

@@ -38,7 +38,6 @@ pub fn veins(outline: Outline, frame: Frame = unit) -> Text {
     Curve { ..rib, first: rib.first + 0.05, second: rib.second + 0.05 },
     frame,
   )
-  if outline == :sickle { return path }
   for x in [0.06, 0.22, 0.39, 0.56] {
     path += side_vein(rib, outline.low, x, frame) + side_vein(rib, outline.high, x + 0.04, frame)
   }

@@ -3,6 +3,7 @@ import browser
 import ./framing { Screen }
 import ./painter { Painter, Shot, Showing }
 import ./searcher
+import ./sharpness { Sharpness }
 import ./vector { Vector }
 import ./walk
 
@@ -29,13 +30,14 @@ fn animate(canvas: HTMLCanvasElement) {
   pen = canvas.get_context("2d") else return
   hideout = walk.hideout
   painter = Painter(hideout.value)
+  var sharpness = Sharpness()
   var painted: Shot? = none
   var last_frame = await Window.next_frame()
   loop {
     measure(canvas)
     shot = Shot {
       glance: searcher.glance,
-      lens: searcher.lens.sharpened(pixel_ratio()),
+      lens: searcher.lens.sharpened(pixel_ratio(sharpness)),
       showings: @showings,
     }
 
@@ -49,6 +51,7 @@ fn animate(canvas: HTMLCanvasElement) {
     now = await Window.next_frame()
     seconds = min(now - last_frame, 250.0) / 1000.0
     last_frame = now
+    sharpness.note_frame(seconds)
     searcher.advance(seconds, Window.matches_media("(prefers-reduced-motion: reduce)"))
   }
 }
@@ -61,9 +64,12 @@ fn measure(canvas: HTMLCanvasElement) {
   searcher.fit_to(Screen { size, clearing_middle, clearing_size })
 }
 
-fn pixel_ratio() -> F64 {
+fn pixel_ratio(sharpness: Sharpness) -> F64 {
   size = searcher.screen.size
-  min(min(window.device_pixel_ratio, 2.0), (most_pixels / max(size.x * size.y, 1.0)).sqrt())
+  min(
+    min(window.device_pixel_ratio, sharpness.most_ratio),
+    (most_pixels / max(size.x * size.y, 1.0)).sqrt(),
+  )
 }
 
 // Setting a canvas's size wipes it, even if the size is the same.
