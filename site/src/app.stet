@@ -1,15 +1,23 @@
 // The Leaf That Walks: a search for insects that are invisible from where the searcher starts.
-import ./searcher
+import widgets/tooltips { Tooltips }
+import ./commands
+import ./controls { Controls }
+import ./input
 import ./stage { Stage }
 
 view Page() {
-  <main class="dark">
+  <main
+    class="dark"
+    on.keydown={
+      input.hold_key(event)
+      commands.press(event)
+    }
+    on.keyup={input.release_key(event)}
+  >
     <Stage/>
     <header></header>
     <div id="clearing"></div>
-    <footer>
-      <button on.click={searcher.step(:left)}>"Step left"</button>
-      <button on.click={searcher.step(:right)}>"Step right"</button>
-    </footer>
+    <footer><Controls/></footer>
+    <Tooltips/>
   </main>
 }

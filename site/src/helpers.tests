@@ -36,3 +36,16 @@ pub fn color_on(tab: BrowserTab, canvas: Str, pixel: Vector) -> Color {
   color = tab.color_at(canvas, pixel.x, pixel.y)
   Color { red: F64(color.r), green: F64(color.g), blue: F64(color.b) }
 }
+
+// Drags from the middle of the window by so many pixels.
+pub fn drag(tab: BrowserTab, x: F64, y: F64) {
+  tab.point_at(thicket_canvas, 640.0, 400.0)
+  tab.pointer_down()
+  tab.point_at(thicket_canvas, 640.0 + x, 400.0 + y)
+  tab.pointer_up()
+  wait(500ms)
+}
+
+pub fn whereabouts(tab: BrowserTab) -> Text {
+  tab.attribute(css(".path-map"), "aria-label") else ""
+}

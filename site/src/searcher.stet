@@ -2,28 +2,74 @@
 // it.
 import ./framing { Framing, Screen }
 import ./pose { Glance }
-import ./stance { Side, Stance }
+import ./stance { Side, Stance, start }
 import ./vector { Vector }
 import ./walk
 
-pub var stance = Stance {}
-var eye = Vector {}
-var breeze_time = 0.0
+// The higher a pace is, the sooner the view catches up with its goal.
+table Pace  | rate: F64 {
+  strolling | 4.5
+  brisk     | 16.0
+}
 
-pub var screen = Screen { size: Vector {}, clearing_middle: Vector {}, clearing_size: Vector {} }
+pub var stance = start
+pub var goal_framing = Framing {}
+var pace = Pace.strolling
+
+pub var eye = Vector {}
 var framing = Framing {}
+var breeze_time = 0.0
+pub var screen = Screen { size: Vector {}, clearing_middle: Vector {}, clearing_size: Vector {} }
 
 pub live glance = Glance { eye: @eye, time: @breeze_time }
 pub live lens = @framing.lens(@screen, walk.plan.field)
+pub live is_at_start = @stance == start
 
 pub fn fit_to(screen: Screen) { @screen = screen }
 
-pub fn step(side: Side) { @stance = @stance.stepped(side) }
+// Leans by a distance in the picture's units, where y points down.
+pub fn lean(by: Vector) {
+  @stance = @stance.leaned(by.x.round().to_int_clamped(), (-by.y).round().to_int_clamped())
+  @pace = :brisk
+}
+
+pub fn step(side: Side) {
+  @stance = @stance.stepped(side)
+  @pace = :strolling
+}
+
+// Walks to a stance, and takes in the whole field from there.
+pub fn go_to(goal: Stance) {
+  @stance = goal
+  @goal_framing = Framing {}
+  @pace = :strolling
+}
+
+// Every search begins at the start, with no glide that could give an insect away.
+pub fn arrive() {
+  go_to(start)
+  @eye = Vector {}
+  @framing = Framing {}
+}
+
+pub fn zoom(factor: F64, pixel: Vector) {
+  about = @goal_framing.lens(@screen, walk.plan.field).point_at(pixel)
+  @goal_framing = @goal_framing.zoomed(factor, about, walk.plan.field)
+}
+
+// Drags a close view by some pixels.
+pub fn pan(pixels: Vector) {
+  scale = @goal_framing.lens(@screen, walk.plan.field).scale
+  @goal_framing = @goal_framing.panned(-pixels / scale, walk.plan.field)
+}
 
 // With reduced motion the air is still, and the view goes straight to its goal.
 pub fn advance(seconds: F64, is_still: Bool) {
-  share = if is_still { 1.0 } else { 1.0 - (-6.0 * seconds).exp() }
   if not is_still { @breeze_time += seconds }
-  gap = @stance.eye() - @eye
-  @eye = if gap.length() * (1.0 - share) < 0.5 { @stance.eye() } else { @eye + gap * share }
+  @framing = @framing.toward(@goal_framing, if is_still { 1.0 } else { share_at(:brisk, seconds) })
+  gap = (@eye - @stance.eye()) * (if is_still { 0.0 } else { 1.0 - share_at(@pace, seconds) })
+  @eye = if gap.length() < 0.5 { @stance.eye() } else { @stance.eye() + gap }
 }
+
+// How much of the way to its goal the view goes in this time.
+fn share_at(pace: Pace, seconds: F64) -> F64 { 1.0 - (-pace.rate * seconds).exp() }

@@ -1,6 +1,7 @@
 // The canvas that fills the window, and the loop that paints it.
 import browser
 import ./framing { Screen }
+import ./input
 import ./painter { Painter, Shot, Showing }
 import ./searcher
 import ./sharpness { Sharpness }
@@ -10,10 +11,8 @@ import ./walk
 // A larger canvas than this costs frames, and looks no better.
 const most_pixels = 3_500_000.0
 
-live eye = searcher.glance.eye
-
 live showings = walk.hideout.perches.map(it => Showing {
-  looseness: it.insect.looseness(walk.hideout.thicket, @eye),
+  looseness: it.insect.looseness(walk.hideout.thicket, searcher.eye),
 })
 
 pub view Stage() {
@@ -22,6 +21,11 @@ pub view Stage() {
     key={walk.plan}
     role="img"
     aria-label="The thicket"
+    on.pointerdown={input.press(event)}
+    on.pointermove={input.move(event)}
+    on.pointerup={input.lift(event)}
+    on.pointercancel={input.cancel(event)}
+    on.wheel={input.turn_wheel(event)}
     on.mount={await animate(element)}
   ></canvas>
 }
@@ -30,6 +34,7 @@ fn animate(canvas: HTMLCanvasElement) {
   pen = canvas.get_context("2d") else return
   hideout = walk.hideout
   painter = Painter(hideout.value)
+  searcher.arrive()
   var sharpness = Sharpness()
   var painted: Shot? = none
   var last_frame = await Window.next_frame()
@@ -52,6 +57,7 @@ fn animate(canvas: HTMLCanvasElement) {
     seconds = min(now - last_frame, 250.0) / 1000.0
     last_frame = now
     sharpness.note_frame(seconds)
+    input.follow_held_keys(seconds)
     searcher.advance(seconds, Window.matches_media("(prefers-reduced-motion: reduce)"))
   }
 }

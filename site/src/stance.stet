@@ -58,6 +58,21 @@ pub fn Stance.stepped(self, side: Side) -> Stance {
 // The eye's offset in the picture's own units.
 pub fn Stance.eye(self) -> Vector { Vector { x: F64(@across), y: F64(-@rise) } }
 
+// Such as "two steps left, crouching".
+pub fn Stance.description(self) -> Text {
+  if self == start { return "at the start" }
+  side = if @across < 0 { "left" } else { "right" }
+  place = match (@across.abs() + stride / 2) / stride {
+    0 => if @across == 0 { "on the middle stone" } else { "leaning {side}" }
+    1 => "one step {side}"
+    2 => "two steps {side}"
+    else => "three steps {side}"
+  }
+
+  if @rise.abs() < most_rise / 3 { return place }
+  if @rise > 0 { "{place}, on tiptoe" } else { "{place}, crouching" }
+}
+
 pub proof fn every_stance_is_reachable(from: Stance, to: Stance) {
   claim from.leaned(to.across - from.across, to.rise - from.rise) == to
 }

@@ -15,3 +15,12 @@ test "a step lands on the next stone, even from between two" {
 test "the lookouts are three heights on seven stones, but for the start" {
   expect Set.of(lookouts).size == 20 and not lookouts.has(start)
 }
+
+test "a stance is put into words by its nearest stone" {
+  expect start.description() == "at the start"
+  expect Stance { across: -149, rise: 99 }.description() == "leaning left"
+  expect Stance { across: 150 }.description() == "one step right"
+  expect Stance { across: -600, rise: -100 }.description() == "two steps left, crouching"
+  expect Stance { across: 900, rise: 300 }.description() == "three steps right, on tiptoe"
+  expect Stance { rise: 300 }.description() == "on the middle stone, on tiptoe"
+}

@@ -1,0 +1,32 @@
+// What the buttons and their keys do.
+import widgets/shortcuts { Command }
+import ./searcher
+import ./stance { start }
+
+pub type Move = step_left | step_right | go_to_start | zoom_in | zoom_out
+
+const zoom_factor = 1.6
+
+pub const commands: List<Command<Move>> = [
+  Command { id: :step_left, label: "Step left", keys: "a" },
+  Command { id: :step_right, label: "Step right", keys: "d" },
+  Command { id: :go_to_start, label: "Back to the start", keys: "s" },
+  Command { id: :zoom_in, label: "Zoom in", keys: "z" },
+  Command { id: :zoom_out, label: "Zoom out", keys: "x" },
+]
+
+var listener = shortcuts.Listener()
+
+pub fn press(event: KeyEvent) {
+  if @listener.press(event, commands) is some(move) { run(move) }
+}
+
+pub fn run(move: Move) {
+  match move {
+    :step_left => searcher.step(:left)
+    :step_right => searcher.step(:right)
+    :go_to_start => searcher.go_to(start)
+    :zoom_in => searcher.zoom(zoom_factor, searcher.screen.clearing_middle)
+    :zoom_out => searcher.zoom(1.0 / zoom_factor, searcher.screen.clearing_middle)
+  }
+}

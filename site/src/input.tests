@@ -1,0 +1,69 @@
+import test_tabs { BrowserTab, wait }
+import ./color { Color }
+import ./helpers { color_on, drag, open_walk, thicket_canvas, whereabouts }
+import ./journal { Journal }
+import ./plan { Plan }
+
+with test_tabs
+
+const first = Journal(Plan { seed: 1 })
+
+fn row_of_colors(tab: BrowserTab) -> List<Color> {
+  wait(500ms)
+  List.filled_by(20, i => color_on(tab, thicket_canvas, Vector { x: F64(i) * 60.0, y: 300.0 }))
+}
+
+test "dragging leans, and going back to the start restores the very same picture" {
+  tab = open_walk(first)
+  before = row_of_colors(tab)
+  drag(tab, 330.0, 120.0)
+  expect whereabouts(tab) == "You are two steps right, crouching" and row_of_colors(tab) != before
+  tab.click("Back to the start")
+  expect whereabouts(tab) == "You are at the start" and row_of_colors(tab) == before
+}
+
+test "steps go by button or key, and stop at the last stone" {
+  tab = open_walk(first)
+  tab.press("d")
+  expect whereabouts(tab) == "You are one step right"
+  expect tab.attribute("Step left", "aria-disabled") != some("true")
+  for _ in 0..4 { tab.click("Step left") }
+  tab.press("a")
+  expect whereabouts(tab) == "You are three steps left"
+  expect tab.attribute("Step left", "aria-disabled") == some("true")
+}
+
+test "an arrow leans for as long as it's held" {
+  tab = open_walk(first)
+  tab.key_down("left")
+  wait(1s)
+  tab.key_up("left")
+  tab.key_down("up")
+  wait(500ms)
+  tab.key_up("up")
+  wait(2s)
+  expect whereabouts(tab) == "You are two steps left, on tiptoe"
+}
+
+test "the wheel zooms without moving the searcher, and zooming out undoes it" {
+  tab = open_walk(first)
+  before = row_of_colors(tab)
+  tab.scroll_by(thicket_canvas, 0.0, -100.0)
+  expect row_of_colors(tab) != before and whereabouts(tab) == "You are at the start"
+  for _ in 0..3 { tab.press("x") }
+  expect row_of_colors(tab) == before
+}
+
+test "a pinch zooms, and a touch that's interrupted leaves one finger free to lean" {
+  tab = open_walk(first)
+  tab.finger_down(thicket_canvas, 600.0, 400.0)
+  tab.finger_down(thicket_canvas, 680.0, 400.0, finger: 2)
+  tab.finger_move(thicket_canvas, 1100.0, 400.0, finger: 2)
+  expect tab.attribute("Zoom in", "aria-disabled") == some("true")
+  tab.cancel_touch()
+  expect whereabouts(tab) == "You are at the start"
+  tab.finger_down(thicket_canvas, 600.0, 400.0)
+  tab.finger_move(thicket_canvas, 430.0, 400.0)
+  tab.finger_up()
+  expect whereabouts(tab) == "You are one step left"
+}
