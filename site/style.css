@@ -33,6 +33,23 @@ main button { pointer-events: auto }
   height: 100%;
   cursor: crosshair;
   touch-action: none;
+  animation: appear 0.9s;
+  transition: opacity 0.35s;
+}
+
+.thicket.leaving { opacity: 0 }
+
+@keyframes appear { from { opacity: 0 } }
+
+/* The light falls on insects and leaves alike, so it gives nothing away. */
+.light {
+  position: absolute;
+  inset: 0;
+  pointer-events: none;
+  background:
+    linear-gradient(rgb(6 14 9 / 0.82), rgb(6 14 9 / 0.45) 60px, transparent 130px, transparent calc(100% - 150px), rgb(6 14 9 / 0.6)),
+    radial-gradient(ellipse at 48% 42%, transparent 58%, rgb(6 14 9 / 0.45)),
+    linear-gradient(112deg, transparent 24%, rgb(255 250 214 / 0.1) 29%, transparent 35%, transparent 39%, rgb(255 250 214 / 0.13) 44%, transparent 52%, rgb(255 250 214 / 0.07) 60%, transparent 65%);
 }
 
 .pill {
@@ -57,3 +74,68 @@ main > footer { display: grid; align-content: end; justify-items: center; gap: 8
 .path-map .stone { fill: rgb(251 246 223 / 0.3) }
 .path-map .stone.start { fill: var(--sap) }
 .path-map .searcher { fill: var(--cream); stroke: var(--cream); stroke-width: 2.4; stroke-linecap: round }
+
+main > header { display: flex; align-items: center; gap: 8px; padding: 0 20px }
+.place { margin-right: auto; min-width: 0; gap: 0; text-shadow: 0 1px 6px rgb(0 0 0 / 0.7) }
+.place h1 { font-size: 1.5rem; font-weight: 500; font-style: italic; white-space: nowrap }
+.place p { margin: 0; color: inherit; opacity: 0.85; font-size: 0.85rem; white-space: nowrap; overflow: hidden; text-overflow: ellipsis }
+
+.tally { gap: 10px; height: 46px; padding: 0 18px 0 14px }
+.silhouettes { display: flex; gap: 2px }
+.remaining { font-weight: 600; white-space: nowrap }
+.silhouette { width: 32px; height: 32px; fill: rgb(251 246 223 / 0.42); transition: fill 0.7s }
+.silhouette.found.walking_leaf { fill: #d7f25c }
+.silhouette.found.giant_leaf { fill: #ffd04d }
+.silhouette.found.katydid { fill: #ff9db8 }
+.silhouette.found.moth { fill: #8ff5d4 }
+.silhouette.found.mantis { fill: #ffac63 }
+
+.advice { padding: 3px 14px; border-radius: 99px; background: var(--shade); font-size: 0.9rem; text-align: center }
+
+#clearing { display: grid; padding: 0 12px }
+#clearing > * { grid-area: 1 / 1 }
+
+.caption, .farewell {
+  border-radius: 18px;
+  background: var(--shade);
+  box-shadow: 0 0 0 1px rgb(255 255 255 / 0.12), 0 12px 40px rgb(0 0 0 / 0.35);
+  animation: appear 0.9s;
+}
+
+.caption h2, .farewell h2 { font-weight: 500; line-height: 1.2 }
+
+.caption {
+  place-self: end center;
+  display: grid;
+  grid-template-columns: auto 1fr;
+  align-items: center;
+  gap: 4px 18px;
+  max-width: 38rem;
+  margin-bottom: 12px;
+  padding: 18px 26px 20px 18px;
+}
+
+.caption .silhouette { grid-row: span 2; width: 84px; height: 84px; fill: var(--sap); animation: rock 1.3s ease-in-out infinite alternate }
+.caption h2 { font-size: 1.55rem }
+
+@keyframes rock { from { rotate: -6deg } to { rotate: 6deg } }
+
+.farewell { place-self: end center; display: flex; flex-wrap: wrap; justify-content: center; align-items: center; gap: 10px 24px; padding: 14px 22px }
+.farewell h2 { font-size: 1.3rem }
+.farewell p { color: inherit; opacity: 0.85 }
+
+.ripple {
+  position: absolute;
+  width: 56px;
+  height: 56px;
+  translate: -50% -50%;
+  border: 2px solid var(--cream);
+  border-radius: 50%;
+  opacity: 0;
+  pointer-events: none;
+  animation: spread 0.5s ease-out;
+}
+
+.ripple.find { width: 260px; height: 260px; border: 4px solid var(--sap); animation-duration: 0.9s }
+
+@keyframes spread { from { scale: 0.2; opacity: 1 } }

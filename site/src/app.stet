@@ -2,8 +2,11 @@
 import widgets/tooltips { Tooltips }
 import ./commands
 import ./controls { Controls }
+import ./hunt
 import ./input
+import ./overlays { Caption, Farewell, Ripple }
 import ./stage { Stage }
+import ./tally { Place, Tally }
 
 view Page() {
   <main
@@ -15,9 +18,13 @@ view Page() {
     on.keyup={input.release_key(event)}
   >
     <Stage/>
-    <header></header>
-    <div id="clearing"></div>
-    <footer><Controls/></footer>
+    <Ripple/>
+    <header><Place/><Tally/></header>
+    <div id="clearing"><Caption/><Farewell/></div>
+    <footer>
+      <p class="advice" role="status">{hunt.advice}</p>
+      <Controls/>
+    </footer>
     <Tooltips/>
   </main>
 }

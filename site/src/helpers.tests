@@ -3,7 +3,9 @@ import json
 import test_tabs { BrowserTab, css, open_blank_tab, wait }
 import ./color { Color }
 import ./journal { Journal }
+import ./perch { Perch }
 import ./plan { Field }
+import ./stance { Stance }
 import ./vector { Vector }
 
 pub const thicket_canvas = css(".thicket")
@@ -49,3 +51,25 @@ pub fn drag(tab: BrowserTab, x: F64, y: F64) {
 pub fn whereabouts(tab: BrowserTab) -> Text {
   tab.attribute(css(".path-map"), "aria-label") else ""
 }
+
+// Drags until the searcher, who is at the start, has this stance.
+pub fn lean_to(tab: BrowserTab, stance: Stance) {
+  scale = (pixel_of(tab, Vector { x: 1.0 }) - pixel_of(tab, Vector {})).x
+  offset = stance.eye() * scale / 1.5
+  drag(tab, offset.x, offset.y)
+}
+
+pub fn click_at(tab: BrowserTab, pixel: Vector) {
+  tab.point_at(thicket_canvas, pixel.x, pixel.y)
+  tab.pointer_down()
+  tab.pointer_up()
+}
+
+// Goes to where an insect is given away, and clicks on it.
+pub fn find_insect(tab: BrowserTab, perch: Perch) {
+  tab.press("s")
+  lean_to(tab, perch.giveaway)
+  click_at(tab, pixel_of(tab, perch.insect.still_middle(perch.giveaway)))
+}
+
+pub fn text_of(tab: BrowserTab, selector: Str) -> Text { tab.texts(css(selector)).join("|") }

@@ -69,10 +69,9 @@ fn Hideout.settle(edit self, options: [Insect]) -> Bool {
   true
 }
 
-// Each thicket brings one more species, until they've all been met.
 fn arriving_species(plan: Plan, edit rng: Rng) -> List<Species> {
-  known = min(plan.number, Species.all.size)
-  var arriving: List<Species> = [Species.all[known - 1]]
+  known = Int(plan.newest_species()) + 1
+  var arriving: List<Species> = [plan.newest_species()]
   while arriving.size < arrivals(plan.number) { arriving.push(Species.all[rng.below(known)]) }
   arriving.sorted_by(species => Int(species))
 }

@@ -1,5 +1,6 @@
-// Turns drags, pinches, the wheel and held keys into the searcher's moves.
+// Turns taps, drags, pinches, the wheel and held keys into the searcher's moves.
 import extra/gestures { Motion }
+import ./hunt
 import ./searcher
 import ./vector { Vector }
 import ./walk
@@ -27,7 +28,9 @@ pub fn move(event: PointerEvent) {
   }
 }
 
-pub fn lift(event: PointerEvent) { @pointers.lift(event) }
+pub fn lift(event: PointerEvent) {
+  if @pointers.lift(event) { hunt.point_at(Vector { x: event.x, y: event.y }) }
+}
 
 pub fn cancel(event: PointerEvent) { @pointers.cancel(event) }
 

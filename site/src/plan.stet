@@ -1,6 +1,7 @@
 // A plan is all that's needed to grow a thicket and its insects, the same every time.
 import json { Json }
 import ./habitat { Habitat }
+import ./species { Species }
 import ./vector { Vector }
 
 // Insects keep to a field, which reaches this far from the picture's middle, and which always fits
@@ -23,6 +24,9 @@ pub data Plan { seed: u32, number: Number = 1, field: Field = :wide }
 pub Plan is Json
 
 pub fn Plan.habitat(self) -> Habitat { Habitat.of_thicket(@number) }
+
+// Each thicket brings one more species, until they've all been met.
+pub fn Plan.newest_species(self) -> Species { Species.all[min(@number, Species.all.size) - 1] }
 
 // How many insects come looking for a perch.
 pub table arrivals(number: Int) -> Size {

@@ -14,6 +14,7 @@ table Pace  | rate: F64 {
 
 pub var stance = start
 pub var goal_framing = Framing {}
+pub var has_moved = false
 var pace = Pace.strolling
 
 pub var eye = Vector {}
@@ -29,7 +30,7 @@ pub fn fit_to(screen: Screen) { @screen = screen }
 
 // Leans by a distance in the picture's units, where y points down.
 pub fn lean(by: Vector) {
-  @stance = @stance.leaned(by.x.round().to_int_clamped(), (-by.y).round().to_int_clamped())
+  @stance = @stance.leaned_by(by)
   @pace = :brisk
 }
 
@@ -50,6 +51,7 @@ pub fn arrive() {
   go_to(start)
   @eye = Vector {}
   @framing = Framing {}
+  @has_moved = false
 }
 
 pub fn zoom(factor: F64, pixel: Vector) {
@@ -65,6 +67,7 @@ pub fn pan(pixels: Vector) {
 
 // With reduced motion the air is still, and the view goes straight to its goal.
 pub fn advance(seconds: F64, is_still: Bool) {
+  if not @is_at_start or @goal_framing.zoom > 1.0 { @has_moved = true }
   if not is_still { @breeze_time += seconds }
   @framing = @framing.toward(@goal_framing, if is_still { 1.0 } else { share_at(:brisk, seconds) })
   gap = (@eye - @stance.eye()) * (if is_still { 0.0 } else { 1.0 - share_at(@pace, seconds) })

@@ -11,13 +11,19 @@ import ./walk
 // A larger canvas than this costs frames, and looks no better.
 const most_pixels = 3_500_000.0
 
-live showings = walk.hideout.perches.map(it => Showing {
-  looseness: it.insect.looseness(walk.hideout.thicket, searcher.eye),
-})
+// A found insect takes this many seconds to turn its true color.
+const blush_time = 0.7
+
+live looseness =
+  walk.hideout.perches.map(it => it.insect.looseness(walk.hideout.thicket, searcher.eye))
+
+// How far each insect has blushed.
+var blushes: List<F64> = []
 
 pub view Stage() {
   <canvas
     class="thicket"
+    class.leaving={walk.walk_on.running}
     key={walk.plan}
     role="img"
     aria-label="The thicket"
@@ -28,6 +34,7 @@ pub view Stage() {
     on.wheel={input.turn_wheel(event)}
     on.mount={await animate(element)}
   ></canvas>
+  <div class="light"></div>
 }
 
 fn animate(canvas: HTMLCanvasElement) {
@@ -35,17 +42,13 @@ fn animate(canvas: HTMLCanvasElement) {
   hideout = walk.hideout
   painter = Painter(hideout.value)
   searcher.arrive()
+  @blushes = List.filled(hideout.perches.size, 0.0)
   var sharpness = Sharpness()
   var painted: Shot? = none
   var last_frame = await Window.next_frame()
   loop {
     measure(canvas)
-    shot = Shot {
-      glance: searcher.glance,
-      lens: searcher.lens.sharpened(pixel_ratio(sharpness)),
-      showings: @showings,
-    }
-
+    shot = current_shot(pixel_ratio(sharpness))
     if painted != some(shot) {
       resize(canvas, shot.lens.size)
       painter.paint(pen, hideout.value, shot)
@@ -57,9 +60,24 @@ fn animate(canvas: HTMLCanvasElement) {
     seconds = min(now - last_frame, 250.0) / 1000.0
     last_frame = now
     sharpness.note_frame(seconds)
-    input.follow_held_keys(seconds)
-    searcher.advance(seconds, Window.matches_media("(prefers-reduced-motion: reduce)"))
+    advance(seconds)
   }
+}
+
+fn advance(seconds: F64) {
+  input.follow_held_keys(seconds)
+  searcher.advance(seconds, Window.matches_media("(prefers-reduced-motion: reduce)"))
+  for perch in 0..@blushes.size {
+    if walk.page.has_found(perch) {
+      @blushes[perch] = min(@blushes[perch] + seconds / blush_time, 1.0)
+    }
+  }
+}
+
+fn current_shot(pixel_ratio: F64) -> Shot {
+  showings =
+    List.filled_by(@blushes.size, i => Showing { looseness: @looseness[i], blush: @blushes[i] })
+  Shot { glance: searcher.glance, lens: searcher.lens.sharpened(pixel_ratio), showings }
 }
 
 fn measure(canvas: HTMLCanvasElement) {

@@ -41,6 +41,11 @@ pub fn Stance.leaned(self, across: Int, rise: Int) -> Stance {
   }
 }
 
+// The same, for an offset in the picture's own units.
+pub fn Stance.leaned_by(self, offset: Vector) -> Stance {
+  @leaned(offset.x.round().to_int_clamped(), (-offset.y).round().to_int_clamped())
+}
+
 // Goes to the next stone on that side, if there is one.
 pub fn Stance.stepped(self, side: Side) -> Stance {
   claim result.across % stride == 0 and result.rise == @rise

@@ -2,15 +2,17 @@
 // that remain all follow from it, so a reload or a second tab shows the very same search.
 import storage
 import ./hideout { Hideout }
-import ./journal { Journal }
+import ./journal { Find, Journal }
 import ./plan { Field, Plan }
 
 var first_journal = new_journal()
 live saved = storage.slot("journal", @first_journal)
 
 pub live journal = @saved.value
-pub live plan = @journal.current.plan
+pub live page = @journal.current
+pub live plan = @page.plan
 pub live hideout = Frozen.of(Hideout.grow(@plan))
+pub live remaining = @page.remaining(@hideout.perches.size)
 
 fn new_journal() -> Journal {
   Journal(Plan { seed: u32(Random.below(1 << 32)), field: field_for_window() })
@@ -19,6 +21,20 @@ fn new_journal() -> Journal {
 fn field_for_window() -> Field {
   (width, height) = Window.size()
   if width < height { :tall } else { :wide }
+}
+
+pub fn record(find: Find) {
+  searched = @plan
+  @saved.change(it => it.record(searched, find))
+}
+
+// Growing the next thicket holds the page up for a moment, so the picture fades out first.
+pub action walk_on() {
+  skip if running
+
+  (searched, insects, field) = (@plan, @hideout.perches.size, field_for_window())
+  await sleep(400ms)
+  @saved.change(it => it.walk_on(searched, insects, field))
 }
 
 // Without this, a reload before the first find would grow another thicket.

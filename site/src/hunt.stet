@@ -1,0 +1,66 @@
+// Pointing at things, and what the page says about it.
+import ./journal { Find }
+import ./pointing { Touch, outcome_of }
+import ./searcher
+import ./species { Species }
+import ./stance { start }
+import ./vector { Vector }
+import ./walk
+
+// How near a click or a fingertip has to be, in pixels.
+const pointer_reach = 14.0
+
+type Remark = found(Species) | found_before(Species) | only_leaves | too_soon
+
+// A ring that spreads from the latest place that was pointed at. A new number starts it afresh.
+pub data Ripple { number: Int, pixel: Vector, is_find: Bool }
+
+var remark: Remark? = none
+pub var ripple: Ripple? = none
+
+pub live advice = match @remark {
+  some(:found(species)) => "{species.title}! It's in your sketchbook."
+  some(:found_before(species)) => "You've already found that {species.title.lower_ascii()}."
+  some(:only_leaves) => "Only leaves."
+  some(:too_soon) => "From here they can't be seen at all. Lean first."
+  none if walk.remaining == 0 => "Go back to the start to see where they all were."
+  none if searcher.is_at_start => "Drag to lean, or step sideways."
+  none => "Point at any outline that comes loose."
+}
+
+task forget_last_thicket {
+  restart on walk.plan
+
+  @remark = none
+  @ripple = none
+}
+
+pub fn point_at(pixel: Vector) {
+  touch = Touch {
+    glance: searcher.glance,
+    point: searcher.lens.point_at(pixel),
+    reach: pointer_reach / searcher.lens.scale,
+  }
+
+  outcome = outcome_of(touch, walk.hideout.value, walk.page)
+  @ripple = Ripple { number: (@ripple?.number else 0) + 1, pixel, is_find: outcome is :found(_) }
+  match outcome {
+    :found(perch) => {
+      walk.record(Find { perch, seen_from: start.leaned_by(searcher.eye) })
+      say(:found(species_on(perch)))
+    }
+    :found_before(perch) => say(:found_before(species_on(perch)))
+    :leaves =>
+      say(if searcher.eye == Vector {} and walk.remaining > 0 { :too_soon } else { :only_leaves })
+  }
+}
+
+fn species_on(perch: Int) -> Species { walk.hideout.perches[perch].insect.species }
+
+action say(remark: Remark) {
+  restart if running
+
+  @remark = remark
+  await sleep(4s)
+  @remark = none
+}

@@ -1,0 +1,120 @@
+import test_tabs { css, open_tab, wait }
+import ./color { Color }
+import ./helpers {
+  click_at, color_on, drag, find_insect, lean_to, open_walk, pixel_of, text_of, thicket_canvas,
+  whereabouts,
+}
+import ./hideout { Hideout }
+import ./journal { Journal }
+import ./plan { Plan }
+import ./pose { Glance }
+
+with test_tabs
+
+const first = Plan { seed: 1 }
+
+test "a whole search counts down to none, and leads to the next thicket" {
+  set_time_limit(120s)
+  perches = Hideout.grow(first).perches
+  tab = open_walk(Journal(first))
+  expect tab.is_visible("You are looking straight at 3 insects.")
+  for i, perch in perches {
+    expect text_of(tab, ".remaining") == "{3 - i} still hiding"
+      and not tab.is_visible("Walk deeper")
+    find_insect(tab, perch)
+    expect text_of(tab, ".advice") == "Walking leaf! It's in your sketchbook."
+    expect tab.count(css(".tally .found")) == i + 1 and tab.count(css(".caption")) == 0
+  }
+
+  expect text_of(tab, ".remaining") == "All found"
+  tab.double_click("Walk deeper")
+  wait(2s)
+  expect text_of(tab, ".place p") == "Thicket 2 · Bamboo brake in the mist"
+  expect text_of(tab, ".remaining") == "4 still hiding"
+    and whereabouts(tab) == "You are at the start"
+  expect tab.is_visible("Each of these compared 5 perches, and took the one that hid it best.")
+}
+
+test "a lucky click from the start, a miss and a drag find nothing" {
+  perch = Hideout.grow(first).perches[0]
+  tab = open_walk(Journal(first))
+  click_at(tab, pixel_of(tab, perch.insect.still_middle(start)))
+  expect text_of(tab, ".advice") == "From here they can't be seen at all. Lean first."
+  lean_to(tab, perch.giveaway)
+  click_at(tab, Vector { x: 3.0, y: 790.0 })
+  expect text_of(tab, ".advice") == "Only leaves."
+  pixel = pixel_of(tab, perch.insect.still_middle(perch.giveaway))
+  tab.point_at(thicket_canvas, pixel.x - 12.0, pixel.y)
+  tab.pointer_down()
+  tab.point_at(thicket_canvas, pixel.x, pixel.y)
+  tab.pointer_up()
+  wait(5s)
+  expect text_of(tab, ".remaining") == "3 still hiding"
+  expect text_of(tab, ".advice") == "Point at any outline that comes loose."
+}
+
+test "a find counts once, and is on the same perch in its true color after a reload" {
+  perch = Hideout.grow(first).perches[1]
+  tab = open_walk(Journal(first))
+  find_insect(tab, perch)
+  find_insect(tab, perch)
+  expect text_of(tab, ".advice") == "You've already found that walking leaf."
+  tab.reload()
+  wait(2s)
+  expect text_of(tab, ".remaining") == "2 still hiding"
+  expect tab.attribute(css(".tally .silhouette:nth-child(2)"), "aria-label")
+    == some("Walking leaf, found")
+  colors =
+    perch.insect.spots(Glance {}).map(spot => color_on(tab, thicket_canvas, pixel_of(tab, spot)))
+  expect colors.count(color => color.contrast(Color.hex(0xd7f25c)) < 0.12) * 2 > colors.size
+}
+
+test "an insect is found where it's drawn in a close view, in the breeze" {
+  perch = Hideout.grow(first).perches[0]
+  tab = open_walk(Journal(first), is_still: false)
+  lean_to(tab, perch.giveaway)
+  pixel = pixel_of(tab, perch.insect.still_middle(perch.giveaway))
+  tab.point_at(thicket_canvas, pixel.x, pixel.y)
+  tab.scroll_by(thicket_canvas, 0.0, -300.0)
+  wait(1s)
+  expect tab.attribute("Zoom out", "aria-disabled") != some("true")
+  click_at(tab, pixel)
+  expect text_of(tab, ".remaining") == "2 still hiding"
+}
+
+test "two tabs share one search" {
+  set_time_limit(120s)
+  perches = Hideout.grow(first).perches
+  one = open_walk(Journal(first))
+  other = open_walk(Journal(first))
+  find_insect(one, perches[0])
+  find_insect(other, perches[0])
+  find_insect(other, perches[1])
+  expect text_of(one, ".remaining") == "1 still hiding"
+    and text_of(other, ".remaining") == "1 still hiding"
+  find_insect(one, perches[2])
+  one.click("Walk deeper")
+  other.click("Walk deeper")
+  wait(2s)
+  for tab in [one, other] {
+    expect text_of(tab, ".place p") == "Thicket 2 · Bamboo brake in the mist"
+    expect text_of(tab, ".remaining") == "4 still hiding"
+  }
+}
+
+test "a search goes on when nothing can be saved" {
+  perches = Hideout.grow(first).perches
+  tab = open_walk(Journal(first))
+  tab.set_storage_full(true)
+  find_insect(tab, perches[0])
+  find_insect(tab, perches[1])
+  expect text_of(tab, ".remaining") == "1 still hiding"
+}
+
+test "a damaged journal gives a fresh thicket" {
+  tab = open_walk(Journal(Plan { seed: 1, number: 2 }))
+  tab.store(:local, "journal", `{"current":{"plan":{"seed":1,"number":0}}}`, is_heard: false)
+  tab.reload()
+  wait(1s)
+  expect text_of(tab, ".place p") == "Thicket 1 · Guava grove at sunrise"
+}

@@ -1,0 +1,47 @@
+// What's shown over the thicket: an opening caption, a closing card, and ripples.
+import ./hunt
+import ./plan { perches_compared }
+import ./searcher
+import ./tally { Silhouette }
+import ./walk
+
+// This lets the pointer through, and goes as soon as the searcher moves.
+pub view Caption() {
+  if searcher.has_moved or not walk.page.finds.is_empty() { return }
+  <section class="caption">
+    <Silhouette species={walk.plan.newest_species()}/>
+    <h2>"You are looking straight at {walk.remaining.with_noun("insect", "insects")}."</h2>
+    if walk.plan.number == 1 {
+      <p>
+        "Each wears exactly the colors that lie behind it, but only from this spot. Drag to lean, and watch for an outline to come loose."
+      </p>
+    } else {
+      <p>
+        "Each of these compared {perches_compared(walk.plan.number)} perches, and took the one that hid it best."
+      </p>
+    }
+  </section>
+}
+
+pub view Farewell() {
+  if walk.remaining > 0 { return }
+  <section class="farewell">
+    <hgroup>
+      <h2>"Nothing here but leaves now."</h2>
+      <p>"Further in, they choose their perches with care."</p>
+    </hgroup>
+    <button class="primary" on.click={walk.walk_on()}>"Walk deeper"</button>
+  </section>
+}
+
+pub view Ripple() {
+  ripple = hunt.ripple else return
+
+  <div
+    class="ripple"
+    class.find={ripple.is_find}
+    key={ripple.number}
+    style.left="{ripple.pixel.x}px"
+    style.top="{ripple.pixel.y}px"
+  ></div>
+}

@@ -1,0 +1,44 @@
+// The bar along the top, which says where the searcher is and who's still hiding.
+import ./paths
+import ./species { Species }
+import ./walk
+
+const silhouettes: List<Text> = Species.all.map(species => paths.silhouette(species.anatomy()))
+
+pub view Place() {
+  <hgroup class="place">
+    <h1>"The Leaf That Walks"</h1>
+    <p>"Thicket {walk.plan.number} · {walk.plan.habitat().title}"</p>
+  </hgroup>
+}
+
+pub view Tally() {
+  <div class="pill tally">
+    <div class="silhouettes">
+      for perch, it in walk.hideout.perches key perch {
+        <Silhouette species={it.insect.species} is_found={walk.page.has_found(perch)}/>
+      }
+    </div>
+    <p class="remaining" role="status">
+      if walk.remaining == 0 { "All found" } else { "{walk.remaining} still hiding" }
+    </p>
+  </div>
+}
+
+pub view Silhouette(species: Species, is_found: Bool = false) {
+  live label = "{species.title}, {if is_found { "found" } else { "hiding" }}"
+
+  <svg
+    class="silhouette {species.name}"
+    class.found={is_found}
+    viewBox="-0.64 -0.64 1.28 1.28"
+    role="img"
+    aria-label={@label}
+    data-tip={species.title}
+  >
+    <path
+      d={silhouettes[Int(species)]}
+      transform={if species == :katydid { "rotate(-20)" } else { "rotate(-90)" }}
+    />
+  </svg>
+}
