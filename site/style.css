@@ -42,7 +42,7 @@ main button { pointer-events: auto }
 @keyframes appear { from { opacity: 0 } }
 
 /* The light falls on insects and leaves alike, so it gives nothing away. */
-.light {
+.sunlight {
   position: absolute;
   inset: 0;
   pointer-events: none;
@@ -102,7 +102,8 @@ main > header { display: flex; align-items: center; gap: 8px; padding: 0 20px }
   animation: appear 0.9s;
 }
 
-.caption h2, .farewell h2 { font-weight: 500; line-height: 1.2 }
+.caption h2, .farewell h2 { margin: 0; font-family: var(--font-heading); font-weight: 500; line-height: 1.2 }
+.caption p { margin: 0 }
 
 .caption {
   place-self: end center;
@@ -116,7 +117,7 @@ main > header { display: flex; align-items: center; gap: 8px; padding: 0 20px }
 }
 
 .caption .silhouette { grid-row: span 2; width: 84px; height: 84px; fill: var(--sap); animation: rock 1.3s ease-in-out infinite alternate }
-.caption h2 { font-size: 1.55rem }
+.caption h2 { font-size: 1.7rem }
 
 @keyframes rock { from { rotate: -6deg } to { rotate: 6deg } }
 
@@ -139,3 +140,70 @@ main > header { display: flex; align-items: center; gap: 8px; padding: 0 20px }
 .ripple.find { width: 260px; height: 260px; border: 4px solid var(--sap); animation-duration: 0.9s }
 
 @keyframes spread { from { scale: 0.2; opacity: 1 } }
+
+/* The sketchbook, and the card that shows a new sketch. */
+.sketchbook, .fresh-sketch { color: #33291a; background: #f5ecd5 }
+
+.sketchbook {
+  width: min(1180px, 100vw - 24px);
+  max-width: none;
+  max-height: calc(100dvh - 32px);
+  padding: 22px 32px 16px;
+  border-left: 14px solid #6b4a2b;
+  border-radius: 6px 16px 16px 6px;
+  overflow: hidden;
+  user-select: text;
+}
+
+.sketchbook[open] { display: grid; grid-template-rows: auto minmax(0, 1fr) auto; gap: 10px }
+.sketchbook > * { margin: 0 }
+.sketchbook h2, .sketchbook h3, .fresh-sketch h3, .plates figcaption { margin: 0; font-family: var(--font-heading) }
+.sketchbook h2 { font-size: 1.8rem; font-style: italic; font-weight: 500 }
+.book-bar { display: flex; align-items: center; gap: 4px }
+.book-bar > :first-child { margin-right: auto }
+
+.sketches {
+  display: grid;
+  grid-template-columns: repeat(auto-fill, minmax(min(290px, 100%), 1fr));
+  gap: 22px 36px;
+  padding: 12px 6px;
+  overflow-y: auto;
+}
+
+.sketch { display: grid; align-content: start; gap: 2px }
+.sketch > * { margin: 0 }
+.sketch h3 { font-size: 1.15rem }
+.sketch h3 i { font-size: 0.85rem; font-weight: 400; white-space: nowrap }
+.sketch p { font-size: 0.85rem; line-height: 1.35 }
+.sketch .lore { color: #6d5f45; font-style: italic }
+
+.sketch.blank { place-content: center; justify-items: center; min-height: 210px; border: 2px dashed #cdbd97; border-radius: 10px; color: #6d5f45 }
+.sketch.blank .silhouette { width: 96px; height: 96px; fill: #d9cba6 }
+
+.plates { display: grid; grid-template-columns: 1fr 1fr; gap: 10px }
+.plates figure { position: relative; display: block; margin: 0; padding: 5px 5px 0; background: #fffcf2; box-shadow: 0 1px 5px rgb(60 40 10 / 0.35) }
+.plates canvas { display: block; width: 100%; height: auto }
+.plates figcaption { padding: 1px 0 3px; color: inherit; font-size: 0.85rem; font-style: italic; text-align: center }
+.sketch .plates { margin-bottom: 8px }
+.hidden-plate { rotate: -1.5deg }
+.exposed-plate { rotate: 1.2deg }
+
+.tracing { position: absolute; top: 5px; left: 5px; width: calc(100% - 10px); height: auto; opacity: 0; transition: opacity 0.3s }
+.tracing path { fill: rgb(255 255 255 / 0.16); stroke: #fffcf2; stroke-width: 3; stroke-linejoin: round }
+.traced .tracing, .hidden-plate:hover .tracing { opacity: 1 }
+
+.fresh-sketch {
+  place-self: start end;
+  width: min(340px, 62vw);
+  margin: 0 8px;
+  padding: 14px 14px 10px;
+  border-radius: 8px;
+  box-shadow: 0 12px 40px rgb(0 0 0 / 0.5);
+  text-align: center;
+  animation: drop-in 0.5s ease-out;
+}
+
+.fresh-sketch.on-left { justify-self: start }
+.fresh-sketch h3 { margin-top: 8px; font-size: 1.1rem }
+
+@keyframes drop-in { from { opacity: 0; translate: 0 -24px; rotate: 3deg } }

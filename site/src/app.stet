@@ -1,10 +1,13 @@
 // The Leaf That Walks: a search for insects that are invisible from where the searcher starts.
+import icons { Icon }
+import widgets/dialog { ConfirmDialog }
 import widgets/tooltips { Tooltips }
 import ./commands
-import ./controls { Controls }
+import ./controls { Controls, MoveButton }
 import ./hunt
 import ./input
-import ./overlays { Caption, Farewell, Ripple }
+import ./overlays { Caption, Farewell, FreshSketch, Ripple }
+import ./sketchbook { Sketchbook }
 import ./stage { Stage }
 import ./tally { Place, Tally }
 
@@ -19,12 +22,19 @@ view Page() {
   >
     <Stage/>
     <Ripple/>
-    <header><Place/><Tally/></header>
-    <div id="clearing"><Caption/><Farewell/></div>
+    <header>
+      <Place/><Tally/>
+      <div class="pill">
+        <MoveButton move={:open_sketchbook}><Icon name={icons.book_open}/></MoveButton>
+      </div>
+    </header>
+    <div id="clearing"><Caption/><Farewell/><FreshSketch/></div>
     <footer>
       <p class="advice" role="status">{hunt.advice}</p>
       <Controls/>
     </footer>
+    if commands.is_sketchbook_open { <Sketchbook on.close={commands.close_dialog()}/> }
+    <ConfirmDialog/>
     <Tooltips/>
   </main>
 }

@@ -3,7 +3,7 @@ import widgets/shortcuts { Command }
 import ./searcher
 import ./stance { start }
 
-pub type Move = step_left | step_right | go_to_start | zoom_in | zoom_out
+pub type Move = step_left | step_right | go_to_start | zoom_in | zoom_out | open_sketchbook
 
 const zoom_factor = 1.6
 
@@ -13,9 +13,13 @@ pub const commands: List<Command<Move>> = [
   Command { id: :go_to_start, label: "Back to the start", keys: "s" },
   Command { id: :zoom_in, label: "Zoom in", keys: "z" },
   Command { id: :zoom_out, label: "Zoom out", keys: "x" },
+  Command { id: :open_sketchbook, label: "Sketchbook", keys: "b" },
 ]
 
 var listener = shortcuts.Listener()
+pub var is_sketchbook_open = false
+
+pub fn close_dialog() { @is_sketchbook_open = false }
 
 pub fn press(event: KeyEvent) {
   if @listener.press(event, commands) is some(move) { run(move) }
@@ -28,5 +32,6 @@ pub fn run(move: Move) {
     :go_to_start => searcher.go_to(start)
     :zoom_in => searcher.zoom(zoom_factor, searcher.screen.clearing_middle)
     :zoom_out => searcher.zoom(1.0 / zoom_factor, searcher.screen.clearing_middle)
+    :open_sketchbook => @is_sketchbook_open = true
   }
 }

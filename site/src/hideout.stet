@@ -9,7 +9,7 @@ import ./perch { Perch, blocks, is_in_view }
 import ./plan { Field, Plan, arrivals, perches_compared }
 import ./pose { Glance, Pose, Sway }
 import ./species { Species }
-import ./stance { start }
+import ./stance { Stance, start }
 import ./thicket { Thicket }
 import ./vector { Vector }
 
@@ -60,6 +60,15 @@ fn grow_once(plan: Plan, edit rng: Rng) -> Hideout {
   }
 
   hideout
+}
+
+// The stance to sketch an insect from. It's where it was found, unless that was only a glimpse.
+pub fn Hideout.best_view(self, perch: Int, seen_from: Stance) -> Stance {
+  require 0 <= perch < @perches.size
+  claim @perches[perch].insect.is_exposed(@thicket, result)
+
+  it = @perches[perch]
+  if it.insect.is_exposed(@thicket, seen_from) { seen_from } else { it.giveaway }
 }
 
 // Returns whether any of the options was fair.

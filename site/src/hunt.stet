@@ -18,6 +18,9 @@ pub data Ripple { number: Int, pixel: Vector, is_find: Bool }
 var remark: Remark? = none
 pub var ripple: Ripple? = none
 
+// The latest find, for as long as its sketch is on show.
+pub var fresh_find: Find? = none
+
 pub live advice = match @remark {
   some(:found(species)) => "{species.title}! It's in your sketchbook."
   some(:found_before(species)) => "You've already found that {species.title.lower_ascii()}."
@@ -33,6 +36,7 @@ task forget_last_thicket {
 
   @remark = none
   @ripple = none
+  @fresh_find = none
 }
 
 pub fn point_at(pixel: Vector) {
@@ -46,7 +50,9 @@ pub fn point_at(pixel: Vector) {
   @ripple = Ripple { number: (@ripple?.number else 0) + 1, pixel, is_find: outcome is :found(_) }
   match outcome {
     :found(perch) => {
-      walk.record(Find { perch, seen_from: start.leaned_by(searcher.eye) })
+      find = Find { perch, seen_from: start.leaned_by(searcher.eye) }
+      walk.record(find)
+      show_off(find)
       say(:found(species_on(perch)))
     }
     :found_before(perch) => say(:found_before(species_on(perch)))
@@ -56,6 +62,14 @@ pub fn point_at(pixel: Vector) {
 }
 
 fn species_on(perch: Int) -> Species { walk.hideout.perches[perch].insect.species }
+
+action show_off(find: Find) {
+  restart if running
+
+  @fresh_find = find
+  await sleep(5s)
+  @fresh_find = none
+}
 
 action say(remark: Remark) {
   restart if running

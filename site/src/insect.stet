@@ -74,7 +74,7 @@ pub fn Insect.is_clear(self, thicket: Thicket, glance: Glance) -> Bool {
 // the contrast is clear. This leaves out the breeze, which would make the outline flicker.
 pub fn Insect.looseness(self, thicket: Thicket, eye: Vector) -> F64 {
   share = min(@contrast(thicket, Glance { eye }) / clear_contrast, 1.0)
-  share.powi(3)
+  share * share
 }
 
 // Every half second of the breeze. They're out of order, so that a bad one turns up early.

@@ -1,5 +1,8 @@
-// What's shown over the thicket: an opening caption, a closing card, and ripples.
+// What's shown over the thicket: an opening caption, a new sketch, a closing card, and ripples.
 import ./hunt
+import ./journal { Find }
+import ./painter { Painter }
+import ./plates { Plates }
 import ./plan { perches_compared }
 import ./searcher
 import ./tally { Silhouette }
@@ -21,6 +24,21 @@ pub view Caption() {
       </p>
     }
   </section>
+}
+
+pub view FreshSketch() {
+  if hunt.fresh_find is some(find) and walk.page.has_found(find.perch) { <SketchCard find={find} key={find}/> }
+}
+
+// The card goes in the corner that's further from its insect.
+view SketchCard(find: Find) {
+  var painter = Frozen.of(Painter(walk.hideout.value))
+
+  insect = walk.hideout.perches[find.perch].insect
+  <aside class="fresh-sketch light" class.on-left={insect.still_middle(find.seen_from).x > 0.0}>
+    <Plates hideout={walk.hideout} painter={@painter} find={find}/>
+    <h3>{insect.species.title}</h3>
+  </aside>
 }
 
 pub view Farewell() {

@@ -54,8 +54,8 @@ fn side_vein(rib: Curve, edge: Curve, x: F64, frame: Frame) -> Text {
 }
 
 // Every part winds the same way, so filling this paints their union.
-pub fn silhouette(anatomy: Anatomy) -> Text {
-  anatomy.parts.map(part => whole(part.outline, frame: part.frame)).join("")
+pub fn silhouette(anatomy: Anatomy, frame: Frame = unit) -> Text {
+  anatomy.parts.map(part => whole(part.outline, frame: frame.holding(part.frame))).join("")
 }
 
 // The veins with which an insect's broad parts pass for leaves.

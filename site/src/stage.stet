@@ -1,5 +1,6 @@
 // The canvas that fills the window, and the loop that paints it.
 import browser
+import ./commands
 import ./framing { Screen }
 import ./input
 import ./painter { Painter, Shot, Showing }
@@ -34,7 +35,7 @@ pub view Stage() {
     on.wheel={input.turn_wheel(event)}
     on.mount={await animate(element)}
   ></canvas>
-  <div class="light"></div>
+  <div class="sunlight"></div>
 }
 
 fn animate(canvas: HTMLCanvasElement) {
@@ -60,7 +61,7 @@ fn animate(canvas: HTMLCanvasElement) {
     seconds = min(now - last_frame, 250.0) / 1000.0
     last_frame = now
     sharpness.note_frame(seconds)
-    advance(seconds)
+    if not commands.is_sketchbook_open { advance(seconds) }
   }
 }
 

@@ -30,6 +30,15 @@ pub fn Frame.place(self, point: Vector) -> Vector {
   }
 }
 
+// Takes a frame that's inside the shape to the plane.
+pub fn Frame.holding(self, inner: Frame) -> Frame {
+  Frame {
+    origin: @place(inner.origin),
+    along: @place(inner.along) - @origin,
+    across: @place(inner.across) - @origin,
+  }
+}
+
 // Takes a point of the plane back to the shape.
 pub fn Frame.locate(self, point: Vector) -> Vector {
   (x, y) = (point.x - @origin.x, point.y - @origin.y)

@@ -37,6 +37,8 @@ pub action walk_on() {
   @saved.change(it => it.walk_on(searched, insects, field))
 }
 
+pub fn start_over() { @saved.set(new_journal()) }
+
 // Without this, a reload before the first find would grow another thicket.
 task save_first_thicket {
   if @saved.found is none { @saved.set(@first_journal) }
