@@ -125,6 +125,17 @@ main > header { display: flex; align-items: center; gap: 8px; padding: 0 20px }
 .farewell h2 { font-size: 1.3rem }
 .farewell p { color: inherit; opacity: 0.85 }
 
+.hint-ring {
+  position: absolute;
+  aspect-ratio: 1;
+  translate: -50% -50%;
+  border: 3px dashed var(--cream);
+  border-radius: 50%;
+  box-shadow: 0 0 0 200vmax rgb(6 14 9 / 0.35);
+  pointer-events: none;
+  animation: appear 0.6s;
+}
+
 .ripple {
   position: absolute;
   width: 56px;

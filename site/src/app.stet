@@ -6,7 +6,7 @@ import ./commands
 import ./controls { Controls, MoveButton }
 import ./hunt
 import ./input
-import ./overlays { Caption, Farewell, FreshSketch, Ripple }
+import ./overlays { Caption, Farewell, FreshSketch, HintRing, Ripple }
 import ./sketchbook { Sketchbook }
 import ./stage { Stage }
 import ./tally { Place, Tally }
@@ -21,6 +21,7 @@ view Page() {
     on.keyup={input.release_key(event)}
   >
     <Stage/>
+    <HintRing/>
     <Ripple/>
     <header>
       <Place/><Tally/>

@@ -1,9 +1,11 @@
 // What the buttons and their keys do.
 import widgets/shortcuts { Command }
+import ./hints
+import ./hunt
 import ./searcher
 import ./stance { start }
 
-pub type Move = step_left | step_right | go_to_start | zoom_in | zoom_out | open_sketchbook
+pub type Move = step_left | step_right | go_to_start | zoom_in | zoom_out | hint | open_sketchbook
 
 const zoom_factor = 1.6
 
@@ -13,6 +15,7 @@ pub const commands: List<Command<Move>> = [
   Command { id: :go_to_start, label: "Back to the start", keys: "s" },
   Command { id: :zoom_in, label: "Zoom in", keys: "z" },
   Command { id: :zoom_out, label: "Zoom out", keys: "x" },
+  Command { id: :hint, label: "Hint", keys: "h" },
   Command { id: :open_sketchbook, label: "Sketchbook", keys: "b" },
 ]
 
@@ -32,6 +35,10 @@ pub fn run(move: Move) {
     :go_to_start => searcher.go_to(start)
     :zoom_in => searcher.zoom(zoom_factor, searcher.screen.clearing_middle)
     :zoom_out => searcher.zoom(1.0 / zoom_factor, searcher.screen.clearing_middle)
+    :hint => {
+      hunt.hush()
+      hints.ask()
+    }
     :open_sketchbook => @is_sketchbook_open = true
   }
 }

@@ -5,6 +5,7 @@ import ./framing { most_zoom }
 import ./searcher
 import ./stance { most_across, most_rise, stride }
 import ./vector { Vector }
+import ./walk
 
 pub view Controls() {
   live zoom = searcher.goal_framing.zoom
@@ -27,6 +28,9 @@ pub view Controls() {
       <MoveButton move={:zoom_in} is_spent={@zoom == most_zoom}>
         <Icon name={icons.zoom_in}/>
       </MoveButton>
+    </div>
+    <div class="pill">
+      <MoveButton move={:hint} is_spent={walk.remaining == 0}><Icon name={icons.lightbulb}/></MoveButton>
     </div>
   </div>
 }

@@ -1,4 +1,5 @@
 // Pointing at things, and what the page says about it.
+import ./hints
 import ./journal { Find }
 import ./pointing { Touch, outcome_of }
 import ./searcher
@@ -26,10 +27,25 @@ pub live advice = match @remark {
   some(:found_before(species)) => "You've already found that {species.title.lower_ascii()}."
   some(:only_leaves) => "Only leaves."
   some(:too_soon) => "From here they can't be seen at all. Lean first."
-  none if walk.remaining == 0 => "Go back to the start to see where they all were."
-  none if searcher.is_at_start => "Drag to lean, or step sideways."
-  none => "Point at any outline that comes loose."
+  none => standing_advice()
 }
+
+fn standing_advice() -> Text {
+  if hints.in_view is some(perch) {
+    name = species_on(perch).title.lower_ascii()
+    return if hints.is_ringed { "The {name} is inside the ring." } else { "One {name} is in clear view from here." }
+  }
+
+  match (walk.remaining == 0, searcher.is_at_start) {
+    (false, true) => "Drag to lean, or step sideways."
+    (false, false) => "Point at any outline that comes loose."
+    (true, false) => "Go back to the start to see where they all were."
+    (true, true) => "They were in plain sight all along."
+  }
+}
+
+// Makes way for newer advice.
+pub fn hush() { @remark = none }
 
 task forget_last_thicket {
   restart on walk.plan
@@ -50,7 +66,7 @@ pub fn point_at(pixel: Vector) {
   @ripple = Ripple { number: (@ripple?.number else 0) + 1, pixel, is_find: outcome is :found(_) }
   match outcome {
     :found(perch) => {
-      find = Find { perch, seen_from: start.leaned_by(searcher.eye) }
+      find = Find { perch, seen_from: start.leaned_by(searcher.eye), was_hinted: hints.is_about(perch) }
       walk.record(find)
       show_off(find)
       say(:found(species_on(perch)))

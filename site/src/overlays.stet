@@ -1,10 +1,12 @@
-// What's shown over the thicket: an opening caption, a new sketch, a closing card, and ripples.
+// What's shown over the thicket: an opening caption, a new sketch, a closing card, and rings.
+import ./hints
 import ./hunt
 import ./journal { Find }
 import ./painter { Painter }
 import ./plates { Plates }
 import ./plan { perches_compared }
 import ./searcher
+import ./stance { start }
 import ./tally { Silhouette }
 import ./walk
 
@@ -50,6 +52,14 @@ pub view Farewell() {
     </hgroup>
     <button class="primary" on.click={walk.walk_on()}>"Walk deeper"</button>
   </section>
+}
+
+pub view HintRing() {
+  perch = hints.in_view else return
+  if not hints.is_ringed { return }
+  insect = walk.hideout.perches[perch].insect
+  middle = searcher.lens.pixel_of(insect.still_middle(start.leaned_by(searcher.eye)))
+  <div class="hint-ring" style.left="{middle.x}px" style.top="{middle.y}px" style.width="{insect.radius() * searcher.lens.scale * 3.0}px"></div>
 }
 
 pub view Ripple() {

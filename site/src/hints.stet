@@ -1,0 +1,48 @@
+// Hints. The first walks the searcher to where an insect is given away, and the second rings it.
+import ./searcher
+import ./walk
+
+data Hint { perch: Int, is_ringed: Bool }
+
+var asked: Hint? = none
+
+// A hint is about one insect, and lasts until that's found.
+live hint = if @asked is some(it)
+    and it.perch < walk.hideout.perches.size
+    and not walk.page.has_found(it.perch) {
+  @asked
+} else {
+  none
+}
+
+// The perch that the hint is about, while the searcher is still standing where it took them.
+pub live in_view = if @hint is some(it)
+    and walk.hideout.perches[it.perch].giveaway == searcher.stance {
+  some(it.perch)
+} else {
+  none
+}
+
+pub live is_ringed = @hint?.is_ringed else false
+
+task forget_last_thicket {
+  restart on walk.plan
+
+  @asked = none
+}
+
+pub fn is_about(perch: Int) -> Bool { @hint?.perch == some(perch) }
+
+pub fn ask() {
+  perch = @hint?.perch else (first_hidden() else return)
+  @asked = Hint { perch, is_ringed: @hint is not none }
+  searcher.go_to(walk.hideout.perches[perch].giveaway)
+}
+
+fn first_hidden() -> Int? {
+  for perch in 0..walk.hideout.perches.size {
+    if not walk.page.has_found(perch) { return perch }
+  }
+
+  none
+}

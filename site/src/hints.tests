@@ -1,0 +1,44 @@
+import test_tabs { css, wait }
+import ./helpers { click_at, drag, find_insect, open_walk, text_of, whereabouts }
+import ./hideout { Hideout }
+import ./journal { Journal }
+import ./plan { Plan }
+import ./vector { Vector }
+
+with test_tabs
+
+// This knows nothing about the thicket, so it shows that the page's own words and rings are true.
+test "hints alone lead to every insect that's said to remain" {
+  set_time_limit(120s)
+  tab = open_walk(Journal(Plan { seed: 2, number: 7 }))
+  for found in 0..6 {
+    expect text_of(tab, ".remaining") == "{6 - found} still hiding"
+    tab.click("Hint")
+    expect text_of(tab, ".advice").ends_with(" is in clear view from here.")
+    expect tab.count(css(".hint-ring")) == 0
+    tab.press("h")
+    wait(500ms)
+    ring = tab.bounding_box(css(".hint-ring"))
+    click_at(tab, Vector { x: ring.x + ring.width / 2.0, y: ring.y + ring.height / 2.0 })
+  }
+
+  tab.press("h")
+  expect text_of(tab, ".remaining") == "All found" and tab.count(css(".hint-ring")) == 0
+}
+
+test "a hint goes quiet when the searcher leaves, and is noted only beside its own insect" {
+  set_time_limit(120s)
+  plan = Plan { seed: 1 }
+  perches = Hideout.grow(plan).perches
+  tab = open_walk(Journal(plan))
+  tab.press("h")
+  expect whereabouts(tab) == "You are {perches[0].giveaway.description()}"
+  expect text_of(tab, ".advice") == "One walking leaf is in clear view from here."
+  tab.press("s")
+  drag(tab, 30.0, 0.0)
+  expect text_of(tab, ".advice") == "Point at any outline that comes loose."
+  find_insect(tab, perches[1])
+  find_insect(tab, perches[0])
+  tab.press("b")
+  expect tab.texts(css(".field-note")).map(note => note.contains("with a hint")) == [true, false]
+}
