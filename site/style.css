@@ -33,6 +33,7 @@ main button { pointer-events: auto }
   height: 100%;
   cursor: crosshair;
   touch-action: none;
+  outline-offset: -3px;
   animation: appear 0.9s;
   transition: opacity 0.35s;
 }
@@ -125,6 +126,17 @@ main > header { display: flex; align-items: center; gap: 8px; padding: 0 20px }
 .farewell h2 { font-size: 1.3rem }
 .farewell p { color: inherit; opacity: 0.85 }
 
+.aim {
+  position: absolute;
+  width: 34px;
+  height: 34px;
+  translate: -50% -50%;
+  border: 3px solid var(--cream);
+  border-radius: 50%;
+  box-shadow: 0 0 0 2px rgb(0 0 0 / 0.6), inset 0 0 0 2px rgb(0 0 0 / 0.6);
+  pointer-events: none;
+}
+
 .hint-ring {
   position: absolute;
   aspect-ratio: 1;
@@ -151,6 +163,12 @@ main > header { display: flex; align-items: center; gap: 8px; padding: 0 20px }
 .ripple.find { width: 260px; height: 260px; border: 4px solid var(--sap); animation-duration: 0.9s }
 
 @keyframes spread { from { scale: 0.2; opacity: 1 } }
+
+.help { width: min(36rem, 100vw - 24px); max-width: none }
+.help h2 { font-family: var(--font-heading); font-size: 1.6rem; font-style: italic; font-weight: 500 }
+.gestures { display: grid; grid-template-columns: auto 1fr; gap: 6px 20px }
+.gestures dt { font-weight: 600 }
+.gestures dd { margin: 0 }
 
 /* The sketchbook, and the card that shows a new sketch. */
 .sketchbook, .fresh-sketch { color: #33291a; background: #f5ecd5 }

@@ -4,6 +4,7 @@ import widgets/dialog { ConfirmDialog }
 import widgets/tooltips { Tooltips }
 import ./commands
 import ./controls { Controls, MoveButton }
+import ./help { Help }
 import ./hunt
 import ./input
 import ./overlays { Caption, Farewell, FreshSketch, HintRing, Ripple }
@@ -27,6 +28,7 @@ view Page() {
       <Place/><Tally/>
       <div class="pill">
         <MoveButton move={:open_sketchbook}><Icon name={icons.book_open}/></MoveButton>
+        <MoveButton move={:open_help}><Icon name={icons.circle_question_mark}/></MoveButton>
       </div>
     </header>
     <div id="clearing"><Caption/><Farewell/><FreshSketch/></div>
@@ -34,7 +36,11 @@ view Page() {
       <p class="advice" role="status">{hunt.advice}</p>
       <Controls/>
     </footer>
-    if commands.is_sketchbook_open { <Sketchbook on.close={commands.close_dialog()}/> }
+    match commands.open_dialog {
+      some(:sketchbook) => <Sketchbook on.close={commands.close_dialog()}/>
+      some(:help) => <Help on.close={commands.close_dialog()}/>
+      none => {}
+    }
     <ConfirmDialog/>
     <Tooltips/>
   </main>

@@ -2,10 +2,12 @@
 import widgets/shortcuts { Command }
 import ./hints
 import ./hunt
+import ./input
 import ./searcher
 import ./stance { start }
 
-pub type Move = step_left | step_right | go_to_start | zoom_in | zoom_out | hint | open_sketchbook
+pub type Move = step_left | step_right | go_to_start | zoom_in | zoom_out | hint | open_sketchbook | open_help
+pub type Dialog = sketchbook | help
 
 const zoom_factor = 1.6
 
@@ -17,12 +19,18 @@ pub const commands: List<Command<Move>> = [
   Command { id: :zoom_out, label: "Zoom out", keys: "x" },
   Command { id: :hint, label: "Hint", keys: "h" },
   Command { id: :open_sketchbook, label: "Sketchbook", keys: "b" },
+  Command { id: :open_help, label: "How to search", keys: "?" },
 ]
 
 var listener = shortcuts.Listener()
-pub var is_sketchbook_open = false
+pub var open_dialog: Dialog? = none
 
-pub fn close_dialog() { @is_sketchbook_open = false }
+fn open(dialog: Dialog) {
+  input.release_keys()
+  @open_dialog = dialog
+}
+
+pub fn close_dialog() { @open_dialog = none }
 
 pub fn press(event: KeyEvent) {
   if @listener.press(event, commands) is some(move) { run(move) }
@@ -33,12 +41,13 @@ pub fn run(move: Move) {
     :step_left => searcher.step(:left)
     :step_right => searcher.step(:right)
     :go_to_start => searcher.go_to(start)
-    :zoom_in => searcher.zoom(zoom_factor, searcher.screen.clearing_middle)
-    :zoom_out => searcher.zoom(1.0 / zoom_factor, searcher.screen.clearing_middle)
+    :zoom_in => searcher.zoom(zoom_factor, input.focal_pixel)
+    :zoom_out => searcher.zoom(1.0 / zoom_factor, input.focal_pixel)
     :hint => {
       hunt.hush()
       hints.ask()
     }
-    :open_sketchbook => @is_sketchbook_open = true
+    :open_sketchbook => open(:sketchbook)
+    :open_help => open(:help)
   }
 }

@@ -8,12 +8,21 @@ import ./walk
 // How far the head moves for each unit of the picture that's dragged over, and in each second that
 // an arrow key is held.
 const drag_gain = 1.5
-const key_speed = 520.0
+const lean_speed = 520.0
+
+// In pixels a second.
+const aim_speed = 380.0
 
 var pointers = gestures.Pointers.new()
 var held_arrows = Set<Text>()
+var is_shift_held = false
+
+// Where the keyboard is pointing, in pixels. It's put away when the pointer is used.
+pub var aim: Vector? = none
+pub live focal_pixel = @aim else searcher.screen.clearing_middle
 
 pub fn press(event: PointerEvent) {
+  @aim = none
   if event.button == 0 { @pointers.press(event) }
 }
 
@@ -55,22 +64,32 @@ fn direction_of(key: Str) -> Vector? {
 }
 
 pub fn hold_key(event: KeyEvent) {
+  @is_shift_held = event.shift
   direction = direction_of(event.key) else return
   if event.alt or event.ctrl or event.meta { return }
   event.prevent_default()
+
+  // Enter has to reach the thicket, and not the last button that was pressed.
+  if event.shift { Window.focus("thicket") }
 
   // A tap may be over before the next frame, so it counts for a little by itself.
   if not event.repeat { follow_arrow(direction, 0.04) }
   @held_arrows.add(event.key)
 }
 
-pub fn release_key(event: KeyEvent) { @held_arrows.swap_remove(event.key) }
+pub fn release_key(event: KeyEvent) {
+  // Letting go of Shift a moment early shouldn't turn an aim into a lean.
+  if event.key == "Shift" { release_keys() }
+  @held_arrows.swap_remove(event.key)
+}
+
+pub fn release_keys() { @held_arrows = Set<Text>() }
 
 // A key that's let go in another window is never reported.
-task release_keys {
+task release_keys_on_blur {
   loop {
     await Window.wait_for(["blur"])
-    @held_arrows = Set<Text>()
+    release_keys()
   }
 }
 
@@ -78,4 +97,24 @@ pub fn follow_held_keys(seconds: F64) {
   for key in @held_arrows { follow_arrow(direction_of(key) else continue, seconds) }
 }
 
-fn follow_arrow(direction: Vector, seconds: F64) { searcher.lean(direction * key_speed * seconds) }
+fn follow_arrow(direction: Vector, seconds: F64) {
+  if @is_shift_held {
+    move_aim(direction * aim_speed * seconds)
+  } else {
+    searcher.lean(direction * lean_speed * seconds)
+  }
+}
+
+// At the clearing's edge, the aim pushes a close view along.
+fn move_aim(by: Vector) {
+  middle = searcher.screen.clearing_middle
+  wanted = @focal_pixel + by
+  allowed = middle + (wanted - middle).within(searcher.screen.clearing_size / 2.0)
+  searcher.pan(allowed - wanted)
+  @aim = allowed
+}
+
+// The first press only shows where the aim is.
+pub fn point_with_keys() {
+  if @aim is some(pixel) { hunt.point_at(pixel) } else { @aim = @focal_pixel }
+}

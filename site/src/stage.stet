@@ -26,7 +26,10 @@ pub view Stage() {
     class="thicket"
     class.leaving={walk.walk_on.running}
     key={walk.plan}
-    role="img"
+    id="thicket"
+    tabindex="0"
+    role="application"
+    on.keydown={if event.key == "Enter" and not event.repeat { input.point_with_keys() }}
     aria-label="The thicket"
     on.pointerdown={input.press(event)}
     on.pointermove={input.move(event)}
@@ -36,6 +39,7 @@ pub view Stage() {
     on.mount={await animate(element)}
   ></canvas>
   <div class="sunlight"></div>
+  if input.aim is some(aim) { <div class="aim" style.left="{aim.x}px" style.top="{aim.y}px"></div> }
 }
 
 fn animate(canvas: HTMLCanvasElement) {
@@ -61,7 +65,7 @@ fn animate(canvas: HTMLCanvasElement) {
     seconds = min(now - last_frame, 250.0) / 1000.0
     last_frame = now
     sharpness.note_frame(seconds)
-    if not commands.is_sketchbook_open { advance(seconds) }
+    if commands.open_dialog is none { advance(seconds) }
   }
 }
 
