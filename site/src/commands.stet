@@ -6,7 +6,16 @@ import ./input
 import ./searcher
 import ./stance { start }
 
-pub type Move = step_left | step_right | go_to_start | zoom_in | zoom_out | hint | open_sketchbook | open_help
+pub type Move =
+  | step_left
+  | step_right
+  | go_to_start
+  | zoom_in
+  | zoom_out
+  | hint
+  | open_sketchbook
+  | open_help
+
 pub type Dialog = sketchbook | help
 
 const zoom_factor = 1.6

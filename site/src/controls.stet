@@ -30,7 +30,9 @@ pub view Controls() {
       </MoveButton>
     </div>
     <div class="pill">
-      <MoveButton move={:hint} is_spent={walk.remaining == 0}><Icon name={icons.lightbulb}/></MoveButton>
+      <MoveButton move={:hint} is_spent={walk.remaining == 0}>
+        <Icon name={icons.lightbulb}/>
+      </MoveButton>
     </div>
   </div>
 }

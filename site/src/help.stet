@@ -15,7 +15,8 @@ pub view Help(on.close) {
       <dt>"Lean"</dt><dd>"Drag, or hold the arrow keys"</dd>
       <dt>"Zoom"</dt><dd>"Scroll or pinch"</dd>
       <dt>"Look around up close"</dt><dd>"Drag with Shift, or with two fingers"</dd>
-      <dt>"Point at an insect"</dt><dd>"Click or tap, or aim with Shift and the arrows and press Enter"</dd>
+      <dt>"Point at an insect"</dt>
+      <dd>"Click or tap, or aim with Shift and the arrows and press Enter"</dd>
     </dl>
     <shortcuts.Sheet commands={commands.commands}/>
     <footer><button class="primary" on.click={on.close()}>"Back to the thicket"</button></footer>

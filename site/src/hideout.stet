@@ -53,7 +53,7 @@ pub fn Hideout.grow(plan: Plan) -> Hideout {
 fn grow_once(plan: Plan, edit rng: Rng) -> Hideout {
   thicket = growth.grow(plan.habitat(), plan.field.reach() + margin, edit rng)
   var hideout = Hideout { thicket, field: plan.field, perches: [] }
-  for species in arriving_species(plan, edit rng) {
+  for species in arriving_species(plan) {
     for _ in 0..most_scouted / perches_compared(plan.number) {
       if hideout.settle(hideout.scout(plan, species, edit rng)) { break }
     }
@@ -78,11 +78,10 @@ fn Hideout.settle(edit self, options: [Insect]) -> Bool {
   true
 }
 
-fn arriving_species(plan: Plan, edit rng: Rng) -> List<Species> {
+// The species that have been met take turns, beginning with the newest.
+fn arriving_species(plan: Plan) -> List<Species> {
   known = Int(plan.newest_species()) + 1
-  var arriving: List<Species> = [plan.newest_species()]
-  while arriving.size < arrivals(plan.number) { arriving.push(Species.all[rng.below(known)]) }
-  arriving.sorted_by(species => Int(species))
+  List.filled_by(arrivals(plan.number), i => Species.all[(plan.number - 1 - i).floor_mod(known)])
 }
 
 // The perches that one insect compares.
@@ -93,7 +92,13 @@ fn Hideout.scout(self, plan: Plan, species: Species, edit rng: Rng) -> List<Inse
   for _ in 0..wanted * 200 {
     twig = rng.choice(twigs) else break
     pose = pose_on(twig.pose, species, plan.insect_scale(), edit rng)
-    insect = Insect { species, pose, layer: @thicket.layer_at(pose.depth) }
+    insect = Insect {
+      species,
+      pose,
+      layer: @thicket.layer_at(pose.depth),
+      poise: plan.insect_poise(),
+    }
+
     if @is_worth_a_look(insect) { options.push(insect) }
     if options.size == wanted { break }
   }

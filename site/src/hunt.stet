@@ -33,7 +33,11 @@ pub live advice = match @remark {
 fn standing_advice() -> Text {
   if hints.in_view is some(perch) {
     name = species_on(perch).title.lower_ascii()
-    return if hints.is_ringed { "The {name} is inside the ring." } else { "One {name} is in clear view from here." }
+    return if hints.is_ringed {
+      "The {name} is inside the ring."
+    } else {
+      "One {name} is in clear view from here."
+    }
   }
 
   match (walk.remaining == 0, searcher.is_at_start) {
@@ -66,7 +70,12 @@ pub fn point_at(pixel: Vector) {
   @ripple = Ripple { number: (@ripple?.number else 0) + 1, pixel, is_find: outcome is :found(_) }
   match outcome {
     :found(perch) => {
-      find = Find { perch, seen_from: start.leaned_by(searcher.eye), was_hinted: hints.is_about(perch) }
+      find = Find {
+        perch,
+        seen_from: start.leaned_by(searcher.eye),
+        was_hinted: hints.is_about(perch),
+      }
+
       walk.record(find)
       show_off(find)
       say(:found(species_on(perch)))

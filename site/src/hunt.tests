@@ -32,7 +32,7 @@ test "a whole search counts down to none, and leads to the next thicket" {
   expect text_of(tab, ".place p") == "Thicket 2 · Bamboo brake in the mist"
   expect text_of(tab, ".remaining") == "4 still hiding"
     and whereabouts(tab) == "You are at the start"
-  expect tab.is_visible("Each of these compared 5 perches, and took the one that hid it best.")
+  expect tab.is_visible("Each had 5 perches to choose from, and chose to blend in.")
 }
 
 test "a lucky click from the start, a miss and a drag find nothing" {

@@ -11,8 +11,9 @@ import ./stance { Stance }
 import ./thicket { Seen, Thicket, is_covered }
 import ./vector { Vector }
 
-// `layer` is how many of the thicket's blades are behind it.
-pub data Insect { species: Species, pose: Pose, layer: Int }
+// `layer` is how many of the thicket's blades are behind it. The more `poise` it has, the longer
+// its outline holds as its skin slips.
+pub data Insect { species: Species, pose: Pose, layer: Int, poise: Int = 2 }
 
 pub fn Insect.middle(self, glance: Glance) -> Vector { @pose.frame(glance).origin }
 
@@ -74,7 +75,7 @@ pub fn Insect.is_clear(self, thicket: Thicket, glance: Glance) -> Bool {
 // the contrast is clear. This leaves out the breeze, which would make the outline flicker.
 pub fn Insect.looseness(self, thicket: Thicket, eye: Vector) -> F64 {
   share = min(@contrast(thicket, Glance { eye }) / clear_contrast, 1.0)
-  share * share
+  share.powi(@poise)
 }
 
 // Every half second of the breeze. They're out of order, so that a bad one turns up early.

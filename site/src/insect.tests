@@ -50,3 +50,14 @@ test "an insect on a plain wall blends perfectly, and is never exposed" (place: 
   expect insect_in(thicket).blend(thicket) == 1000
   expect not insect_in(thicket).is_exposed(thicket, place)
 }
+
+test "poise keeps a faint outline faint, but never dims a clear one" {
+  pale = Color.hex(0xe6e6e6)
+  faint = Thicket(:grove, [leaf(9000.0, 0.5, pale), leaf(260.0, 0.4, white)])
+  clear = Thicket(:grove, white_on_gray())
+  (plain, poised) = (insect_in(clear), Insect { ..insect_in(clear), poise: 14 })
+  expect plain.looseness(faint, far_right.eye()).is_near(0.57, 0.01)
+  expect poised.looseness(faint, far_right.eye()).is_near(0.02, 0.01)
+  expect poised.looseness(clear, far_right.eye()) == 1.0
+  expect plain.looseness(clear, Vector {}) == 0.0
+}

@@ -22,14 +22,16 @@ pub view Caption() {
       </p>
     } else {
       <p>
-        "Each of these compared {perches_compared(walk.plan.number)} perches, and took the one that hid it best."
+        "Each had {perches_compared(walk.plan.number)} perches to choose from, and chose to blend in."
       </p>
     }
   </section>
 }
 
 pub view FreshSketch() {
-  if hunt.fresh_find is some(find) and walk.page.has_found(find.perch) { <SketchCard find={find} key={find}/> }
+  if hunt.fresh_find is some(find) and walk.page.has_found(find.perch) {
+    <SketchCard find={find} key={find}/>
+  }
 }
 
 // The card goes in the corner that's further from its insect.
@@ -37,6 +39,7 @@ view SketchCard(find: Find) {
   var painter = Frozen.of(Painter(walk.hideout.value))
 
   insect = walk.hideout.perches[find.perch].insect
+
   <aside class="fresh-sketch light" class.on-left={insect.still_middle(find.seen_from).x > 0.0}>
     <Plates hideout={walk.hideout} painter={@painter} find={find}/>
     <h3>{insect.species.title}</h3>
@@ -56,10 +59,18 @@ pub view Farewell() {
 
 pub view HintRing() {
   perch = hints.in_view else return
+
   if not hints.is_ringed { return }
+
   insect = walk.hideout.perches[perch].insect
   middle = searcher.lens.pixel_of(insect.still_middle(start.leaned_by(searcher.eye)))
-  <div class="hint-ring" style.left="{middle.x}px" style.top="{middle.y}px" style.width="{insect.radius() * searcher.lens.scale * 3.0}px"></div>
+
+  <div
+    class="hint-ring"
+    style.left="{middle.x}px"
+    style.top="{middle.y}px"
+    style.width="{insect.radius() * searcher.lens.scale * 3.0}px"
+  ></div>
 }
 
 pub view Ripple() {

@@ -53,5 +53,6 @@ pub proof fn later_insects_compare_more(earlier: Number, later: Number) {
   claim if earlier < 7 { perches_compared(earlier) < perches_compared(later) }
 }
 
-// Insects get a little smaller over the first seven thickets.
+// Insects get a little smaller, and a lot more poised, over the first seven thickets.
+pub fn Plan.insect_poise(self) -> Int { 2 * min(@number, 7) }
 pub fn Plan.insect_scale(self) -> F64 { 0.98 - 0.03 * F64(min(@number, 7)) }

@@ -16,14 +16,27 @@ const side = 440.0
 pub view Plates(hideout: Frozen<Hideout>, painter: Frozen<Painter>, find: Find) {
   insect = hideout.perches[find.perch].insect
   exposed = hideout.best_view(find.perch, find.seen_from)
+
   <div class="plates">
     <figure class="hidden-plate">
-      <canvas width="440" height="440" role="img" aria-label="Nothing but leaves" on.mount={paint(element, hideout.value, painter.value, find.perch, start)}></canvas>
+      <canvas
+        width="440"
+        height="440"
+        role="img"
+        aria-label="Nothing but leaves"
+        on.mount={paint(element, hideout.value, painter.value, find.perch, start)}
+      ></canvas>
       <Tracing insect={insect}/>
       <figcaption>"hidden"</figcaption>
     </figure>
     <figure class="exposed-plate">
-      <canvas width="440" height="440" role="img" aria-label="The insect, with its outline loose" on.mount={paint(element, hideout.value, painter.value, find.perch, exposed)}></canvas>
+      <canvas
+        width="440"
+        height="440"
+        role="img"
+        aria-label="The insect, with its outline loose"
+        on.mount={paint(element, hideout.value, painter.value, find.perch, exposed)}
+      ></canvas>
       <figcaption>"exposed"</figcaption>
     </figure>
   </div>
@@ -34,7 +47,13 @@ fn lens_on(insect: Insect, glance: Glance) -> Lens {
   Lens.aimed(size, insect.middle(glance), size / 2.0, side / (2.3 * insect.radius()))
 }
 
-fn paint(canvas: HTMLCanvasElement, hideout: Hideout, painter: Painter, perch: Int, stance: Stance) {
+fn paint(
+  canvas: HTMLCanvasElement,
+  hideout: Hideout,
+  painter: Painter,
+  perch: Int,
+  stance: Stance,
+) {
   pen = canvas.get_context("2d") else return
   glance = Glance { eye: stance.eye() }
   insect = hideout.perches[perch].insect
@@ -46,6 +65,7 @@ fn paint(canvas: HTMLCanvasElement, hideout: Hideout, painter: Painter, perch: I
 // Shows where the insect is in its hidden picture, for anyone who doesn't believe it.
 view Tracing(insect: Insect) {
   frame = lens_on(insect, Glance {}).project(insect.pose.frame(Glance {}))
+
   <svg class="tracing" viewBox="0 0 {side} {side}" aria-hidden="true">
     <path d={paths.silhouette(insect.species.anatomy(), frame: frame)}/>
   </svg>

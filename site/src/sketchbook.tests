@@ -1,5 +1,4 @@
 import test_tabs { BrowserTab, css, wait }
-import ./color { Color }
 import ./helpers { color_on, find_insect, open_walk, text_of }
 import ./insect { Insect }
 import ./journal { Journal }

@@ -39,7 +39,9 @@ pub view Stage() {
     on.mount={await animate(element)}
   ></canvas>
   <div class="sunlight"></div>
-  if input.aim is some(aim) { <div class="aim" style.left="{aim.x}px" style.top="{aim.y}px"></div> }
+  if input.aim is some(aim) {
+    <div class="aim" style.left="{aim.x}px" style.top="{aim.y}px"></div>
+  }
 }
 
 fn animate(canvas: HTMLCanvasElement) {
