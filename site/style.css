@@ -91,7 +91,7 @@ main > header { display: flex; align-items: center; gap: 8px; padding: 0 20px }
 .silhouette.found.moth { fill: #8ff5d4 }
 .silhouette.found.mantis { fill: #ffac63 }
 
-.advice { padding: 3px 14px; border-radius: 99px; background: var(--shade); font-size: 0.9rem; text-align: center }
+.advice { margin: 0; padding: 3px 14px; border-radius: 99px; background: var(--shade); font-size: 0.9rem; text-align: center }
 
 #clearing { display: grid; padding: 0 12px }
 #clearing > * { grid-area: 1 / 1 }
@@ -122,7 +122,7 @@ main > header { display: flex; align-items: center; gap: 8px; padding: 0 20px }
 
 @keyframes rock { from { rotate: -6deg } to { rotate: 6deg } }
 
-.farewell { place-self: end center; display: flex; flex-wrap: wrap; justify-content: center; align-items: center; gap: 10px 24px; padding: 14px 22px }
+.farewell { place-self: end center; display: flex; flex-wrap: wrap; justify-content: center; align-items: center; gap: 10px 24px; margin-bottom: 4px; padding: 14px 22px }
 .farewell h2 { font-size: 1.3rem }
 .farewell p { color: inherit; opacity: 0.85 }
 
@@ -236,3 +236,38 @@ main > header { display: flex; align-items: center; gap: 8px; padding: 0 20px }
 .fresh-sketch h3 { margin-top: 8px; font-size: 1.1rem }
 
 @keyframes drop-in { from { opacity: 0; translate: 0 -24px; rotate: 3deg } }
+
+/* On a phone, the header has two rows and the controls are closer together. */
+@media (max-width: 720px) {
+  main { grid-template-rows: 104px minmax(0, 1fr) 100px }
+  main > header { display: grid; grid-template-columns: minmax(0, 1fr) auto; align-content: center; gap: 4px 8px; padding: 0 12px }
+  .place { margin: 0 }
+  .place h1 { font-size: 1.25rem }
+  .tally { order: 1; grid-column: span 2; justify-self: center; height: 36px }
+  .silhouette { width: 26px; height: 26px }
+  .pill { gap: 0; padding: 2px 4px }
+  .pill.tally { gap: 8px; padding: 0 14px 0 10px }
+  .pill button { min-width: 36px; width: 36px }
+  .path-map { width: clamp(64px, 100vw - 256px, 150px) }
+  .controls { gap: 6px }
+  .advice { font-size: 0.8rem; white-space: nowrap }
+  .caption { gap: 6px 12px; padding: 14px 16px }
+  .caption .silhouette { grid-row: auto; width: 56px; height: 56px }
+  .caption h2 { font-size: 1.35rem }
+  .caption p { grid-column: span 2 }
+  .farewell { text-align: center }
+  .sketchbook { padding: 14px 12px 10px; border-left-width: 8px }
+  .sketchbook h2 { font-size: 1.25rem }
+  .gestures { grid-template-columns: 7rem 1fr }
+}
+
+/* A phone on its side has little height to spare. */
+@media (max-height: 480px) and (min-width: 721px) {
+  main { grid-template-rows: 54px minmax(0, 1fr) 58px }
+  main > footer { display: flex; align-items: center; justify-content: space-between; padding: 0 20px }
+  .fresh-sketch { width: 240px }
+}
+
+@media (prefers-reduced-motion: reduce) {
+  .thicket, .caption, .caption .silhouette, .farewell, .fresh-sketch, .hint-ring { animation: none }
+}

@@ -50,8 +50,8 @@ pub view Farewell() {
   if walk.remaining > 0 { return }
   <section class="farewell">
     <hgroup>
-      <h2>"Nothing here but leaves now."</h2>
-      <p>"Further in, they choose their perches with care."</p>
+      <h2>"You've found them all."</h2>
+      <p>"There are more further in, on well-chosen perches."</p>
     </hgroup>
     <button class="primary" on.click={walk.walk_on()}>"Walk deeper"</button>
   </section>
