@@ -99,3 +99,14 @@ test "a new walk empties the sketchbook, but only after asking" {
   expect text_of(tab, ".book-bar p") == "Page 1 of 1 · 0 finds in all"
   expect text_of(tab, ".remaining") == "3 still hiding"
 }
+
+test "an insect that was only glimpsed is sketched from where it's clear" {
+  set_time_limit(120s)
+  hideout = Hideout.grow(first)
+  glimpse = Find { perch: 0, seen_from: Stance { across: 20 } }
+  tab = open_walk(Journal { current: Page { plan: first, finds: [glimpse] } })
+  tab.press("b")
+  wait(1s)
+  insect = hideout.perches[0].insect
+  expect percent_like_backdrop(tab, css(".exposed-plate canvas"), hideout, insect, start) <= 15
+}

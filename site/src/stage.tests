@@ -1,11 +1,12 @@
 import test_tabs { BrowserTab, open_tab, wait }
 import ./color { Color }
-import ./helpers { color_on, open_walk, pixel_of, thicket_canvas }
+import ./helpers { color_on, lean_to, open_walk, pixel_of, thicket_canvas }
 import ./hideout { Hideout }
 import ./insect { Insect }
-import ./journal { Journal }
+import ./journal { Find, Journal, Page }
 import ./plan { Plan }
 import ./pose { Glance }
+import ./stance { Stance, lookouts, start }
 
 with test_tabs
 
@@ -77,4 +78,48 @@ test "a first visit's thicket is still there after a reload" {
   tab.reload()
   wait(1s)
   expect tab.stored(:local, "journal") is not none and row_of_colors(tab) == before
+}
+
+// Every insect with every lookout from which it's on the screen.
+fn sightings(hideout: Hideout) -> List<(Insect, Stance)> {
+  hideout.perches
+    .flat_map(it => lookouts.map(stance => (it.insect, stance)))
+    .filter(((insect, stance)) => hideout.field.holds(insect.still_middle(stance), insect.radius()))
+}
+
+// A poised insect shows no outline for a long while, which leaves its bare skin to be looked at.
+test "from elsewhere, an insect still wears what was behind it at the start" {
+  set_time_limit(120s)
+  plan = Plan { seed: 1, number: 7 }
+  hideout = Hideout.grow(plan)
+  thicket = hideout.thicket
+  (insect, stance) = sightings(hideout)
+      .filter(((it, from)) => it.looseness(thicket, from.eye()) < 0.02)
+      .filter(((it, from)) => it.openness(thicket, Glance { eye: from.eye() }) > 0.9)
+      .max_by(((it, from)) => it.contrast(thicket, Glance { eye: from.eye() }))
+    else panic("no view")
+  tab = open_walk(Journal(plan))
+  lean_to(tab, stance)
+  glance = Glance { eye: stance.eye() }
+  colors = painted(tab, insect, glance)
+  like_skin = percent_alike(colors, insect.skin(thicket, 0.0))
+  expect like_skin >= 55
+    and like_skin >= percent_alike(colors, insect.backdrop(thicket, glance)) + 15
+}
+
+test "the leaves in front of an insect are painted over it" {
+  set_time_limit(120s)
+  hideout = Hideout.grow(first)
+  (insect, stance) = sightings(hideout)
+      .min_by(((it, from)) => it.openness(hideout.thicket, Glance { eye: from.eye() }))
+    else panic("no view")
+  finds = List.filled_by(3, perch => Find { perch, seen_from: start })
+  tab = open_walk(Journal { current: Page { plan: first, finds } })
+  lean_to(tab, stance)
+  glance = Glance { eye: stance.eye() }
+  colors = painted(tab, insect, glance)
+  showing =
+    F64(colors.count(color => color.contrast(Color.hex(0xd7f25c)) < 0.12)) / F64(colors.size)
+  expect insect.openness(hideout.thicket, glance) < 0.5
+  expect showing <= insect.openness(hideout.thicket, glance) + 0.1
 }
