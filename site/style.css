@@ -171,12 +171,16 @@ main > header { display: flex; align-items: center; gap: 8px; padding: 0 20px }
 .gestures dd { margin: 0 }
 
 /* The sketchbook, and the card that shows a new sketch. */
-.sketchbook, .fresh-sketch { color: #33291a; background: #f5ecd5 }
+.sketchbook, .fresh-sketch {
+  color: #33291a;
+  background: radial-gradient(#e2d5b2 1px, transparent 1.4px) 0 0 / 22px 22px, #f5ecd5;
+}
 
 .sketchbook {
   width: min(1180px, 100vw - 24px);
   max-width: none;
-  max-height: calc(100dvh - 32px);
+  height: min(760px, 100dvh - 32px);
+  max-height: none;
   padding: 22px 32px 16px;
   border-left: 14px solid #6b4a2b;
   border-radius: 6px 16px 16px 6px;
@@ -194,10 +198,14 @@ main > header { display: flex; align-items: center; gap: 8px; padding: 0 20px }
 .sketches {
   display: grid;
   grid-template-columns: repeat(auto-fill, minmax(min(290px, 100%), 1fr));
+  align-content: start;
   gap: 22px 36px;
   padding: 12px 6px;
   overflow-y: auto;
 }
+
+/* Four sketches or fewer are drawn larger, in two columns. */
+.sketches:not(:has(> :nth-child(5))) { grid-template-columns: repeat(auto-fill, min(380px, 100%)); justify-content: space-evenly; row-gap: 14px }
 
 .sketch { display: grid; align-content: start; gap: 2px }
 .sketch > * { margin: 0 }

@@ -23,6 +23,7 @@ pub var ripple: Ripple? = none
 pub var fresh_find: Find? = none
 
 pub live advice = match @remark {
+  _ if walk.walk_on.running => "Pushing on through the leaves…"
   some(:found(species)) => "{species.title}! It's in your sketchbook."
   some(:found_before(species)) => "You've already found that {species.title.lower_ascii()}."
   some(:only_leaves) => "Only leaves."

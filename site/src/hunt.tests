@@ -28,6 +28,7 @@ test "a whole search counts down to none, and leads to the next thicket" {
 
   expect text_of(tab, ".remaining") == "All found"
   tab.double_click("Walk deeper")
+  expect text_of(tab, ".advice") == "Pushing on through the leaves…"
   wait(2s)
   expect text_of(tab, ".place p") == "Thicket 2 · Bamboo brake in the mist"
   expect text_of(tab, ".remaining") == "4 still hiding"
@@ -117,4 +118,14 @@ test "a damaged journal gives a fresh thicket" {
   tab.reload()
   wait(1s)
   expect text_of(tab, ".place p") == "Thicket 1 · Guava grove at sunrise"
+}
+
+test "a glide back to the start ends exactly there" {
+  tab = open_walk(Journal(first), is_still: false)
+  tab.click("Step right")
+  wait(1s)
+  tab.click("Step left")
+  wait(2s)
+  click_at(tab, Vector { x: 640.0, y: 400.0 })
+  expect text_of(tab, ".advice") == "From here they can't be seen at all. Lean first."
 }

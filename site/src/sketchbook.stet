@@ -1,5 +1,6 @@
 // The sketchbook, which has a page for each thicket and a sketch for each find.
 import icons { Icon }
+import worker
 import widgets/dialog
 import ./hideout { Hideout }
 import ./journal { Find, Page }
@@ -46,7 +47,7 @@ pub view Sketchbook(on.close) {
         <Icon name={icons.x}/>
       </button>
     </div>
-    <div class="sketches" class.traced={@is_tracing}><Sketches page={@page} key={@page.plan}/></div>
+    <div class="sketches" class.traced={@is_tracing}><Spread page={@page} key={@page.plan}/></div>
     <div class="book-bar">
       <label>
         <input type="checkbox" role="switch" checked={edit @is_tracing}/>"Trace the hidden outlines"
@@ -67,19 +68,33 @@ fn start_over() {
   if is_sure { walk.start_over() }
 }
 
-// An earlier thicket is grown again from its plan, so that no pictures have to be saved.
-view Sketches(page: Page) {
-  var hideout = if page.plan == walk.plan {
-    walk.hideout
-  } else {
-    Frozen.of(Hideout.grow(page.plan))
+// An earlier thicket is grown again from its plan, so that no pictures have to be saved. That can
+// take a second, so a worker does it, and pages can still be turned meanwhile.
+view Spread(page: Page) {
+  var hideout: Frozen<Hideout>? = if page.plan == walk.plan { walk.hideout } else { none }
+
+  task regrow {
+    if @hideout is not none { return }
+    plan = page.plan
+    grown = await worker.run(() => Hideout.grow(plan))
+
+    // If no worker could be started, the page does the work itself.
+    @hideout = Frozen.of(grown else Hideout.grow(plan))
   }
 
-  var painter = Frozen.of(Painter(@hideout.value))
+  if @hideout is some(grown) {
+    <Sketches page={page} hideout={grown}/>
+  } else {
+    <p class="sketch blank" role="status">"Leafing back…"</p>
+  }
+}
 
-  for perch, it in @hideout.perches key perch {
+view Sketches(page: Page, hideout: Frozen<Hideout>) {
+  var painter = Frozen.of(Painter(hideout.value))
+
+  for perch, it in hideout.perches key perch {
     if page.find_of(perch) is some(find) {
-      <Sketch hideout={@hideout} painter={@painter} find={find}/>
+      <Sketch hideout={hideout} painter={@painter} find={find}/>
     } else {
       <article class="sketch blank">
         <Silhouette species={it.insect.species}/>

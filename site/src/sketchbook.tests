@@ -75,6 +75,12 @@ test "earlier pages keep their finds" {
   expect text_of(tab, ".book-bar p") == "Page 2 of 2 · 3 finds in all"
   expect tab.count(css(".sketch.blank")) == 4 and tab.is_disabled("Later page")
   tab.click("Earlier page")
+  expect tab.is_visible("Leafing back…")
+  tab.click("Later page")
+  wait(1s)
+  expect tab.count(css(".sketch.blank")) == 4
+  tab.click("Earlier page")
+  wait(1s)
   expect text_of(tab, ".book-bar h2") == "Guava grove at sunrise"
     and tab.is_disabled("Earlier page")
   expect tab.texts(css(".field-note")) == [
