@@ -10,7 +10,7 @@ import ./plan { Field, Plan, arrivals, perches_compared }
 import ./pose { Glance, Pose, Sway }
 import ./species { Species }
 import ./stance { Stance, start }
-import ./thicket { Thicket }
+import ./thicket { Thicket, is_covered }
 import ./vector { Vector }
 
 pub type Hideout {
@@ -60,6 +60,38 @@ fn grow_once(plan: Plan, edit rng: Rng) -> Hideout {
   }
 
   hideout
+}
+
+// Of two insects at the very same depth, the later one is in front, and is painted so.
+pub fn Hideout.is_in_front(self, one: Int, other: Int) -> Bool {
+  (depth, other_depth) = (@perches[one].insect.pose.depth, @perches[other].insect.pose.depth)
+  if one > other { not (other_depth < depth) } else { depth < other_depth }
+}
+
+// Whether neither a leaf nor another insect is in front of an insect at this point.
+pub fn Hideout.is_open(self, perch: Int, point: Vector, glance: Glance) -> Bool {
+  require 0 <= perch < @perches.size
+  spec hider = @perches[perch].insect
+  claim result
+    == (not is_covered(hider.surroundings(@thicket, glance), hider.layer, point)
+      and every other, it in @perches {
+        not (@is_in_front(other, perch) and it.insect.has(point, glance))
+      })
+
+  for other, it in @perches {
+    if @is_in_front(other, perch) and it.insect.has(point, glance) { return false }
+  }
+
+  insect = @perches[perch].insect
+  not is_covered(insect.surroundings(@thicket, glance), insect.layer, point)
+}
+
+// The same measure as Insect.is_clear, but counting what other insects cover too.
+pub fn Hideout.is_clear(self, perch: Int, glance: Glance) -> Bool {
+  insect = @perches[perch].insect
+  spots = insect.spots(glance)
+  open = spots.count(spot => @is_open(perch, spot, glance))
+  insect.is_clear(@thicket, glance) and F64(open) / F64(spots.size) >= clear_openness
 }
 
 // The stance to sketch an insect from. It's where it was found, unless that was only a glimpse.

@@ -42,3 +42,18 @@ test "a hint goes quiet when the searcher leaves, and is noted only beside its o
   tab.press("b")
   expect tab.texts(css(".field-note")).map(note => note.contains("with a hint")) == [true, false]
 }
+
+test "a second click on a found insect doesn't reach the one behind it" {
+  set_time_limit(120s)
+  tab = open_walk(Journal(Plan { seed: 3639700191, number: 500 }), width: 1024, height: 600)
+  tab.press("h")
+  tab.press("h")
+  wait(500ms)
+  ring = tab.bounding_box(css(".hint-ring"))
+  middle = Vector { x: ring.x + ring.width / 2.0, y: ring.y + ring.height / 2.0 }
+  click_at(tab, middle)
+  expect text_of(tab, ".advice") == "Hooded mantis! It's in your sketchbook."
+  click_at(tab, middle)
+  expect text_of(tab, ".advice") == "You've already found that hooded mantis."
+  expect text_of(tab, ".remaining") == "5 still hiding"
+}

@@ -29,6 +29,11 @@ pub fn Insect.surroundings(self, thicket: Thicket, glance: Glance) -> List<Seen>
   thicket.seen_near(@middle(glance), Vector { x: @radius(), y: @radius() }, glance)
 }
 
+// Whether its body is over a point, whatever else may be in front.
+pub fn Insect.has(self, point: Vector, glance: Glance) -> Bool {
+  @species.anatomy().has(@pose.frame(glance).locate(point))
+}
+
 // Where each of its spots appears.
 pub fn Insect.spots(self, glance: Glance) -> List<Vector> {
   frame = @pose.frame(glance)
@@ -57,7 +62,7 @@ pub fn Insect.contrast(self, thicket: Thicket, glance: Glance) -> F64 {
   mismatch(@skin(thicket, glance.time), @backdrop(thicket, glance))
 }
 
-// The share of it that has nothing in front.
+// The share of it that has no leaf or stem in front.
 pub fn Insect.openness(self, thicket: Thicket, glance: Glance) -> F64 {
   seen = @surroundings(thicket, glance)
   spots = @spots(glance)

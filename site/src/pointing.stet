@@ -3,7 +3,7 @@ import ./hideout { Hideout }
 import ./insect { Insect }
 import ./journal { Page }
 import ./pose { Glance }
-import ./thicket { Thicket, is_covered }
+import ./thicket { is_covered }
 import ./vector { Vector }
 
 // A fingertip covers everything within `reach` of its point.
@@ -14,19 +14,45 @@ pub type Outcome = found(perch: Int) | found_before(perch: Int) | leaves
 // Below this contrast an insect can't be told from the thicket, so hitting it would be pure luck.
 const faintest_contrast = 0.015
 
-// Whether a touch lands on a part of the insect that has nothing in front of it.
-fn Touch.lands_on(self, insect: Insect, thicket: Thicket) -> Bool {
-  seen = insect.surroundings(thicket, @glance)
-  var touched = insect.spots(@glance).filter(spot => (spot - @point).length() <= @reach)
-  if insect.species.anatomy().has(insect.pose.frame(@glance).locate(@point)) {
-    touched.push(@point)
-  }
-
-  touched.any(point => not is_covered(seen, insect.layer, point))
+// Whether this insect is what shows at the very middle of the fingertip.
+fn Touch.is_right_on(self, hideout: Hideout, perch: Int) -> Bool {
+  hideout.perches[perch].insect.has(@point, @glance) and hideout.is_open(perch, @point, @glance)
 }
 
-fn Touch.catches(self, insect: Insect, thicket: Thicket) -> Bool {
-  @lands_on(insect, thicket) and insect.contrast(thicket, @glance) >= faintest_contrast
+fn Touch.reaches(self, spot: Vector) -> Bool { (spot - @point).length() <= @reach }
+
+// Whether any of the fingertip is on a part of the insect that has nothing in front of it.
+fn Touch.lands_on(self, hideout: Hideout, perch: Int) -> Bool {
+  spots = hideout.perches[perch].insect.spots(@glance)
+  @is_right_on(hideout, perch)
+    or spots.any(spot => @reaches(spot) and hideout.is_open(perch, spot, @glance))
+}
+
+fn Touch.target(self, hideout: Hideout) -> Int? {
+  claim if result is some(perch) { 0 <= perch < hideout.perches.size }
+
+  // Only one insect can show at a point.
+  claim every perch in 0..hideout.perches.size {
+    @is_right_on(hideout, perch) == (result == some(perch))
+  }
+
+  for perch in 0..hideout.perches.size {
+    if @is_right_on(hideout, perch) { return perch }
+  }
+
+  none
+}
+
+// Whether this point of an insect has no leaf over it, and no insect that's nearer.
+spec fn is_bare(insect: Insect, point: Vector, hideout: Hideout, glance: Glance) -> Bool {
+  not is_covered(insect.surroundings(hideout.thicket, glance), insect.layer, point)
+    and every it in hideout.perches {
+      not (it.insect.pose.depth < insect.pose.depth and it.insect.has(point, glance))
+    }
+}
+
+fn Touch.can_make_out(self, hideout: Hideout, perch: Int) -> Bool {
+  hideout.perches[perch].insect.contrast(hideout.thicket, @glance) >= faintest_contrast
 }
 
 pub fn outcome_of(touch: Touch, hideout: Hideout, page: Page) -> Outcome {
@@ -34,24 +60,65 @@ pub fn outcome_of(touch: Touch, hideout: Hideout, page: Page) -> Outcome {
   claim if result is :found(perch) {
     0 <= perch < hideout.perches.size
       and not page.has_found(perch)
-      and touch.lands_on(hideout.perches[perch].insect, hideout.thicket)
+      and touch.lands_on(hideout, perch)
+  }
+
+  // It's never found through a leaf, or through an insect that's nearer.
+  claim if result is :found(perch) {
+    insect = hideout.perches[perch].insect
+    (insect.has(touch.point, touch.glance) and is_bare(insect, touch.point, hideout, touch.glance))
+      or any spot in insect.spots(touch.glance) {
+        touch.reaches(spot) and is_bare(insect, spot, hideout, touch.glance)
+      }
   }
 
   // Pointing at a hidden insect that's clearly exposed is never a miss.
-  claim every perch, it in hideout.perches {
+  claim every perch in 0..hideout.perches.size {
     if not page.has_found(perch)
-        and it.insect.is_clear(hideout.thicket, touch.glance)
-        and touch.lands_on(it.insect, hideout.thicket) {
+        and hideout.is_clear(perch, touch.glance)
+        and touch.lands_on(hideout, perch) {
       result is :found(_)
     }
   }
 
-  for perch, it in hideout.perches {
-    if not page.has_found(perch) and touch.catches(it.insect, hideout.thicket) {
-      return :found(perch)
+  // A touch that's right on a hidden insect finds that one, and not its neighbor.
+  claim every perch, it in hideout.perches {
+    if not page.has_found(perch)
+        and it.insect.contrast(hideout.thicket, touch.glance) >= 0.015
+        and touch.is_right_on(hideout, perch) {
+      result == :found(perch)
     }
   }
 
-  perch = hideout.perches.find_where(it => touch.lands_on(it.insect, hideout.thicket))
-  if perch is some(known) and page.has_found(known) { :found_before(known) } else { :leaves }
+  // A touch that's right on a found insect finds no other, unless that one is clearly exposed.
+  claim every perch in 0..hideout.perches.size {
+    if page.has_found(perch) and touch.is_right_on(hideout, perch) {
+      result == :found_before(perch)
+        or (result is :found(other) and hideout.is_clear(other, touch.glance))
+    }
+  }
+
+  // Saying "already found" never gives away an insect that's still hidden.
+  claim if result is :found_before(perch) {
+    0 <= perch < hideout.perches.size and page.has_found(perch) and touch.lands_on(hideout, perch)
+  }
+
+  target = touch.target(hideout)
+  if target is some(perch) and not page.has_found(perch) and touch.can_make_out(hideout, perch) {
+    return :found(perch)
+  }
+
+  is_on_a_find = target is some(perch) and page.has_found(perch)
+  for perch in 0..hideout.perches.size {
+    if page.has_found(perch) or not touch.lands_on(hideout, perch) { continue }
+    if is_on_a_find and not hideout.is_clear(perch, touch.glance) { continue }
+    if touch.can_make_out(hideout, perch) { return :found(perch) }
+  }
+
+  if target is some(perch) and is_on_a_find { return :found_before(perch) }
+  for perch in 0..hideout.perches.size {
+    if page.has_found(perch) and touch.lands_on(hideout, perch) { return :found_before(perch) }
+  }
+
+  :leaves
 }

@@ -40,3 +40,94 @@ test "an insect can't be found through the leaves that cover it" {
 
   expect tried > 5
 }
+
+// A plain model, which looks at every blade and insect and takes the nearest by its depth.
+fn insect_showing_at(point: Vector, hideout: Hideout, glance: Glance) -> Int? {
+  var nearest: Int? = none, depth = 1.0
+  for perch, it in hideout.perches {
+    pose = it.insect.pose
+    if pose.depth < depth and it.insect.species.anatomy().has(pose.frame(glance).locate(point)) {
+      nearest = perch
+      depth = pose.depth
+    }
+  }
+
+  if nearest is none { return none }
+  is_behind_a_leaf = hideout.thicket.blades.any(it => {
+    it.pose.depth <= depth and it.outline.half_at(it.pose.frame(glance).locate(point)) is not none
+  })
+
+  if is_behind_a_leaf { none } else { nearest }
+}
+
+// From this stance no leaf hides either insect, but the near one covers most of the far one.
+const overlapping = Plan { seed: 209, number: 2 }
+const in_line = Stance { across: 900, rise: 200 }
+const near = 3
+const far = 1
+
+fn page_with(perches: [Int]) -> Page {
+  Page { plan: overlapping, finds: perches.map(perch => Find { perch, seen_from: start }) }
+}
+
+test "a pinpoint finds just the insect that shows there" {
+  set_time_limit(120s)
+  hideout = Hideout.grow(overlapping)
+  touch = touch_middle(hideout.perches[far].insect, in_line)
+  var on_both = 0, on_far_one = 0
+  for column in -12..=12 {
+    for row in -12..=12 {
+      point = touch.point + Vector { x: F64(column), y: F64(row) } * 9.0
+      pinpoint = Touch { ..touch, point, reach: 0.0 }
+      showing = insect_showing_at(point, hideout, touch.glance)
+      for found in [page_with([]), page_with([near]), page_with([far])] {
+        expect outcome_of(pinpoint, hideout, found) == match showing {
+          some(perch) if found.has_found(perch) => :found_before(perch)
+          some(perch) => :found(perch)
+          none => :leaves
+        }
+      }
+
+      if showing == some(near) and hideout.perches[far].insect.has(point, touch.glance) {
+        on_both += 1
+      }
+
+      if showing == some(far) { on_far_one += 1 }
+    }
+  }
+
+  expect on_both > 10 and on_far_one > 10
+}
+
+test "a broad fingertip takes the insect at its middle, though it reaches another" {
+  set_time_limit(120s)
+  hideout = Hideout.grow(overlapping)
+  glance = Glance { eye: in_line.eye() }
+  for perch in [near, far] {
+    point = hideout.perches[perch].insect.spots(glance)
+        .first_where(spot => { insect_showing_at(spot, hideout, glance) == some(perch) })
+      else panic("it's out of sight")
+    touch = Touch { glance, point, reach: 60.0 }
+    expect touch.lands_on(hideout, near) and touch.lands_on(hideout, far)
+    expect outcome_of(touch, hideout, page_with([])) == :found(perch)
+
+    // Only the one in front is clear enough to be found by a touch on the other's body.
+    expect outcome_of(touch, hideout, page_with([perch]))
+      == if perch == near { :found_before(near) } else { :found(near) }
+  }
+}
+
+test "a near miss counts if it's within the fingertip's reach" {
+  hideout = Hideout.grow(first)
+  perch = hideout.perches[0]
+  touch = touch_middle(perch.insect, perch.giveaway)
+  point = touch.point + Vector { x: perch.insect.radius() + 5.0 }
+  gap = perch.insect.spots(touch.glance)
+      .filter(spot => insect_showing_at(spot, hideout, touch.glance) == some(0))
+      .map(spot => (spot - point).length())
+      .min()
+    else panic("it's out of sight")
+  page = Page { plan: first }
+  expect outcome_of(Touch { ..touch, point, reach: gap + 0.1 }, hideout, page) == :found(0)
+  expect outcome_of(Touch { ..touch, point, reach: gap - 0.1 }, hideout, page) == :leaves
+}

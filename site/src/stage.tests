@@ -123,3 +123,22 @@ test "the leaves in front of an insect are painted over it" {
   expect insect.openness(hideout.thicket, glance) < 0.5
   expect showing <= insect.openness(hideout.thicket, glance) + 0.1
 }
+
+test "the nearer of two insects is painted over the other, as pointing takes it to be" {
+  set_time_limit(120s)
+  plan = Plan { seed: 3639700191, number: 500 }
+  hideout = Hideout.grow(plan)
+  (mantis, moth) = (hideout.perches[0].insect, hideout.perches[1].insect)
+  in_line = Stance { across: 600, rise: -300 }
+  finds = List.filled_by(2, perch => Find { perch, seen_from: start })
+  tab = open_walk(Journal { current: Page { plan, finds } })
+  lean_to(tab, in_line)
+  glance = Glance { eye: in_line.eye() }
+  shared =
+    moth.spots(glance).filter(spot => hideout.is_open(0, spot, glance) and mantis.has(spot, glance))
+  colors = shared.map(spot => color_on(tab, thicket_canvas, pixel_of(tab, spot)))
+  expect shared.size > 10 and shared.all(spot => not hideout.is_open(1, spot, glance))
+
+  // A found mantis is orange, and a found moth is green.
+  expect colors.all(color => color.red > color.green)
+}
