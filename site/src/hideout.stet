@@ -94,13 +94,21 @@ pub fn Hideout.is_clear(self, perch: Int, glance: Glance) -> Bool {
   insect.is_clear(@thicket, glance) and F64(open) / F64(spots.size) >= clear_openness
 }
 
-// The stance to sketch an insect from. It's where it was found, unless that was only a glimpse.
+// The stance to sketch an insect from. It's where it was found, unless that was only a glimpse,
+// past leaves or past another insect.
 pub fn Hideout.best_view(self, perch: Int, seen_from: Stance) -> Stance {
   require 0 <= perch < @perches.size
   claim @perches[perch].insect.is_exposed(@thicket, result)
 
+  // No other insect is near enough to be in the way, or the sketch is clear in spite of it.
+  claim @is_clear(perch, Glance { eye: result.eye() }) or every other, it in @perches {
+    other == perch or not blocks(it.insect, @perches[perch].insect, result)
+  }
+
   it = @perches[perch]
-  if it.insect.is_exposed(@thicket, seen_from) { seen_from } else { it.giveaway }
+  is_good =
+    it.insect.is_exposed(@thicket, seen_from) and @is_clear(perch, Glance { eye: seen_from.eye() })
+  if is_good { seen_from } else { it.giveaway }
 }
 
 // Returns whether any of the options was fair.

@@ -49,3 +49,12 @@ test "later insects blend in better" {
   expect mean_blend(6) >= mean_blend(1) + 25
   expect mean_blend(7) >= mean_blend(2) + 15
 }
+
+test "an insect is sketched from where it was found, unless another was in the way" {
+  hideout = Hideout.grow(Plan { seed: 209, number: 2 })
+  (near, far, in_line) = (3, 1, Stance { across: 900, rise: 200 })
+  expect hideout.perches[far].insect.is_exposed(hideout.thicket, in_line)
+  expect hideout.best_view(far, in_line) == hideout.perches[far].giveaway
+  expect hideout.best_view(near, in_line) == in_line
+  expect hideout.best_view(near, start) == hideout.perches[near].giveaway
+}
