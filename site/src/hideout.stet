@@ -5,7 +5,7 @@ import random { Rng }
 import ./growth
 import ./insect { Insect, clear_openness }
 import ./outline { Outline }
-import ./perch { Perch, blocks, is_in_view }
+import ./perch { Perch, blocks, is_best, is_in_view }
 import ./plan { Field, Plan, arrivals, perches_compared }
 import ./pose { Glance, Pose, Sway }
 import ./species { Species }
@@ -28,6 +28,14 @@ pub type Hideout {
       i == j or not blocks(other.insect, hider.insect, hider.giveaway)
     }
   }
+  // Each took the best fair perch of its options, given the insects that had come before it.
+  claim every i, it in @perches { is_best(it, @thicket, @field, @perches[..i]) }
+  // From the start each is in plain sight, so only its color hides it.
+  claim every it in @perches { is_in_plain_sight(it.insect, @thicket, @field) }
+
+spec fn is_in_plain_sight(insect: Insect, thicket: Thicket, field: Field) -> Bool {
+  is_in_view(insect, field, start) and insect.openness(thicket, Glance {}) >= 0.9
+}
 
 // The foliage goes on past the field, to fill a window of another shape.
 const margin = Vector { x: 420.0, y: 280.0 }
@@ -39,6 +47,8 @@ const most_scouted = 300
 const most_regrowths = 5
 
 pub fn Hideout.grow(plan: Plan) -> Hideout {
+  claim result.field == plan.field
+
   var rng = random.stream(plan.seed, plan.number)
   var fullest = grow_once(plan, edit rng)
   for _ in 0..most_regrowths {
@@ -111,8 +121,23 @@ pub fn Hideout.best_view(self, perch: Int, seen_from: Stance) -> Stance {
   if is_good { seen_from } else { it.giveaway }
 }
 
+// The fewest and the most perches that an insect here chose from.
+pub fn Hideout.choice_range(self) -> (Size, Size)? {
+  claim (result is none) == @perches.is_empty()
+  claim if result is some((fewest, most)) {
+    (every it in @perches { fewest <= it.options.size <= most })
+      and (any it in @perches { it.options.size == fewest })
+      and (any it in @perches { it.options.size == most })
+  }
+
+  sizes = @perches.map(it => it.options.size)
+  (try sizes.min(), try sizes.max())
+}
+
 // Returns whether any of the options was fair.
 fn Hideout.settle(edit self, options: [Insect]) -> Bool {
+  proved require every it in options { is_in_plain_sight(it, @thicket, @field) }
+
   chosen = perch.choose(options, @thicket, @field, @perches) else return false
   @perches.push(chosen)
   true
@@ -124,8 +149,10 @@ fn arriving_species(plan: Plan) -> List<Species> {
   List.filled_by(arrivals(plan.number), i => Species.all[(plan.number - 1 - i).floor_mod(known)])
 }
 
-// The perches that one insect compares.
+// The perches that one insect compares. Where few are free, it gives up before it has them all.
 fn Hideout.scout(self, plan: Plan, species: Species, edit rng: Rng) -> List<Insect> {
+  claim every it in result { is_in_plain_sight(it, @thicket, @field) }
+
   twigs = @thicket.blades.filter(it => it.outline == :stem and -0.16 < it.pose.depth < 0.2)
   wanted = perches_compared(plan.number)
   var options = List<Insect>()

@@ -58,3 +58,24 @@ test "an insect is sketched from where it was found, unless another was in the w
   expect hideout.best_view(near, in_line) == in_line
   expect hideout.best_view(near, start) == hideout.perches[near].giveaway
 }
+
+// The proof takes each insect's options as given, and this looks at what they are.
+test "where there's room, an insect compares all the perches that its thicket asks for" {
+  set_time_limit(120s)
+  for number in 1..=8 {
+    hideout = Hideout.grow(Plan { seed: 40, number })
+    wanted = [2, 5, 10, 18, 28, 40, 56, 56][number - 1]
+    expect hideout.perches[0].options.size == wanted
+    for it in hideout.perches {
+      places = it.options.map(option => option.pose.rest.origin.x.to_fixed(6))
+      expect Set.of(places).size == it.options.size and it.options.size <= wanted
+      expect it.options.all(option => option.species == it.insect.species)
+    }
+  }
+}
+
+test "where there's little room, the last insects compare fewer" {
+  set_time_limit(120s)
+  hideout = Hideout.grow(Plan { seed: 0, number: 5 })
+  expect hideout.perches.map(it => it.options.size) == [28, 28, 28, 28, 23, 9]
+}

@@ -129,3 +129,14 @@ test "a glide back to the start ends exactly there" {
   click_at(tab, Vector { x: 640.0, y: 400.0 })
   expect text_of(tab, ".advice") == "From here they can't be seen at all. Lean first."
 }
+
+// This thicket asks six insects to compare 28 perches. One finds only 21, and another finds none
+// that's fair.
+test "the caption and the count tell of the insects that really came" {
+  set_time_limit(120s)
+  tab = open_walk(Journal(Plan { seed: 309, number: 5, field: :tall }))
+  expect tab.is_visible("You are looking straight at 5 insects.")
+  expect tab.is_visible("Each had 21 to 28 perches to choose from, and chose to blend in.")
+  expect text_of(tab, ".remaining") == "5 still hiding"
+    and tab.count(css(".tally .silhouette")) == 5
+}

@@ -4,7 +4,6 @@ import ./hunt
 import ./journal { Find }
 import ./painter { Painter }
 import ./plates { Plates }
-import ./plan { perches_compared }
 import ./searcher
 import ./stance { start }
 import ./tally { Silhouette }
@@ -20,10 +19,10 @@ pub view Caption() {
       <p>
         "Each wears exactly the colors that lie behind it, but only from this spot. Drag to lean, and watch for an outline to come loose."
       </p>
-    } else {
-      <p>
-        "Each had {perches_compared(walk.plan.number)} perches to choose from, and chose to blend in."
-      </p>
+    } else if walk.hideout.choice_range() is some((fewest, most)) {
+      choice =
+        (if fewest < most { "{fewest} to " } else { "" }) + most.with_noun("perch", "perches")
+      <p>"Each had {choice} to choose from, and chose to blend in."</p>
     }
   </section>
 }

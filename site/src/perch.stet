@@ -6,8 +6,9 @@ import ./pose { Glance }
 import ./stance { Stance, lookouts, start }
 import ./thicket { Thicket }
 
-// `giveaway` is a stance from which the insect is clearly exposed.
-pub data Perch { insect: Insect, blend: Int, giveaway: Stance }
+// `giveaway` is a stance from which the insect is clearly exposed, and `options` are the perches
+// that it chose this one from.
+pub data Perch { insect: Insect, blend: Int, giveaway: Stance, options: List<Insect> }
 
 // The breeze never carries an insect further than this.
 pub const most_swing = 12.0
@@ -62,28 +63,44 @@ fn find_giveaway(insect: Insect, thicket: Thicket, field: Field, settled: [Perch
     .max_by(stance => insect.contrast(thicket, Glance { eye: stance.eye() }))
 }
 
+// Whether a perch is one of its options, and no fair one would have hidden the insect better.
+pub spec fn is_best(perch: Perch, thicket: Thicket, field: Field, settled: [Perch]) -> Bool {
+  (any option in perch.options { identical(option, perch.insect) })
+    and perch.blend == perch.insect.blend(thicket)
+    and every option in perch.options {
+      if is_fair(option, thicket, field, settled) { option.blend(thicket) <= perch.blend }
+    }
+}
+
 pub fn choose(options: [Insect], thicket: Thicket, field: Field, settled: [Perch]) -> Perch? {
   claim (result is none) == not options.any(it => is_fair(it, thicket, field, settled))
   claim if result is some(best) {
-    (any option in options { identical(option, best.insect) })
-      and best.blend == best.insect.blend(thicket)
-      and gives_away(best.giveaway, best.insect, thicket, field, settled)
+    gives_away(best.giveaway, best.insect, thicket, field, settled)
       and settled.all(perch => leaves_room(best.insect, perch))
   }
 
-  // No fair perch that it passed over would have hidden it better.
   claim if result is some(best) {
-    every option in options {
-      if is_fair(option, thicket, field, settled) { option.blend(thicket) <= best.blend }
-    }
+    identical(best.options[..], options) and is_best(best, thicket, field, settled)
   }
 
   var best: Perch? = none
-  for insect in options {
+  for done, insect in options {
+    invariant if best is some(so_far) {
+      identical(so_far.options[..], options)
+        and so_far.blend == so_far.insect.blend(thicket)
+        and any i in 0..done { identical(options[i], so_far.insect) }
+    }
+
+    invariant every i in 0..done {
+      if is_fair(options[i], thicket, field, settled) {
+        best is some(so_far) and options[i].blend(thicket) <= so_far.blend
+      }
+    }
+
     blend = insect.blend(thicket)
     if best is some(rival) and rival.blend >= blend { continue }
     giveaway = find_giveaway(insect, thicket, field, settled) else continue
-    best = Perch { insect, blend, giveaway }
+    best = Perch { insect, blend, giveaway, options }
   }
 
   best

@@ -36,7 +36,8 @@ pub table arrivals(number: Int) -> Size {
   else   => 6
 }
 
-// How many perches each of them compares. This is what makes later insects harder to find.
+// How many perches each of them sets out to compare. This is what makes later insects harder to
+// find.
 pub table perches_compared(number: Int) -> Size {
   1    => 2
   2    => 5
