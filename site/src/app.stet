@@ -2,6 +2,7 @@
 import icons { Icon }
 import widgets/dialog { ConfirmDialog }
 import widgets/tooltips { Tooltips }
+import ./cast { Cast, FullCast }
 import ./commands
 import ./controls { Controls, MoveButton }
 import ./help { Help }
@@ -11,6 +12,8 @@ import ./overlays { Caption, Farewell, FreshSketch, HintRing, Ripple }
 import ./sketchbook { Sketchbook }
 import ./stage { Stage }
 import ./tally { Place, Tally }
+
+with Cast = FullCast {}
 
 view Page() {
   <main

@@ -1,5 +1,6 @@
 // Paints a hideout: the thicket from back to front, with each insect at its own depth.
 import browser
+import ./cast { Cast }
 import ./color { Color }
 import ./foliage { Palette, fill, hold }
 import ./hideout { Hideout }
@@ -41,7 +42,7 @@ pub fn Painter.paint(self, pen: CanvasRenderingContext2D, hideout: Hideout, shot
   blades =
     hideout.thicket.seen_near(lens.point_at(lens.size / 2.0), lens.size / 2.0 / lens.scale, glance)
   order = List
-    .filled_by(hideout.perches.size, i => i)
+    .filled_by(if Cast.has_insects() { hideout.perches.size } else { 0 }, i => i)
     .sorted_by(i => -hideout.perches[i].insect.pose.depth)
   var next = 0
   for perch in order {
@@ -51,7 +52,10 @@ pub fn Painter.paint(self, pen: CanvasRenderingContext2D, hideout: Hideout, shot
       next += 1
     }
 
+    // From the start, a hidden insect's skin is the very picture that's already there. Painting it
+    // again would only smooth the leaves' edges a little differently, and give it away.
     showing = shot.showings[perch]
+    if glance.eye == (Vector {}) and showing.blush == 0.0 { continue }
     @paint_rim(pen, insect, shot, showing)
     @paint_skin(pen, hideout, insect, shot)
     @paint_features(pen, insect, shot, showing)
