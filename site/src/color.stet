@@ -19,6 +19,8 @@ pub fn Color.mixed(self, other: Color, share: F64) -> Color {
 // How unlike two colors look, from 0 for the same to 1 for black and white. The eye notices green
 // most, and blue least.
 pub fn Color.contrast(self, other: Color) -> F64 {
+  claim if identical(self, other) { not (result > 0.0) }
+
   (red, green, blue) = (@red - other.red, @green - other.green, @blue - other.blue)
   (0.3 * red * red + 0.55 * green * green + 0.15 * blue * blue).sqrt() / 255.0
 }

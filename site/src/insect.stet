@@ -52,13 +52,23 @@ pub fn Insect.skin(self, thicket: Thicket, time: F64) -> List<Color> {
 
 // The mean contrast between two lists of colors, spot for spot.
 fn mismatch(skin: [Color], backdrop: [Color]) -> F64 {
+  claim if identical(skin, backdrop) { not (result > 0.0) }
+
   var total = 0.0
-  for i, color in skin { total += color.contrast(backdrop[i]) }
+  for i, color in skin {
+    invariant if identical(skin, backdrop) { not (total > 0.0) }
+
+    total += color.contrast(backdrop[i])
+  }
+
   total / F64(skin.size)
 }
 
 // How far its skin is from what's behind it.
 pub fn Insect.contrast(self, thicket: Thicket, glance: Glance) -> F64 {
+  // From the start there's no difference at all, at any moment of the breeze.
+  claim if identical(glance.eye, Vector {}) { not (result > 0.0) }
+
   mismatch(@skin(thicket, glance.time), @backdrop(thicket, glance))
 }
 
@@ -73,6 +83,8 @@ pub const clear_openness = 0.9
 pub const clear_contrast = 0.13
 
 pub fn Insect.is_clear(self, thicket: Thicket, glance: Glance) -> Bool {
+  claim result == (@openness(thicket, glance) >= 0.9 and @contrast(thicket, glance) >= 0.13)
+
   @openness(thicket, glance) >= clear_openness and @contrast(thicket, glance) >= clear_contrast
 }
 

@@ -98,6 +98,9 @@ pub fn outcome_of(touch: Touch, hideout: Hideout, page: Page) -> Outcome {
     }
   }
 
+  // Nothing is ever found from the start, even by luck.
+  claim if identical(touch.glance.eye, Vector {}) { result is not :found(_) }
+
   // Saying "already found" never gives away an insect that's still hidden.
   claim if result is :found_before(perch) {
     0 <= perch < hideout.perches.size and page.has_found(perch) and touch.lands_on(hideout, perch)
