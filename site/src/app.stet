@@ -9,11 +9,27 @@ import ./help { Help }
 import ./hunt
 import ./input
 import ./overlays { Caption, Farewell, FreshSketch, HintRing, Ripple }
+import ./pointing
 import ./sketchbook { Sketchbook }
 import ./stage { Stage }
 import ./tally { Place, Tally }
+import ./walk
 
 with Cast = FullCast {}
+
+// Whatever handlers are added later, only pointing at an insect takes one off the count.
+claim before walk.record(find) { pointing.outcome_of returned :found(find.perch) }
+
+// A search is abandoned only after the searcher has agreed to it.
+claim before walk.start_over() { dialog.confirm returned true }
+
+// Nothing else changes the saved journal.
+claim never uses Storage.set except [
+  walk.record,
+  walk.walk_on,
+  walk.start_over,
+  walk.save_first_thicket,
+]
 
 view Page() {
   <main

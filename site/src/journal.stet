@@ -63,6 +63,13 @@ pub fn Journal.walk_on(edit self, from: Plan, insects: Size, field: Field) {
     @earlier == old @earlier + [old @current] and @current.finds.is_empty()
   }
 
+  // It's the same walk, one thicket further on, so its insects are never an earlier thicket's.
+  claim if is_over {
+    @current.plan.seed == from.seed
+      and @current.plan.field == field
+      and @current.plan.number == min(from.number + 1, Int.max_value())
+  }
+
   if @current.plan != from or @current.remaining(insects) > 0 { return }
   @earlier.push(@current)
   @current = Page { plan: Plan { ..from, number: from.number.saturating_add(1), field } }
