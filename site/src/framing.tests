@@ -27,3 +27,16 @@ test "a close view reaches the field's corner, and zooming out shows it all agai
   expect close.lens(laptop, :wide).pixel_of(corner) == Vector { x: 760.0, y: 465.0 }
   expect close.zoomed(0.001, corner, :wide) == Framing {}
 }
+
+test "the whole field fits any clearing of 80 pixels or more" (
+  width: u16,
+  height: u16,
+  field: Field,
+) {
+  size = Vector { x: F64(width) + 80.0, y: F64(height) + 80.0 }
+  screen = Screen { size: size * 2.0, clearing_middle: size * 0.75, clearing_size: size }
+  for far_corner in [field.reach(), -field.reach()] {
+    offset = Framing {}.lens(screen, field).pixel_of(far_corner) - screen.clearing_middle
+    expect offset.x.abs() <= size.x / 2.0 + 0.001 and offset.y.abs() <= size.y / 2.0 + 0.001
+  }
+}

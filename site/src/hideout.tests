@@ -16,7 +16,7 @@ test "a plan always grows the same perches, and another seed grows others" {
   expect perches != Hideout.grow(Plan { seed: 6 }).perches
 }
 
-// The proof covers five moments of the breeze, and this tries the moments between them.
+// The proof covers 24 moments of the breeze, and this tries the moments between them.
 test "an insect keeps to its perch, unseen from the start and plain from its giveaway" {
   set_time_limit(120s)
   for number in 1..=7 {
@@ -32,6 +32,40 @@ test "an insect keeps to its perch, unseen from the start and plain from its giv
         expect it.insect.contrast(hideout.thicket, glance) >= 0.11
       }
     }
+  }
+}
+
+// Of 43,000 insects that were surveyed, this one's contrast fell furthest between those moments.
+test "an insect whose contrast dips in a gust keeps its whole outline" {
+  hideout = Hideout.grow(Plan { seed: 250, number: 4, field: :tall })
+  Perch { insect, giveaway, .. } = hideout.perches[3]
+  contrasts = List.filled_by(120, tick => {
+    insect.contrast(hideout.thicket, Glance { eye: giveaway.eye(), time: F64(tick) / 10.0 })
+  })
+
+  expect (contrasts.min() else 0.0).is_near(0.104, 0.001)
+  expect insect.looseness(hideout.thicket, giveaway.eye()) == 1.0
+}
+
+// The proof keeps insects apart by circles round their perches, and this looks at their bodies.
+test "from its giveaway, an insect is inside the field with no other over it" (
+  seed: u32,
+  field: Field,
+  tenths: u8,
+) {
+  set_time_limit(120s)
+  hideout = Hideout.grow(Plan { seed, field })
+  for perch, it in hideout.perches {
+    glance = Glance { eye: it.giveaway.eye(), time: F64(tenths) / 10.0 }
+    expect (it.insect.middle(glance) - it.insect.still_middle(it.giveaway)).length() <= 12.0
+    expect it.insect.looseness(hideout.thicket, glance.eye) == 1.0
+    nearer = hideout.perches.filter(other => other.insect.pose.depth < it.insect.pose.depth)
+    for spot in it.insect.spots(glance) {
+      expect spot.x.abs() <= field.half_width and spot.y.abs() <= field.half_height
+      expect not nearer.any(other => other.insect.has(spot, glance))
+    }
+
+    expect hideout.is_clear(perch, Glance { eye: glance.eye, time: F64(tenths / 5) / 2.0 })
   }
 }
 

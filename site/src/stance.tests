@@ -24,3 +24,10 @@ test "a stance is put into words by its nearest stone" {
   expect Stance { across: 900, rise: 300 }.description() == "three steps right, on tiptoe"
   expect Stance { rise: 300 }.description() == "on the middle stone, on tiptoe"
 }
+
+test "a lean by the gap between two eyes goes from the one stance to the other" (
+  from: Stance,
+  to: Stance,
+) {
+  expect from.leaned_by(to.eye() - from.eye()) == to
+}
