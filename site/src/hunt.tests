@@ -1,3 +1,4 @@
+import json
 import test_tabs { css, open_tab, wait }
 import ./color { Color }
 import ./helpers {
@@ -5,7 +6,7 @@ import ./helpers {
   whereabouts,
 }
 import ./hideout { Hideout }
-import ./journal { Journal }
+import ./journal { Find, Journal, Page }
 import ./plan { Plan }
 import ./pose { Glance }
 
@@ -134,9 +135,45 @@ test "a glide back to the start ends exactly there" {
 // that's fair.
 test "the caption and the count tell of the insects that really came" {
   set_time_limit(120s)
-  tab = open_walk(Journal(Plan { seed: 309, number: 5, field: :tall }))
+  plan = Plan { seed: 309, number: 5, field: :tall }
+  tab = open_walk(Journal(plan))
   expect tab.is_visible("You are looking straight at 5 insects.")
   expect tab.is_visible("Each had 21 to 28 perches to choose from, and chose to blend in.")
   expect text_of(tab, ".remaining") == "5 still hiding"
     and tab.count(css(".tally .silhouette")) == 5
+
+  // Another tab finds those five, and the walk doesn't wait for a sixth.
+  finds = List.filled_by(5, perch => Find { perch, seen_from: start })
+  tab.store(:local, "journal", json.encode(Journal { current: Page { plan, finds } }))
+  tab.click("Walk deeper")
+  wait(1s)
+  expect text_of(tab, ".place p") == "Thicket 6 · Guava grove at sunrise"
+}
+
+test "a tab that slept through another's walk doesn't count its find in the new thicket" {
+  set_time_limit(120s)
+  tab = open_walk(Journal(first))
+  moved_on = Journal {
+    earlier: [Page { plan: first }],
+    current: Page { plan: Plan { seed: 1, number: 2 } },
+  }
+
+  tab.store(:local, "journal", json.encode(moved_on), is_heard: false)
+  find_insect(tab, Hideout.grow(first).perches[0])
+  wait(1s)
+  expect text_of(tab, ".place p") == "Thicket 2 · Bamboo brake in the mist"
+  expect text_of(tab, ".remaining") == "4 still hiding"
+}
+
+test "turning the window on its side doesn't move an insect" {
+  set_time_limit(120s)
+  perch = Hideout.grow(first).perches[0]
+  tab = open_walk(Journal(first))
+  tab.resize(600, 900)
+  tab.reload()
+  wait(1s)
+  tab.press("h")
+  wait(500ms)
+  click_at(tab, pixel_of(tab, perch.insect.still_middle(perch.giveaway)))
+  expect text_of(tab, ".remaining") == "2 still hiding"
 }

@@ -28,6 +28,30 @@ fn percent_alike(one: [Color], other: [Color]) -> Int {
   List.filled_by(one.size, i => one[i].contrast(other[i])).count(it => it < 0.01) * 100 / one.size
 }
 
+// The rules' color has to be exact at each uncovered spot that's well inside a patch of one color,
+// unless that's a vein. Returns how many such spots there were.
+fn expect_plain_spots(tab: BrowserTab, hideout: Hideout, perch: Int, glance: Glance) -> Int {
+  insect = hideout.perches[perch].insect
+  skin = insect.skin(hideout.thicket, 0.0)
+  veins =
+    insect.surroundings(hideout.thicket, Glance {}).map(it => hideout.thicket.blades[it.layer].vein)
+  var plain = 0
+  for i, spot in insect.spots(glance) {
+    pixel = pixel_of(tab, spot)
+    color = color_on(tab, thicket_canvas, pixel)
+    is_plain = [(-1.0, -1.0), (-1.0, 1.0), (1.0, -1.0), (1.0, 1.0)].all(((x, y)) => {
+      color_on(tab, thicket_canvas, pixel + Vector { x, y }) == color
+    })
+
+    if is_plain and hideout.is_open(perch, spot, glance) {
+      expect color.contrast(skin[i]) < 0.006 or veins.any(vein => color.contrast(vein) < 0.002)
+      plain += 1
+    }
+  }
+
+  plain
+}
+
 test "from the start, each insect is painted as the thicket behind it" {
   set_time_limit(120s)
   hideout = Hideout.grow(first)
@@ -37,6 +61,10 @@ test "from the start, each insect is painted as the thicket behind it" {
       painted(tab, it.insect, Glance {}),
       without_insects(hideout, it.insect, Glance {}),
     ) >= 55
+  }
+
+  for perch in 0..3 {
+    expect expect_plain_spots(tab, hideout, perch, Glance {}) >= 10
   }
 }
 
@@ -105,6 +133,8 @@ test "from elsewhere, an insect still wears what was behind it at the start" {
   like_skin = percent_alike(colors, insect.skin(thicket, 0.0))
   expect like_skin >= 55
     and like_skin >= percent_alike(colors, insect.backdrop(thicket, glance)) + 15
+  perch = hideout.perches.find_where(it => it.insect == insect) else panic("no perch")
+  expect expect_plain_spots(tab, hideout, perch, glance) >= 10
 }
 
 test "the leaves in front of an insect are painted over it" {
