@@ -74,6 +74,12 @@ fn grow_once(plan: Plan, edit rng: Rng) -> Hideout {
 
 // Of two insects at the very same depth, the later one is in front, and is painted so.
 pub fn Hideout.is_in_front(self, one: Int, other: Int) -> Bool {
+  require 0 <= one < @perches.size, 0 <= other < @perches.size
+  claim if @perches[one].insect.pose.depth < @perches[other].insect.pose.depth { result }
+  claim if one == other or @perches[other].insect.pose.depth < @perches[one].insect.pose.depth {
+    not result
+  }
+
   (depth, other_depth) = (@perches[one].insect.pose.depth, @perches[other].insect.pose.depth)
   if one > other { not (other_depth < depth) } else { depth < other_depth }
 }
@@ -98,6 +104,12 @@ pub fn Hideout.is_open(self, perch: Int, point: Vector, glance: Glance) -> Bool 
 
 // The same measure as Insect.is_clear, but counting what other insects cover too.
 pub fn Hideout.is_clear(self, perch: Int, glance: Glance) -> Bool {
+  require 0 <= perch < @perches.size
+  spec body = @perches[perch].insect.spots(glance)
+  claim result
+    == (@perches[perch].insect.is_clear(@thicket, glance)
+      and F64(body.count(spot => @is_open(perch, spot, glance))) / F64(body.size) >= 0.9)
+
   insect = @perches[perch].insect
   spots = insect.spots(glance)
   open = spots.count(spot => @is_open(perch, spot, glance))
