@@ -52,6 +52,9 @@ spec fn is_bare(insect: Insect, point: Vector, hideout: Hideout, glance: Glance)
 }
 
 fn Touch.can_make_out(self, hideout: Hideout, perch: Int) -> Bool {
+  require 0 <= perch < hideout.perches.size
+  claim if hideout.is_clear(perch, @glance) { result }
+
   hideout.perches[perch].insect.contrast(hideout.thicket, @glance) >= faintest_contrast
 }
 
@@ -113,6 +116,12 @@ pub fn outcome_of(touch: Touch, hideout: Hideout, page: Page) -> Outcome {
 
   is_on_a_find = target is some(perch) and page.has_found(perch)
   for perch in 0..hideout.perches.size {
+    invariant every passed in 0..perch {
+      page.has_found(passed)
+        or not touch.lands_on(hideout, passed)
+        or not hideout.is_clear(passed, touch.glance)
+    }
+
     if page.has_found(perch) or not touch.lands_on(hideout, perch) { continue }
     if is_on_a_find and not hideout.is_clear(perch, touch.glance) { continue }
     if touch.can_make_out(hideout, perch) { return :found(perch) }
