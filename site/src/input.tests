@@ -2,8 +2,9 @@ import test_tabs { BrowserTab, wait }
 import ./color { Color }
 import ./helpers { color_on, drag, open_walk, pixel_of, text_of, thicket_canvas, whereabouts }
 import ./hideout { Hideout }
-import ./journal { Journal }
+import ./journal { Find, Journal, Page }
 import ./plan { Plan }
+import ./stance { Stance }
 
 with test_tabs
 
@@ -99,4 +100,28 @@ test "opening the help lets go of a held arrow, and keys in it don't move the se
   tab.click("Back to the thicket")
   wait(2s)
   expect whereabouts(tab) == "You are leaning right"
+}
+
+fn finished_search() -> Journal {
+  finds = List.filled_by(3, perch => Find { perch, seen_from: Stance { across: 300 } })
+  Journal { current: Page { plan: first.current.plan, finds } }
+}
+
+fn swipe_left(tab: BrowserTab) {
+  tab.finger_down(thicket_canvas, 600.0, 400.0, finger: 2)
+  tab.finger_move(thicket_canvas, 430.0, 400.0, finger: 2)
+  tab.finger_up(finger: 2)
+}
+
+test "a finger that's down as the next thicket comes, and lifts over the controls, is forgotten" {
+  set_time_limit(120s)
+  tab = open_walk(finished_search())
+  tab.click("Walk deeper")
+  tab.finger_down(thicket_canvas, 600.0, 400.0)
+  wait(1s)
+  tab.finger_move(thicket_canvas, 600.0, 765.0)
+  tab.finger_up()
+  tab.press("s")
+  swipe_left(tab)
+  expect whereabouts(tab) == "You are one step left"
 }
