@@ -1,3 +1,4 @@
+import json
 import test_tabs { BrowserTab, wait }
 import ./color { Color }
 import ./helpers { color_on, drag, open_walk, pixel_of, text_of, thicket_canvas, whereabouts }
@@ -124,4 +125,35 @@ test "a finger that's down as the next thicket comes, and lifts over the control
   tab.press("s")
   swipe_left(tab)
   expect whereabouts(tab) == "You are one step left"
+}
+
+type Interruption = another_thicket | sketchbook | turned_window | hidden_tab
+
+test "whatever interrupts a touch, the next drag leans and the next tap points" {
+  set_time_limit(120s)
+  interruption: Interruption = each(:another_thicket, :sketchbook, :turned_window, :hidden_tab)
+  tab = open_walk(first)
+  tab.finger_down(thicket_canvas, 600.0, 400.0)
+  tab.finger_move(thicket_canvas, 600.0, 765.0)
+  match interruption {
+    :another_thicket => tab.store(:local, "journal", json.encode(Journal(Plan { seed: 2 })))
+    :sketchbook => tab.press("b")
+    :turned_window => tab.resize(800, 1280)
+    :hidden_tab => {
+      tab.hide()
+      tab.show()
+    }
+  }
+
+  wait(500ms)
+  tab.finger_up()
+  if interruption == :sketchbook { tab.press("escape") }
+  tab.resize(1280, 800)
+  tab.press("s")
+  wait(500ms)
+  swipe_left(tab)
+  expect whereabouts(tab) == "You are one step left"
+  tab.finger_down(thicket_canvas, 3.0, 790.0, finger: 2)
+  tab.finger_up(finger: 2)
+  expect text_of(tab, ".advice") == "Only leaves."
 }
