@@ -21,6 +21,14 @@ var is_shift_held = false
 pub var aim: Vector? = none
 pub live focal_pixel = @aim else searcher.screen.clearing_middle
 
+// Each thicket has a canvas of its own, which may never hear the lift of a finger that went down on
+// the last one.
+task forget_last_thicket {
+  restart on walk.plan
+
+  @pointers = gestures.Pointers.new()
+}
+
 pub fn press(event: PointerEvent) {
   @aim = none
   if event.button == 0 { @pointers.press(event) }
