@@ -165,6 +165,17 @@ test "a tab that slept through another's walk doesn't count its find in the new 
   expect text_of(tab, ".remaining") == "4 still hiding"
 }
 
+test "a tab that slept through the start of a new walk catches up at its next find" {
+  set_time_limit(120s)
+  plan = Plan { seed: 1, number: 2 }
+  tab = open_walk(Journal(plan))
+  tab.store(:local, "journal", json.encode(Journal(Plan { seed: 9 })), is_heard: false)
+  find_insect(tab, Hideout.grow(plan).perches[3])
+  wait(1s)
+  expect text_of(tab, ".place p") == "Thicket 1 · Guava grove at sunrise"
+  expect text_of(tab, ".remaining") == "3 still hiding"
+}
+
 test "turning the window on its side doesn't move an insect" {
   set_time_limit(120s)
   perch = Hideout.grow(first).perches[0]
