@@ -8,6 +8,8 @@ import ./stance { start }
 import ./vector { Vector }
 import ./walk
 
+must only panic explicitly
+
 // How near a click or a fingertip has to be, in pixels.
 const pointer_reach = 14.0
 
