@@ -15,10 +15,10 @@ live hint = if @asked is some(it)
   none
 }
 
-// The perch that the hint is about, while the searcher is still standing where it took them.
+// The insect that the hint is about, while the searcher is still standing where it took them.
 pub live in_view = if @hint is some(it)
     and walk.hideout.perches[it.perch].giveaway == searcher.stance {
-  some(it.perch)
+  some(walk.hideout.perches[it.perch].insect)
 } else {
   none
 }

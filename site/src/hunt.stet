@@ -34,8 +34,8 @@ pub live advice = match @remark {
 }
 
 fn standing_advice() -> Text {
-  if hints.in_view is some(perch) {
-    name = species_on(perch).title.lower_ascii()
+  if hints.in_view is some(insect) {
+    name = insect.species.title.lower_ascii()
     return if hints.is_ringed {
       "The {name} is inside the ring."
     } else {
@@ -69,8 +69,10 @@ pub fn point_at(pixel: Vector) {
     reach: pointer_reach / searcher.lens.scale,
   }
 
-  outcome = outcome_of(touch, walk.hideout.value, walk.page)
-  @ripple = Ripple { number: (@ripple?.number else 0) + 1, pixel, is_find: outcome is :found(_) }
+  // Recording a find may bring in another tab's thicket, so keep hold of this one.
+  hideout = walk.hideout
+  outcome = outcome_of(touch, hideout.value, walk.page)
+  @ripple = Ripple { number: (@ripple?.number else 0) +% 1, pixel, is_find: outcome is :found(_) }
   match outcome {
     :found(perch) => {
       find = Find {
@@ -81,15 +83,13 @@ pub fn point_at(pixel: Vector) {
 
       walk.record(find)
       show_off(find)
-      say(:found(species_on(perch)))
+      say(:found(hideout.perches[perch].insect.species))
     }
-    :found_before(perch) => say(:found_before(species_on(perch)))
+    :found_before(perch) => say(:found_before(hideout.perches[perch].insect.species))
     :leaves =>
       say(if searcher.eye == Vector {} and walk.remaining > 0 { :too_soon } else { :only_leaves })
   }
 }
-
-fn species_on(perch: Int) -> Species { walk.hideout.perches[perch].insect.species }
 
 action show_off(find: Find) {
   restart if running

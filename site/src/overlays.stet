@@ -57,11 +57,10 @@ pub view Farewell() {
 }
 
 pub view HintRing() {
-  perch = hints.in_view else return
+  insect = hints.in_view else return
 
   if not hints.is_ringed { return }
 
-  insect = walk.hideout.perches[perch].insect
   middle = searcher.lens.pixel_of(insect.still_middle(start.leaned_by(searcher.eye)))
 
   <div
