@@ -131,3 +131,15 @@ test "a near miss counts if it's within the fingertip's reach" {
   expect outcome_of(Touch { ..touch, point, reach: gap + 0.1 }, hideout, page) == :found(0)
   expect outcome_of(Touch { ..touch, point, reach: gap - 0.1 }, hideout, page) == :leaves
 }
+
+// After this small lean the outline shows, though a gust all but lines the skin up again.
+test "an outline that has come loose can be pointed at in any gust" {
+  plan = Plan { seed: 5198, field: :tall }
+  hideout = Hideout.grow(plan)
+  insect = hideout.perches[1].insect
+  glance = Glance { eye: Stance { across: 13, rise: 3 }.eye(), time: 2.63 }
+  expect insect.looseness(hideout.thicket, glance.eye) > 0.15
+  expect insect.contrast(hideout.thicket, glance) < 0.015
+  touch = Touch { glance, point: insect.middle(glance), reach: 16.0 }
+  expect outcome_of(touch, hideout, Page { plan }) == :found(1)
+}
