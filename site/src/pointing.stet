@@ -93,6 +93,15 @@ pub fn outcome_of(touch: Touch, hideout: Hideout, page: Page) -> Outcome {
     }
   }
 
+  // An outline that the page has drawn is never "only leaves", and a touch right on it finds it.
+  claim every perch, it in hideout.perches {
+    if not page.has_found(perch)
+        and it.insect.looseness(hideout.thicket, touch.glance.eye) >= 0.02
+        and touch.lands_on(hideout, perch) {
+      result is not :leaves and (if touch.is_right_on(hideout, perch) { result == :found(perch) })
+    }
+  }
+
   // A touch that's right on a found insect finds no other, unless that one is clearly exposed.
   claim every perch in 0..hideout.perches.size {
     if page.has_found(perch) and touch.is_right_on(hideout, perch) {
