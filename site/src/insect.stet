@@ -91,8 +91,10 @@ pub fn Insect.is_clear(self, thicket: Thicket, glance: Glance) -> Bool {
 // How far its outline has come loose, from 0 while its skin still passes for the thicket, to 1 once
 // the contrast is clear. This leaves out the breeze, which would make the outline flicker.
 pub fn Insect.looseness(self, thicket: Thicket, eye: Vector) -> F64 {
-  share = min(@contrast(thicket, Glance { eye }) / clear_contrast, 1.0)
-  share.powi(@poise)
+  claim if identical(eye, Vector {}) { result == 0.0 }
+
+  contrast = @contrast(thicket, Glance { eye })
+  if contrast > 0.0 { min(contrast / clear_contrast, 1.0).powi(@poise) } else { 0.0 }
 }
 
 // Every half second of the breeze. They're out of order, so that a bad one turns up early.

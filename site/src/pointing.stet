@@ -11,8 +11,9 @@ pub data Touch { glance: Glance, point: Vector, reach: F64 }
 
 pub type Outcome = found(perch: Int) | found_before(perch: Int) | leaves
 
-// Below this contrast an insect can't be told from the thicket, so hitting it would be pure luck.
+// Below both of these an insect can't be told from the thicket, so hitting it would be pure luck.
 const faintest_contrast = 0.015
+const faintest_outline = 0.02
 
 // Whether this insect is what shows at the very middle of the fingertip.
 fn Touch.is_right_on(self, hideout: Hideout, perch: Int) -> Bool {
@@ -55,7 +56,9 @@ fn Touch.can_make_out(self, hideout: Hideout, perch: Int) -> Bool {
   require 0 <= perch < hideout.perches.size
   claim if hideout.is_clear(perch, @glance) { result }
 
-  hideout.perches[perch].insect.contrast(hideout.thicket, @glance) >= faintest_contrast
+  insect = hideout.perches[perch].insect
+  insect.contrast(hideout.thicket, @glance) >= faintest_contrast
+    or insect.looseness(hideout.thicket, @glance.eye) >= faintest_outline
 }
 
 pub fn outcome_of(touch: Touch, hideout: Hideout, page: Page) -> Outcome {
@@ -129,6 +132,12 @@ pub fn outcome_of(touch: Touch, hideout: Hideout, page: Page) -> Outcome {
       page.has_found(passed)
         or not touch.lands_on(hideout, passed)
         or not hideout.is_clear(passed, touch.glance)
+    }
+
+    invariant is_on_a_find or every passed in 0..perch {
+      page.has_found(passed)
+        or not touch.lands_on(hideout, passed)
+        or not touch.can_make_out(hideout, passed)
     }
 
     if page.has_found(perch) or not touch.lands_on(hideout, perch) { continue }
