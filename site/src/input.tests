@@ -1,5 +1,5 @@
 import json
-import test_tabs { BrowserTab, wait }
+import test_tabs { BrowserTab, css, wait }
 import ./color { Color }
 import ./helpers { color_on, drag, open_walk, pixel_of, text_of, thicket_canvas, whereabouts }
 import ./hideout { Hideout }
@@ -156,4 +156,32 @@ test "whatever interrupts a touch, the next drag leans and the next tap points" 
   tab.finger_down(thicket_canvas, 3.0, 790.0, finger: 2)
   tab.finger_up(finger: 2)
   expect text_of(tab, ".advice") == "Only leaves."
+}
+
+// Where the map along the bottom draws the searcher's head.
+fn head_on_map(tab: BrowserTab) -> Vector {
+  wait(500ms)
+  head = tab.bounding_box(css("circle.searcher"))
+  Vector { x: head.x, y: head.y }
+}
+
+// Begins a drag, and then goes on by this many pixels in so many moves.
+fn head_after_drag(tab: BrowserTab, by: Vector, moves: Int) -> Vector {
+  tab.press("s")
+  tab.point_at(thicket_canvas, 100.0, 200.0)
+  tab.pointer_down()
+  for move in 0..=moves {
+    pixel = Vector { x: 120.0, y: 200.0 } + by * (F64(move) / F64(moves))
+    tab.point_at(thicket_canvas, pixel.x, pixel.y)
+  }
+
+  tab.pointer_up()
+  head_on_map(tab)
+}
+
+// A dense screen reports a slow drag in half pixels.
+test "a slow drag leans on a large screen" {
+  set_time_limit(120s)
+  tab = open_walk(first, width: 2560, height: 1440)
+  expect head_after_drag(tab, Vector { x: 10.0 }, 20).x > head_after_drag(tab, Vector {}, 1).x
 }
