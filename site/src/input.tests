@@ -185,3 +185,13 @@ test "a slow drag leans on a large screen" {
   tab = open_walk(first, width: 2560, height: 1440)
   expect head_after_drag(tab, Vector { x: 10.0 }, 20).x > head_after_drag(tab, Vector {}, 1).x
 }
+
+test "a drag leans just as far, however many moves it's made in" {
+  set_time_limit(120s)
+  (width, height) = each((390, 800), (1280, 800), (1920, 1080))
+  tab = open_walk(first, width: width, height: height)
+  by = Vector { x: 10.0, y: 10.0 }
+
+  // A lean of one unit moves the head on the map by less than a tenth of a pixel.
+  expect (head_after_drag(tab, by, 20) - head_after_drag(tab, by, 1)).length() < 0.1
+}
