@@ -17,6 +17,9 @@ pub var goal_framing = Framing {}
 pub var has_moved = false
 var pace = Pace.strolling
 
+// A stance is in whole units, so the fraction that a lean leaves over is carried to the next.
+var spare_lean = Vector {}
+
 pub var eye = Vector {}
 var framing = Framing {}
 var breeze_time = 0.0
@@ -30,7 +33,10 @@ pub fn fit_to(screen: Screen) { @screen = screen }
 
 // Leans by a distance in the picture's units, where y points down.
 pub fn lean(by: Vector) {
-  @stance = @stance.leaned_by(by)
+  wanted = by + @spare_lean
+  whole = Vector { x: wanted.x.round(), y: wanted.y.round() }
+  @spare_lean = wanted - whole
+  @stance = @stance.leaned_by(whole)
   @pace = :brisk
 }
 
@@ -42,6 +48,7 @@ pub fn step(side: Side) {
 // Walks to a stance, and takes in the whole field from there.
 pub fn go_to(goal: Stance) {
   @stance = goal
+  @spare_lean = Vector {}
   @goal_framing = Framing {}
   @pace = :strolling
 }
