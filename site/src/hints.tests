@@ -1,4 +1,4 @@
-import test_tabs { css, wait }
+import test_tabs { BoundingBox, BrowserTab, css, wait }
 import ./helpers { click_at, drag, find_insect, open_walk, text_of, whereabouts }
 import ./hideout { Hideout }
 import ./journal { Journal }
@@ -56,4 +56,24 @@ test "a second click on a found insect doesn't reach the one behind it" {
   click_at(tab, middle)
   expect text_of(tab, ".advice") == "You've already found that hooded mantis."
   expect text_of(tab, ".remaining") == "5 still hiding"
+}
+
+fn ring_an_insect(tab: BrowserTab) -> BoundingBox {
+  tab.press("h")
+  tab.press("h")
+  wait(500ms)
+  tab.bounding_box(css(".hint-ring"))
+}
+
+fn click_middle(tab: BrowserTab, box: BoundingBox) {
+  click_at(tab, Vector { x: box.x + box.width / 2.0, y: box.y + box.height / 2.0 })
+}
+
+test "the last find's sketch doesn't hide the next hint" {
+  set_time_limit(120s)
+  tab = open_walk(Journal(Plan { seed: 1, number: 2 }))
+  click_middle(tab, ring_an_insect(tab))
+  expect tab.count(css(".fresh-sketch")) == 1
+  ring = ring_an_insect(tab)
+  expect not tab.bounding_boxes(css(".fresh-sketch")).any(card => card.overlaps(ring))
 }
