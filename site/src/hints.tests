@@ -2,7 +2,7 @@ import test_tabs { BoundingBox, BrowserTab, css, wait }
 import ./helpers { click_at, drag, find_insect, open_walk, text_of, whereabouts }
 import ./hideout { Hideout }
 import ./journal { Journal }
-import ./plan { Plan }
+import ./plan { Field, Plan }
 import ./vector { Vector }
 
 with test_tabs
@@ -76,4 +76,30 @@ test "the last find's sketch doesn't hide the next hint" {
   expect tab.count(css(".fresh-sketch")) == 1
   ring = ring_an_insect(tab)
   expect not tab.bounding_boxes(css(".fresh-sketch")).any(card => card.overlaps(ring))
+}
+
+test "no card or control is ever over the insect that a hint has just ringed" {
+  set_time_limit(120s)
+  (width, height, field) = each((390, 700, Field.tall), (844, 340, Field.wide))
+  tab = open_walk(Journal(Plan { seed: 1, number: 2, field }), width: width, height: height)
+  for _ in 0..4 {
+    ring = ring_an_insect(tab)
+
+    // The ring is half as wide again as the insect.
+    inset = ring.width / 6.0
+    insect = BoundingBox {
+      x: ring.x + inset,
+      y: ring.y + inset,
+      width: 4.0 * inset,
+      height: 4.0 * inset,
+    }
+
+    for cover in tab.bounding_boxes(css("#clearing > *, header > *, footer > *")) {
+      expect not cover.overlaps(insect)
+    }
+
+    click_middle(tab, ring)
+  }
+
+  expect text_of(tab, ".remaining") == "All found"
 }
