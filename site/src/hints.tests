@@ -7,6 +7,17 @@ import ./vector { Vector }
 
 with test_tabs
 
+fn ring_an_insect(tab: BrowserTab) -> BoundingBox {
+  tab.press("h")
+  tab.press("h")
+  wait(500ms)
+  tab.bounding_box(css(".hint-ring"))
+}
+
+fn click_middle(tab: BrowserTab, box: BoundingBox) {
+  click_at(tab, Vector { x: box.x + box.width / 2.0, y: box.y + box.height / 2.0 })
+}
+
 // This knows nothing about the thicket, so it shows that the page's own words and rings are true.
 test "hints alone lead to every insect that's said to remain" {
   set_time_limit(120s)
@@ -18,8 +29,7 @@ test "hints alone lead to every insect that's said to remain" {
     expect tab.count(css(".hint-ring")) == 0
     tab.press("h")
     wait(500ms)
-    ring = tab.bounding_box(css(".hint-ring"))
-    click_at(tab, Vector { x: ring.x + ring.width / 2.0, y: ring.y + ring.height / 2.0 })
+    click_middle(tab, tab.bounding_box(css(".hint-ring")))
   }
 
   tab.press("h")
@@ -46,27 +56,12 @@ test "a hint goes quiet when the searcher leaves, and is noted only beside its o
 test "a second click on a found insect doesn't reach the one behind it" {
   set_time_limit(120s)
   tab = open_walk(Journal(Plan { seed: 3639700191, number: 500 }), width: 1024, height: 600)
-  tab.press("h")
-  tab.press("h")
-  wait(500ms)
-  ring = tab.bounding_box(css(".hint-ring"))
-  middle = Vector { x: ring.x + ring.width / 2.0, y: ring.y + ring.height / 2.0 }
-  click_at(tab, middle)
+  ring = ring_an_insect(tab)
+  click_middle(tab, ring)
   expect text_of(tab, ".advice") == "Hooded mantis! It's in your sketchbook."
-  click_at(tab, middle)
+  click_middle(tab, ring)
   expect text_of(tab, ".advice") == "You've already found that hooded mantis."
   expect text_of(tab, ".remaining") == "5 still hiding"
-}
-
-fn ring_an_insect(tab: BrowserTab) -> BoundingBox {
-  tab.press("h")
-  tab.press("h")
-  wait(500ms)
-  tab.bounding_box(css(".hint-ring"))
-}
-
-fn click_middle(tab: BrowserTab, box: BoundingBox) {
-  click_at(tab, Vector { x: box.x + box.width / 2.0, y: box.y + box.height / 2.0 })
 }
 
 test "the last find's sketch doesn't hide the next hint" {
@@ -75,7 +70,9 @@ test "the last find's sketch doesn't hide the next hint" {
   click_middle(tab, ring_an_insect(tab))
   expect tab.count(css(".fresh-sketch")) == 1
   ring = ring_an_insect(tab)
-  expect not tab.bounding_boxes(css(".fresh-sketch")).any(card => card.overlaps(ring))
+  expect tab.count(css(".fresh-sketch")) == 0
+  click_middle(tab, ring)
+  expect text_of(tab, ".fresh-sketch h3") == "Walking leaf"
 }
 
 test "no card or control is ever over the insect that a hint has just ringed" {

@@ -51,8 +51,11 @@ fn standing_advice() -> Text {
   }
 }
 
-// Makes way for newer advice.
-pub fn hush() { @remark = none }
+// Makes way for a hint, whose insect the latest sketch could cover.
+pub fn hush() {
+  @remark = none
+  @fresh_find = none
+}
 
 task forget_last_thicket {
   restart on walk.plan
