@@ -1,7 +1,7 @@
-import test_tabs { css, open_blank_tab, wait }
-import ./helpers { open_walk, pixel_of, text_of, thicket_canvas }
+import test_tabs { BrowserTab, css, open_blank_tab, wait }
+import ./helpers { click_at, open_walk, pixel_of, text_of, thicket_canvas }
 import ./hideout { Hideout }
-import ./journal { Journal }
+import ./journal { Find, Journal, Page }
 import ./plan { Plan }
 
 with test_tabs
@@ -17,6 +17,26 @@ test "the controls fit the screen, and keep out of the clearing" {
       expect box.x >= 0.0 and box.x + box.width <= F64(width) and not box.overlaps(clearing)
     }
   }
+}
+
+// Finds a thicket's last insect, which brings up both its sketch and the closing card.
+fn finish_search(width: Int, height: Int) -> BrowserTab {
+  plan = Plan { seed: 1 }
+  perch = Hideout.grow(plan).perches[2]
+  finds = List.filled_by(2, i => Find { perch: i, seen_from: perch.giveaway })
+  tab = open_walk(Journal { current: Page { plan, finds } }, width: width, height: height)
+  tab.press("h")
+  wait(500ms)
+  click_at(tab, pixel_of(tab, perch.insect.still_middle(perch.giveaway)))
+  wait(1s)
+  expect tab.count(css(".fresh-sketch")) == 1
+  tab
+}
+
+test "on a small phone on its side, the last sketch leaves the way on within reach" {
+  tab = finish_search(667, 320)
+  button = tab.bounding_box("Walk deeper")
+  expect not tab.bounding_boxes(css(".pill")).any(pill => pill.overlaps(button))
 }
 
 test "a phone gets a tall thicket" {
