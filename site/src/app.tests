@@ -39,6 +39,23 @@ test "on a small phone on its side, the last sketch leaves the way on within rea
   expect not tab.bounding_boxes(css(".pill")).any(pill => pill.overlaps(button))
 }
 
+test "the cards that end a search keep to the screen, and off the controls" {
+  set_time_limit(120s)
+  tab = finish_search(1280, 800)
+  sizes = [(1280, 800), (390, 700), (320, 568), (844, 340), (667, 375), (640, 320), (568, 280)]
+  for (width, height) in sizes {
+    tab.resize(width, height)
+    controls = tab.bounding_boxes(css(".controls, header button"))
+    cards = tab.bounding_boxes(css(".fresh-sketch, .farewell"))
+    expect cards.size == 2
+    for card in cards {
+      expect card.x >= 0.0 and card.x + card.width <= F64(width)
+      expect card.y >= 0.0 and card.y + card.height <= F64(height)
+      expect not controls.any(control => control.overlaps(card))
+    }
+  }
+}
+
 test "a phone gets a tall thicket" {
   tab = open_blank_tab()
   tab.resize(390, 800)
