@@ -93,7 +93,8 @@ main > header { display: flex; align-items: center; gap: 8px; padding: 0 20px }
 
 .advice { margin: 0; padding: 3px 14px; border-radius: 99px; background: var(--shade); font-size: 0.9rem; text-align: center }
 
-#clearing { display: grid; padding: 0 12px }
+/* Its one cell has a fixed size, so that a card that's too tall can't push another out of it. */
+#clearing { display: grid; grid-template: 100% / 100%; padding: 0 12px; container-type: size }
 #clearing > * { grid-area: 1 / 1 }
 
 .caption, .farewell {
@@ -122,7 +123,7 @@ main > header { display: flex; align-items: center; gap: 8px; padding: 0 20px }
 
 @keyframes rock { from { rotate: -6deg } to { rotate: 6deg } }
 
-.farewell { place-self: end center; display: flex; flex-wrap: wrap; justify-content: center; align-items: center; gap: 10px 24px; margin-bottom: 4px; padding: 14px 22px }
+.farewell { z-index: 1; place-self: end center; display: flex; flex-wrap: wrap; justify-content: center; align-items: center; gap: 10px 24px; margin-bottom: 4px; padding: 14px 22px }
 .farewell h2 { font-size: 1.3rem }
 .farewell p { color: inherit; opacity: 0.85 }
 
@@ -231,7 +232,8 @@ main > header { display: flex; align-items: center; gap: 8px; padding: 0 20px }
 
 .fresh-sketch {
   place-self: start end;
-  width: min(340px, 62vw);
+  /* It's about 54px taller than half its width, and has to fit a low clearing. */
+  width: clamp(150px, 2 * (100cqh - 54px), min(340px, 62vw));
   margin: 0 8px;
   padding: 14px 14px 10px;
   border-radius: 8px;
@@ -273,7 +275,17 @@ main > header { display: flex; align-items: center; gap: 8px; padding: 0 20px }
 @media (max-height: 480px) and (min-width: 721px) {
   main { grid-template-rows: 54px minmax(0, 1fr) 58px }
   main > footer { display: flex; align-items: center; justify-content: space-between; padding: 0 20px }
-  .fresh-sketch { width: 240px }
+  .fresh-sketch { max-width: 240px }
+}
+
+/* A small one has room for the header in one row, but not for the footer. */
+@media (max-height: 480px) and (min-width: 560px) and (max-width: 720px) {
+  main { grid-template-rows: 54px minmax(0, 1fr) 96px }
+  main > header { grid-template-columns: minmax(0, 1fr) auto auto }
+  .tally { order: 0; grid-column: auto }
+  .silhouette { width: 22px; height: 22px }
+  .farewell p { display: none }
+  .fresh-sketch { max-width: 190px }
 }
 
 @media (prefers-reduced-motion: reduce) {

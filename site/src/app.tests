@@ -9,7 +9,7 @@ with test_tabs
 test "the controls fit the screen, and keep out of the clearing" {
   set_time_limit(120s)
   tab = open_walk(Journal(Plan { seed: 1, number: 5 }))
-  for (width, height) in [(1280, 800), (390, 800), (320, 568), (844, 390), (667, 375)] {
+  for (width, height) in [(1280, 800), (390, 800), (320, 568), (844, 390), (667, 375), (568, 280)] {
     tab.resize(width, height)
     wait(500ms)
     clearing = tab.bounding_box(css("#clearing"))
