@@ -195,3 +195,14 @@ test "a drag leans just as far, however many moves it's made in" {
   // A lean of one unit moves the head on the map by less than a tenth of a pixel.
   expect (head_after_drag(tab, by, 20) - head_after_drag(tab, by, 1)).length() < 0.1
 }
+
+test "letting go of Shift just before the arrow doesn't lean, though the arrow repeats" {
+  tab = open_walk(first)
+  tab.key_down("shift")
+  tab.key_down("right")
+  tab.key_up("shift")
+  tab.key_repeat("right")
+  wait(500ms)
+  tab.key_up("right")
+  expect whereabouts(tab) == "You are at the start"
+}
