@@ -206,3 +206,30 @@ test "letting go of Shift just before the arrow doesn't lean, though the arrow r
   tab.key_up("right")
   expect whereabouts(tab) == "You are at the start"
 }
+
+type Release = shift_let_go | dialog_opened
+
+test "an arrow that the page has let go of moves nothing until it's pressed again" {
+  set_time_limit(120s)
+  release: Release = each(:shift_let_go, :dialog_opened)
+  tab = open_walk(first)
+  for arrow in ["left", "right", "up", "down"] {
+    if release == :shift_let_go { tab.key_down("shift") }
+    tab.key_down(arrow)
+    match release {
+      :shift_let_go => tab.key_up("shift")
+      :dialog_opened => {
+        tab.press("?")
+        tab.press("escape")
+      }
+    }
+
+    tab.press("s")
+    tab.key_repeat(arrow)
+    wait(250ms)
+    tab.key_up(arrow)
+    expect whereabouts(tab) == "You are at the start"
+    tab.press(arrow)
+    expect whereabouts(tab) != "You are at the start"
+  }
+}
