@@ -80,8 +80,11 @@ pub fn hold_key(event: KeyEvent) {
   // Enter has to reach the thicket, and not the last button that was pressed.
   if event.shift { Window.focus("thicket") }
 
+  // A repeat mustn't take hold of an arrow that release_keys has let go of.
+  if event.repeat { return }
+
   // A tap may be over before the next frame, so it counts for a little by itself.
-  if not event.repeat { follow_arrow(direction, 0.04) }
+  follow_arrow(direction, 0.04)
   @held_arrows.add(event.key)
 }
 
