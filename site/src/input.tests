@@ -233,3 +233,27 @@ test "an arrow that the page has let go of moves nothing until it's pressed agai
     expect whereabouts(tab) != "You are at the start"
   }
 }
+
+fn aim_to_corner(tab: BrowserTab) {
+  for key in ["shift", "right", "down"] { tab.key_down(key) }
+  wait(2s)
+  for key in ["right", "down", "shift"] { tab.key_up(key) }
+}
+
+test "the aim stays on the screen when the window shrinks" {
+  tab = open_walk(first)
+  aim_to_corner(tab)
+  tab.resize(700, 800)
+  wait(500ms)
+  expect tab.bounding_box(css(".aim")).x < 700.0
+}
+
+test "the aim is put away with its thicket" {
+  set_time_limit(120s)
+  tab = open_walk(finished_search())
+  tab.press("shift+right")
+  expect tab.count(css(".aim")) == 1
+  tab.press_in("Walk deeper", "enter")
+  wait(1s)
+  expect tab.count(css(".aim")) == 0
+}
