@@ -257,3 +257,22 @@ test "the aim is put away with its thicket" {
   wait(1s)
   expect tab.count(css(".aim")) == 0
 }
+
+// The `left` and the `top` that the page has given an element.
+fn place_of(tab: BrowserTab, selector: Str) -> List<Text> {
+  style = tab.attribute(css(selector), "style") else panic("it has no style")
+  style.split(';').list().map(part => Text(part.trim())).sorted()
+}
+
+test "in a window of any shape, the aim is in the clearing, and Enter points there" {
+  set_time_limit(120s)
+  tab = open_walk(first)
+  aim_to_corner(tab)
+  for (width, height) in [(700, 800), (390, 700), (844, 340), (1280, 800)] {
+    tab.resize(width, height)
+    wait(500ms)
+    expect tab.bounding_box(css(".aim")).overlaps(tab.bounding_box(css("#clearing")))
+    tab.press("enter")
+    expect place_of(tab, ".ripple") == place_of(tab, ".aim")
+  }
+}
