@@ -14,6 +14,11 @@ pub fn Screen.fit(self, field: Field) -> F64 {
   max(fit, 0.05)
 }
 
+// The nearest pixel that's in the clearing.
+pub fn Screen.in_clearing(self, pixel: Vector) -> Vector {
+  @clearing_middle + (pixel - @clearing_middle).within(@clearing_size / 2.0)
+}
+
 // `middle` is the point of the picture that's in the middle of the clearing.
 pub data Framing { zoom: F64 = 1.0, middle: Vector = Vector {} }
 

@@ -18,19 +18,21 @@ var held_arrows = Set<Text>()
 var is_shift_held = false
 
 // Where the keyboard is pointing, in pixels. It's put away when the pointer is used.
-pub var aim: Vector? = none
+var aimed: Vector? = none
+pub live aim = @aimed.map(pixel => searcher.screen.in_clearing(pixel))
 pub live focal_pixel = @aim else searcher.screen.clearing_middle
 
-// Each thicket has a canvas of its own, which may never hear the lift of a finger that went down on
-// the last one.
+// Each thicket has a canvas of its own. It doesn't have the focus, and may never hear the lift of a
+// finger that went down on the last one.
 task forget_last_thicket {
   restart on walk.plan
 
   @pointers = gestures.Pointers.new()
+  @aimed = none
 }
 
 pub fn press(event: PointerEvent) {
-  @aim = none
+  @aimed = none
   if event.button == 0 { @pointers.press(event) }
 }
 
@@ -118,14 +120,13 @@ fn follow_arrow(direction: Vector, seconds: F64) {
 
 // At the clearing's edge, the aim pushes a close view along.
 fn move_aim(by: Vector) {
-  middle = searcher.screen.clearing_middle
   wanted = @focal_pixel + by
-  allowed = middle + (wanted - middle).within(searcher.screen.clearing_size / 2.0)
+  allowed = searcher.screen.in_clearing(wanted)
   searcher.pan(allowed - wanted)
-  @aim = allowed
+  @aimed = allowed
 }
 
 // The first press only shows where the aim is.
 pub fn point_with_keys() {
-  if @aim is some(pixel) { hunt.point_at(pixel) } else { @aim = @focal_pixel }
+  if @aim is some(pixel) { hunt.point_at(pixel) } else { @aimed = @focal_pixel }
 }
