@@ -188,3 +188,11 @@ test "turning the window on its side doesn't move an insect" {
   click_at(tab, pixel_of(tab, perch.insect.still_middle(perch.giveaway)))
   expect text_of(tab, ".remaining") == "2 still hiding"
 }
+
+test "the advice to lean first goes once the searcher has moved" {
+  tab = open_walk(Journal(first))
+  click_at(tab, Vector { x: 640.0, y: 400.0 })
+  tab.press("d")
+  wait(500ms)
+  expect text_of(tab, ".advice") == "Point at any outline that comes loose."
+}
