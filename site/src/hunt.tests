@@ -196,3 +196,17 @@ test "the advice to lean first goes once the searcher has moved" {
   wait(500ms)
   expect text_of(tab, ".advice") == "Point at any outline that comes loose."
 }
+
+test "however the searcher leaves the start, the page stops saying that nothing can be seen" {
+  set_time_limit(120s)
+  too_soon = "From here they can't be seen at all. Lean first."
+  tab = open_walk(Journal(first))
+  for key in [none, some("a"), some("d"), some("left"), some("up"), some("h")] {
+    tab.press("s")
+    wait(500ms)
+    click_at(tab, Vector { x: 640.0, y: 400.0 })
+    expect text_of(tab, ".advice") == too_soon
+    if key is some(name) { tab.press(name) } else { drag(tab, 100.0, 0.0) }
+    expect text_of(tab, ".advice") != too_soon
+  }
+}
