@@ -29,8 +29,8 @@ pub live advice = match @remark {
   some(:found(species)) => "{species.title}! It's in your sketchbook."
   some(:found_before(species)) => "You've already found that {species.title.lower_ascii()}."
   some(:only_leaves) => "Only leaves."
-  some(:too_soon) => "From here they can't be seen at all. Lean first."
-  none => standing_advice()
+  some(:too_soon) if searcher.is_at_start => "From here they can't be seen at all. Lean first."
+  some(:too_soon) | none => standing_advice()
 }
 
 fn standing_advice() -> Text {
