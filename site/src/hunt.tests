@@ -1,5 +1,5 @@
 import json
-import test_tabs { css, open_tab, wait }
+import test_tabs { BoundingBox, BrowserTab, css, open_tab, wait }
 import ./color { Color }
 import ./helpers {
   click_at, color_on, drag, find_insect, lean_to, open_walk, pixel_of, text_of, thicket_canvas,
@@ -209,4 +209,24 @@ test "however the searcher leaves the start, the page stops saying that nothing 
     if key is some(name) { tab.press(name) } else { drag(tab, 100.0, 0.0) }
     expect text_of(tab, ".advice") != too_soon
   }
+}
+
+// Where a second hint shows the first insect to be.
+fn first_ring(tab: BrowserTab) -> BoundingBox {
+  tab.press("h")
+  tab.press("h")
+  wait(500ms)
+  tab.bounding_box(css(".hint-ring"))
+}
+
+test "the thicket that takes a damaged journal's place is still there after a reload" {
+  set_time_limit(120s)
+  tab = open_walk(Journal(first))
+  tab.store(:local, "journal", `{"current":`, is_heard: false)
+  tab.reload()
+  wait(1s)
+  ring = first_ring(tab)
+  tab.reload()
+  wait(1s)
+  expect first_ring(tab) == ring
 }
