@@ -1,5 +1,5 @@
 import json
-import test_tabs { BoundingBox, BrowserTab, css, open_tab, wait }
+import test_tabs { BoundingBox, BrowserTab, css, open_blank_tab, open_tab, wait }
 import ./color { Color }
 import ./helpers {
   click_at, color_on, drag, find_insect, lean_to, open_walk, pixel_of, text_of, thicket_canvas,
@@ -229,4 +229,23 @@ test "the thicket that takes a damaged journal's place is still there after a re
   tab.reload()
   wait(1s)
   expect first_ring(tab) == ring
+}
+
+test "whatever was saved, opening the page leaves a journal that can be read, and loses nothing" {
+  set_time_limit(120s)
+  damage = each(
+    none,
+    some(""),
+    some(`{"current":{"plan":{"seed":1,"number":0}}}`),
+    some(`{"current":{"plan":{"seed":1,"field":"round"}}}`),
+  )
+
+  tab = open_blank_tab()
+  tab.set_reduced_motion(true)
+  tab.store(:local, "journal", damage)
+  tab.visit("/")
+  tab.set_frame_rate(4)
+  wait(500ms)
+  expect json.try_decode<Journal>(tab.stored(:local, "journal") else "") is not none
+  expect tab.stored(:local, "journal.unread") == damage
 }
