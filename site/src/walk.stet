@@ -41,5 +41,9 @@ pub fn start_over() { @saved.set(new_journal()) }
 
 // Without this, a reload before the first find would grow another thicket.
 task save_first_thicket {
-  if @saved.found is none { @saved.set(@first_journal) }
+  if @saved.found is not none { return }
+
+  // A slot doesn't save its own default over text that it can't read, so that takes another
+  // journal. The text is kept under "journal.unread".
+  @saved.set(if @saved.is_unreadable { new_journal() } else { @first_journal })
 }
