@@ -54,7 +54,11 @@ spec fn is_bare(insect: Insect, point: Vector, hideout: Hideout, glance: Glance)
 
 fn Touch.can_make_out(self, hideout: Hideout, perch: Int) -> Bool {
   require 0 <= perch < hideout.perches.size
+  spec hider = hideout.perches[perch].insect
   claim if hideout.is_clear(perch, @glance) { result }
+  claim if hider.contrast(hideout.thicket, @glance) >= 0.015 { result }
+  claim if hider.looseness(hideout.thicket, @glance.eye) >= 0.02 { result }
+  claim if identical(@glance.eye, Vector {}) { not result }
 
   insect = hideout.perches[perch].insect
   insect.contrast(hideout.thicket, @glance) >= faintest_contrast
