@@ -42,8 +42,9 @@ pub fn Insect.spots(self, glance: Glance) -> List<Vector> {
 
 // The color behind each spot.
 pub fn Insect.backdrop(self, thicket: Thicket, glance: Glance) -> List<Color> {
-  seen = @surroundings(thicket, glance)
-  @spots(glance).map(spot => thicket.color_behind(seen, @layer, spot, glance.eye))
+  spots = @spots(glance)
+  seen = thicket.seen_over(spots, 0, @layer, glance)
+  spots.map(spot => thicket.color_behind(seen, @layer, spot, glance.eye))
 }
 
 pub fn Insect.skin(self, thicket: Thicket, time: F64) -> List<Color> {
@@ -74,8 +75,8 @@ pub fn Insect.contrast(self, thicket: Thicket, glance: Glance) -> F64 {
 
 // The share of it that has no leaf or stem in front.
 pub fn Insect.openness(self, thicket: Thicket, glance: Glance) -> F64 {
-  seen = @surroundings(thicket, glance)
   spots = @spots(glance)
+  seen = thicket.seen_over(spots, @layer, thicket.blades.size, glance)
   F64(spots.count(spot => not is_covered(seen, @layer, spot))) / F64(spots.size)
 }
 

@@ -97,10 +97,10 @@ pub fn choose(options: [Insect], thicket: Thicket, field: Field, settled: [Perch
       }
     }
 
-    blend = insect.blend(thicket)
-    if best is some(rival) and rival.blend >= blend { continue }
+    // Scoring is slow, and where no perch is fair, none needs a score.
+    if best is some(rival) and rival.blend >= insect.blend(thicket) { continue }
     giveaway = find_giveaway(insect, thicket, field, settled) else continue
-    best = Perch { insect, blend, giveaway, options }
+    best = Perch { insect, blend: insect.blend(thicket), giveaway, options }
   }
 
   best

@@ -51,8 +51,32 @@ pub data Seen { layer: Int, outline: Outline, frame: Frame }
 
 // The blades that may show within `reach` of a point, across and down, from back to front.
 pub fn Thicket.seen_near(self, middle: Vector, reach: Vector, glance: Glance) -> List<Seen> {
+  @seen_between(0, @blades.size, middle, reach, glance)
+}
+
+// The blades that may be over any of these points, from one layer up to another.
+pub fn Thicket.seen_over(self, points: [Vector], from: Int, to: Int, glance: Glance) -> List<Seen> {
+  var least = points.first() else return []
+  var most = least
+  for point in points {
+    least = Vector { x: min(least.x, point.x), y: min(least.y, point.y) }
+    most = Vector { x: max(most.x, point.x), y: max(most.y, point.y) }
+  }
+
+  @seen_between(from, to, (least + most) / 2.0, (most - least) / 2.0, glance)
+}
+
+fn Thicket.seen_between(
+  self,
+  from: Int,
+  to: Int,
+  middle: Vector,
+  reach: Vector,
+  glance: Glance,
+) -> List<Seen> {
   var seen = List<Seen>()
-  for layer, bounds in @bounds {
+  for layer in from..to {
+    bounds = @bounds[layer]
     if (bounds.x + glance.eye.x * bounds.depth - middle.x).abs() <= reach.x + bounds.radius
         and (bounds.y + glance.eye.y * bounds.depth - middle.y).abs() <= reach.y + bounds.radius {
       blade = @blades[layer]

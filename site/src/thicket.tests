@@ -51,3 +51,18 @@ test "no part of a blade is ever outside its bounds" (seed: u8, place: stance.St
     }
   }
 }
+
+test "every blade that's over one of some points is seen there" (seed: u8, place: stance.Stance) {
+  var rng = random.new(seed)
+  thicket = growth.grow(Habitat.of_thicket(seed), Vector { x: 200.0, y: 200.0 }, edit rng)
+  glance = Glance { eye: place.eye(), time: 12.0 * rng.float() }
+  points = List.filled_by(rng.below(6), _ => Vector.polar(7.0 * rng.float(), 150.0 * rng.float()))
+  (from, to) = (rng.below(50), thicket.blades.size - rng.below(50))
+  layers = thicket.seen_over(points, from, to, glance).map(it => it.layer)
+  expect layers == layers.sorted() and layers.all(layer => from <= layer < to)
+  for layer in from..to {
+    Blade { outline, pose, .. } = thicket.blades[layer]
+    is_over = points.any(point => outline.half_at(pose.frame(glance).locate(point)) is not none)
+    expect layers.has(layer) or not is_over
+  }
+}
