@@ -56,13 +56,13 @@ test "the cards that end a search keep to the screen, and off the controls" {
   }
 }
 
-test "a phone gets a tall thicket" {
+test "a phone gets a tall thicket, of the newest edition" {
   tab = open_blank_tab()
   tab.resize(390, 800)
   tab.visit("/")
   tab.set_frame_rate(4)
   wait(500ms)
-  expect (tab.stored(:local, "journal") else "").contains(`"field":"tall"`)
+  expect (tab.stored(:local, "journal") else "").contains(`"field":"tall","edition":"second"`)
 }
 
 test "a finger finds an insect on a phone's dense screen" {

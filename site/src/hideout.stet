@@ -40,18 +40,12 @@ spec fn is_in_plain_sight(insect: Insect, thicket: Thicket, field: Field) -> Boo
 // The foliage goes on past the field, to fill a window of another shape.
 const margin = Vector { x: 420.0, y: 280.0 }
 
-// An insect that finds no fair perch among about this many doesn't come, and isn't counted.
-const most_scouted = 300
-
-// Now and then a thicket has too few fair perches, and is grown again, up to this many times.
-const most_regrowths = 5
-
 pub fn Hideout.grow(plan: Plan) -> Hideout {
   claim result.field == plan.field
 
   var rng = random.stream(plan.seed, plan.number)
   var fullest = grow_once(plan, edit rng)
-  for _ in 0..most_regrowths {
+  for _ in 0..plan.edition.most_regrowths {
     if fullest.perches.size == arrivals(plan.number) { break }
     another = grow_once(plan, edit rng)
     if another.perches.size > fullest.perches.size { fullest = another }
@@ -64,7 +58,7 @@ fn grow_once(plan: Plan, edit rng: Rng) -> Hideout {
   thicket = growth.grow(plan.habitat(), plan.field.reach() + margin, edit rng)
   var hideout = Hideout { thicket, field: plan.field, perches: [] }
   for species in arriving_species(plan) {
-    for _ in 0..most_scouted / perches_compared(plan.number) {
+    for _ in 0..plan.edition.most_scouted / perches_compared(plan.number) {
       if hideout.settle(hideout.scout(plan, species, edit rng)) { break }
     }
   }

@@ -1,10 +1,12 @@
+import ./plan { Edition }
 import ./pose { breeze_period }
 
 test "every insect that comes finds a perch" {
   set_time_limit(120s)
+  edition: Edition = each(:first, :second)
   for field in Field.all {
     for i, number in [1, 2, 3, 4, 5, 6, 7, 9, 1_000_000] {
-      hideout = Hideout.grow(Plan { seed: u32(i * 7919), number, field })
+      hideout = Hideout.grow(Plan { seed: u32(i * 7919), number, field, edition })
       expect hideout.perches.size == [3, 4, 5, 5, 6, 6, 6, 6, 6][i]
     }
   }
@@ -19,8 +21,9 @@ test "a plan always grows the same perches, and another seed grows others" {
 // The proof covers 24 moments of the breeze, and this tries the moments between them.
 test "an insect keeps to its perch, unseen from the start and plain from its giveaway" {
   set_time_limit(120s)
+  (field, edition) = each((Field.wide, Edition.first), (Field.tall, Edition.second))
   for number in 1..=7 {
-    hideout = Hideout.grow(Plan { seed: u32(number), number })
+    hideout = Hideout.grow(Plan { seed: u32(number), number, field, edition })
     for it in hideout.perches {
       for tick in 0..60 {
         time = F64(tick) * breeze_period / 60.0
@@ -51,10 +54,11 @@ test "an insect whose contrast dips in a gust keeps its whole outline" {
 test "from its giveaway, an insect is inside the field with no other over it" (
   seed: u32,
   field: Field,
+  edition: Edition,
   tenths: u8,
 ) {
   set_time_limit(120s)
-  hideout = Hideout.grow(Plan { seed, field })
+  hideout = Hideout.grow(Plan { seed, field, edition })
   for perch, it in hideout.perches {
     glance = Glance { eye: it.giveaway.eye(), time: F64(tenths) / 10.0 }
     expect (it.insect.middle(glance) - it.insect.still_middle(it.giveaway)).length() <= 12.0
@@ -69,9 +73,9 @@ test "from its giveaway, an insect is inside the field with no other over it" (
   }
 }
 
-fn mean_blend(number: Int) -> Int {
+fn mean_blend(number: Int, field: Field, edition: Edition) -> Int {
   blends = [0, 1, 2, 3].flat_map(seed => {
-    Hideout.grow(Plan { seed: u32(seed), number }).perches.map(it => it.blend)
+    Hideout.grow(Plan { seed: u32(seed), number, field, edition }).perches.map(it => it.blend)
   })
 
   blends.sum() / blends.size
@@ -80,8 +84,9 @@ fn mean_blend(number: Int) -> Int {
 // Thickets that are five apart have the same habitat.
 test "later insects blend in better" {
   set_time_limit(120s)
-  expect mean_blend(6) >= mean_blend(1) + 25
-  expect mean_blend(7) >= mean_blend(2) + 15
+  (field, edition) = each((Field.wide, Edition.first), (Field.tall, Edition.second))
+  expect mean_blend(6, field, edition) >= mean_blend(1, field, edition) + 25
+  expect mean_blend(7, field, edition) >= mean_blend(2, field, edition) + 15
 }
 
 test "an insect is sketched from where it was found, unless another was in the way" {
@@ -96,8 +101,9 @@ test "an insect is sketched from where it was found, unless another was in the w
 // The proof takes each insect's options as given, and this looks at what they are.
 test "where there's room, an insect compares all the perches that its thicket asks for" {
   set_time_limit(120s)
+  edition: Edition = each(:first, :second)
   for number in 1..=8 {
-    hideout = Hideout.grow(Plan { seed: 40, number })
+    hideout = Hideout.grow(Plan { seed: 40, number, edition })
     wanted = [2, 5, 10, 18, 28, 40, 56, 56][number - 1]
     expect hideout.perches[0].options.size == wanted
     for it in hideout.perches {

@@ -1,6 +1,6 @@
 // The record of a walk, which is all that the page saves. It has a page for each thicket.
 import json { Json }
-import ./plan { Field, Plan }
+import ./plan { Field, Plan, newest_edition }
 import ./stance { Stance }
 
 // `perch` is the insect's position in its hideout's list.
@@ -67,10 +67,12 @@ pub fn Journal.walk_on(edit self, from: Plan, insects: Size, field: Field) {
   claim if is_over {
     @current.plan.seed == from.seed
       and @current.plan.field == field
+      and @current.plan.edition == newest_edition
       and @current.plan.number == min(from.number + 1, Int.max_value())
   }
 
   if @current.plan != from or @current.remaining(insects) > 0 { return }
   @earlier.push(@current)
-  @current = Page { plan: Plan { ..from, number: from.number.saturating_add(1), field } }
+  number = from.number.saturating_add(1)
+  @current = Page { plan: Plan { ..from, number, field, edition: newest_edition } }
 }

@@ -20,7 +20,7 @@ test "the walk goes on once, and only when every insect is found" {
   journal.walk_on(first, 2, :tall)
   journal.walk_on(first, 2, :tall)
   expect journal.pages().map(page => page.plan)
-    == [first, Plan { seed: 7, number: 2, field: :tall }]
+    == [first, Plan { seed: 7, number: 2, field: :tall, edition: :second }]
   expect journal.find_count() == 2
 }
 

@@ -1,7 +1,7 @@
 // The browser saves only plans and finds, so a plan has to grow the same thicket in every version
 // of the page. If a test here fails, the change would move the insects of a search that's under
-// way, and redraw old sketches. Don't update the answers. Add a field to Plan whose default grows
-// thickets the old way, and give only new plans the new one.
+// way, and redraw old sketches. Don't update the answers. Add an Edition, and give only new plans
+// that one.
 import codec
 import sha256
 import test_tabs { open_blank_tab, wait }
@@ -138,6 +138,32 @@ test "a thicket far into a walk grows as it always has" {
     "walking_leaf at -313.6, 30.4 blends 884, and shows two steps left, crouching",
     "mantis at -169.6, -200.5 blends 829, and shows one step left, crouching",
     "3104bc0730f99852",
+  ]
+}
+
+test "a tall thicket of the second edition grows as it always has" {
+  set_time_limit(120s)
+  expect survey(Plan { seed: 7, number: 5, field: :tall, edition: :second }) == [
+    "mantis at -210.2, -77.5 blends 938, and shows three steps left, on tiptoe",
+    "moth at -127.1, -299.0 blends 827, and shows three steps left",
+    "katydid at -21.3, -450.7 blends 814, and shows one step left, on tiptoe",
+    "giant_leaf at -53.0, 4.3 blends 665, and shows three steps left",
+    "walking_leaf at -74.3, 480.5 blends 754, and shows three steps left",
+    "mantis at 165.1, -7.5 blends 832, and shows two steps right, crouching",
+    "c02dacaf7f335834",
+  ]
+}
+
+test "a crowded wide thicket of the second edition grows as it always has" {
+  set_time_limit(120s)
+  expect survey(Plan { seed: 39, number: 5, edition: :second }) == [
+    "mantis at 280.9, -107.4 blends 880, and shows two steps right",
+    "moth at -558.3, -224.8 blends 890, and shows three steps left, crouching",
+    "katydid at -120.4, 209.5 blends 830, and shows three steps left, on tiptoe",
+    "giant_leaf at -552.8, 34.3 blends 903, and shows three steps left, crouching",
+    "walking_leaf at 566.7, 179.6 blends 883, and shows three steps right",
+    "mantis at -143.8, -63.3 blends 811, and shows three steps right, on tiptoe",
+    "b94f243e47e33902",
   ]
 }
 

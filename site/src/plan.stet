@@ -20,7 +20,20 @@ pub fn Field.holds(self, middle: Vector, radius: F64) -> Bool {
 // The first thicket of a walk is number 1.
 pub type Number = Int where it >= 1
 
-pub data Plan { seed: u32, number: Number = 1, field: Field = :wide }
+// A plan grows by the edition that it was begun in, so a row here can never change.
+//
+// An insect that finds no fair perch among about `most_scouted` doesn't come, and isn't counted.
+// Its thicket is then grown again, up to `most_regrowths` times. That's what takes the time, so the
+// second edition gives up on a crowded thicket sooner, and has smaller insects in a tall field.
+pub table Edition | most_scouted: Size | most_regrowths: Size | tall_scale: F64 {
+  first           | 300                | 5                    | 1.0
+  second          | 112                | 11                   | 0.8
+}
+
+pub const newest_edition = Edition.second
+
+// A plan that was saved before there were editions is of the first.
+pub data Plan { seed: u32, number: Number = 1, field: Field = :wide, edition: Edition = :first }
 pub Plan is Json
 
 pub fn Plan.habitat(self) -> Habitat { Habitat.of_thicket(@number) }
@@ -56,4 +69,7 @@ pub proof fn later_insects_compare_more(earlier: Number, later: Number) {
 
 // Insects get a little smaller, and a lot more poised, over the first seven thickets.
 pub fn Plan.insect_poise(self) -> Int { 2 * min(@number, 7) }
-pub fn Plan.insect_scale(self) -> F64 { 0.98 - 0.03 * F64(min(@number, 7)) }
+
+pub fn Plan.insect_scale(self) -> F64 {
+  (0.98 - 0.03 * F64(min(@number, 7))) * (if @field == :tall { @edition.tall_scale } else { 1.0 })
+}

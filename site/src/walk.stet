@@ -3,7 +3,7 @@
 import storage
 import ./hideout { Hideout }
 import ./journal { Find, Journal }
-import ./plan { Field, Plan }
+import ./plan { Field, Plan, newest_edition }
 
 var first_journal = new_journal()
 live saved = storage.slot("journal", @first_journal)
@@ -15,7 +15,8 @@ pub live hideout = Frozen.of(Hideout.grow(@plan))
 pub live remaining = @page.remaining(@hideout.perches.size)
 
 fn new_journal() -> Journal {
-  Journal(Plan { seed: u32(Random.below(1 << 32)), field: field_for_window() })
+  seed = u32(Random.below(1 << 32))
+  Journal(Plan { seed, field: field_for_window(), edition: newest_edition })
 }
 
 fn field_for_window() -> Field {

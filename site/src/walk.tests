@@ -1,7 +1,9 @@
 import json
 import test_tabs { BrowserTab, css, open_blank_tab, wait }
-import ./helpers { text_of, whereabouts }
+import ./color { Color }
+import ./helpers { click_at, color_on, pixel_of, text_of, whereabouts }
 import ./stance { start }
+import ./vector { Vector }
 
 with test_tabs
 
@@ -18,11 +20,92 @@ fn open_saved(text: Str?, width: Int = 390, height: Int = 800) -> BrowserTab {
   tab
 }
 
-const ridge = `{"earlier":[],"current":{"plan":{"seed":7,"number":5,"field":"tall"},"finds":[]}}`
+// A tall thicket, as the page saved it before there were editions.
+fn old_journal(seed: Int, number: Int) -> Text {
+  `{"earlier":[],"current":{"plan":{"seed":`
+    + "{seed}"
+    + `,"number":`
+    + "{number}"
+    + `,"field":"tall"},"finds":[]}}`
+}
+
+// Asks for two hints, and returns the middle of the ring.
+fn ring_next(tab: BrowserTab) -> Vector {
+  tab.press("h")
+  tab.press("h")
+  wait(500ms)
+  ring = tab.bounding_box(css(".hint-ring"))
+  Vector { x: ring.x + ring.width / 2.0, y: ring.y + ring.height / 2.0 }
+}
+
+test "an old ridge keeps its insects" {
+  set_time_limit(120s)
+  tab = open_saved(old_journal(7, 5))
+  wait(1s)
+  expect (ring_next(tab) - Vector { x: 105.0, y: 212.0 }).length() < 1.5
+  expect whereabouts(tab) == "You are one step left, on tiptoe"
+  expect text_of(tab, ".advice") == "The hooded mantis is inside the ring."
+}
+
+// A diagonal of pixels across each of the open page's twelve pictures.
+fn sketch_colors(tab: BrowserTab) -> List<Color> {
+  wait(1s)
+  expect tab.count(css(".sketch canvas")) == 12
+  var colors = List<Color>()
+  for sketch in 1..=6 {
+    for plate in ["hidden", "exposed"] {
+      canvas = css(".sketch:nth-child({sketch}) .{plate}-plate canvas")
+      for i in 1..=12 {
+        colors.push(color_on(tab, canvas, Vector { x: 10.0, y: 10.0 } * F64(i)))
+      }
+    }
+  }
+
+  colors
+}
+
+test "an old ridge keeps its sketches once the searcher has walked on" {
+  set_time_limit(120s)
+  tab = open_saved(old_journal(17, 10))
+  wait(1s)
+  expect (ring_next(tab) - Vector { x: 78.0, y: 294.0 }).length() < 1.5
+  expect whereabouts(tab) == "You are two steps right, crouching"
+  expect text_of(tab, ".advice") == "The hooded mantis is inside the ring."
+  for _ in 0..6 { click_at(tab, ring_next(tab)) }
+  tab.press("b")
+  before = sketch_colors(tab)
+  tab.press("escape")
+  tab.click("Walk deeper")
+  wait(1s)
+  tab.press("b")
+  tab.click("Earlier page")
+  expect text_of(tab, ".place p") == "Thicket 11 · Guava grove at sunrise"
+  expect sketch_colors(tab) == before
+}
+
+test "walking on from an old thicket begins a new one, whose insects stay put after a reload" {
+  set_time_limit(120s)
+  tab = open_saved(old_journal(7, 4))
+  wait(1s)
+  for _ in 0..5 { click_at(tab, ring_next(tab)) }
+  tab.click("Walk deeper")
+  wait(1s)
+  expect text_of(tab, ".place p") == "Thicket 5 · Moonlit ridge"
+  for i, it in Hideout.grow(Plan { seed: 7, number: 5, field: :tall, edition: :second }).perches {
+    expect text_of(tab, ".remaining") == "{6 - i} still hiding"
+    ring = ring_next(tab)
+    expect (ring - pixel_of(tab, it.insect.still_middle(it.giveaway), field: :tall)).length() < 1.0
+    click_at(tab, ring)
+    if i == 0 {
+      tab.reload()
+      wait(1s)
+    }
+  }
+}
 
 test "the page says that it's pushing on as it opens, and a key then uses no hint" {
   set_time_limit(120s)
-  tab = open_saved(ridge)
+  tab = open_saved(old_journal(7, 5))
   expect tab.is_visible(pushing_on)
   tab.press("h")
   wait(1s)
