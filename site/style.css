@@ -70,6 +70,7 @@ main button { pointer-events: auto }
 
 main > footer { display: grid; align-content: end; justify-items: center; gap: 8px; padding: 0 8px 12px }
 .controls { display: flex; gap: 8px }
+.controls[inert] { opacity: 0.35 }
 
 .path-map { width: 150px; height: 44px }
 .path-map .stone { fill: rgb(251 246 223 / 0.3) }
@@ -82,6 +83,7 @@ main > header { display: flex; align-items: center; gap: 8px; padding: 0 20px }
 .place p { margin: 0; color: inherit; opacity: 0.85; font-size: 0.85rem; white-space: nowrap; overflow: hidden; text-overflow: ellipsis }
 
 .tally { gap: 10px; height: 46px; padding: 0 18px 0 14px }
+.tally.waiting { visibility: hidden }
 .silhouettes { display: flex; gap: 2px }
 .remaining { font-weight: 600; white-space: nowrap }
 .silhouette { width: 32px; height: 32px; fill: rgb(251 246 223 / 0.42); transition: fill 0.7s }

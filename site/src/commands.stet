@@ -5,6 +5,7 @@ import ./hunt
 import ./input
 import ./searcher
 import ./stance { start }
+import ./walk
 
 pub type Move =
   | step_left
@@ -32,6 +33,7 @@ pub const commands: List<Command<Move>> = [
 ]
 
 var listener = shortcuts.Listener()
+var is_key_from_wait = false
 pub var open_dialog: Dialog? = none
 
 fn open(dialog: Dialog) {
@@ -42,10 +44,14 @@ fn open(dialog: Dialog) {
 pub fn close_dialog() { @open_dialog = none }
 
 pub fn press(event: KeyEvent) {
-  if @listener.press(event, commands) is some(move) { run(move) }
+  // A key that went down in a wait doesn't start to count when it repeats.
+  if event.repeat and @is_key_from_wait { return }
+  @is_key_from_wait = walk.was_waiting_at(event.time_stamp)
+  if @listener.press(event, commands) is some(move) { run(move, event.time_stamp) }
 }
 
-pub fn run(move: Move) {
+pub fn run(move: Move, asked_at: F64) {
+  if walk.was_waiting_at(asked_at) and move is not :open_sketchbook | :open_help { return }
   match move {
     :step_left => searcher.step(:left)
     :step_right => searcher.step(:right)

@@ -10,7 +10,8 @@ import ./walk
 pub view Controls() {
   live zoom = searcher.goal_framing.zoom
 
-  <div class="controls">
+  // Being inert keeps a press that begins in a wait from ending as a click after it.
+  <div class="controls" inert={walk.is_waiting}>
     <div class="pill">
       <MoveButton move={:go_to_start} is_spent={searcher.is_at_start and @zoom == 1.0}>
         <Icon name={icons.locate_fixed}/>
@@ -30,7 +31,7 @@ pub view Controls() {
       </MoveButton>
     </div>
     <div class="pill">
-      <MoveButton move={:hint} is_spent={walk.remaining == 0}>
+      <MoveButton move={:hint} is_spent={walk.remaining == some(0)}>
         <Icon name={icons.lightbulb}/>
       </MoveButton>
     </div>
@@ -47,7 +48,7 @@ pub view MoveButton(move: Move, is_spent: Bool = false, children: view()) {
     aria-disabled={is_spent}
     data-tip={command.label}
     data-tip-keys={command.keys.upper_ascii()}
-    on.click={commands.run(move)}
+    on.click={commands.run(move, event.time_stamp)}
   >
     children()
   </button>

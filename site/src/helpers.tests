@@ -22,6 +22,9 @@ pub fn open_walk(
   tab.set_reduced_motion(is_still)
   tab.store(:local, "journal", json.encode(journal))
   tab.visit("/")
+
+  // The worker takes this long in a test, and the breeze starts when it's done.
+  wait(10ms)
   tab.set_frame_rate(4)
   wait(1s)
   tab

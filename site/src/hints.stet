@@ -8,7 +8,8 @@ var asked: Hint? = none
 
 // A hint is about one insect, and lasts until that's found.
 live hint = if @asked is some(it)
-    and it.perch < walk.hideout.perches.size
+    and walk.hideout is some(hideout)
+    and it.perch < hideout.perches.size
     and not walk.page.has_found(it.perch) {
   @asked
 } else {
@@ -17,8 +18,9 @@ live hint = if @asked is some(it)
 
 // The insect that the hint is about, while the searcher is still standing where it took them.
 pub live in_view = if @hint is some(it)
-    and walk.hideout.perches[it.perch].giveaway == searcher.stance {
-  some(walk.hideout.perches[it.perch].insect)
+    and walk.hideout is some(hideout)
+    and hideout.perches[it.perch].giveaway == searcher.stance {
+  some(hideout.perches[it.perch].insect)
 } else {
   none
 }
@@ -34,13 +36,14 @@ task forget_last_thicket {
 pub fn is_about(perch: Int) -> Bool { @hint?.perch == some(perch) }
 
 pub fn ask() {
-  perch = @hint?.perch else (first_hidden() else return)
+  hideout = walk.hideout else return
+  perch = @hint?.perch else (first_hidden(hideout.perches.size) else return)
   @asked = Hint { perch, is_ringed: @hint is not none }
-  searcher.go_to(walk.hideout.perches[perch].giveaway)
+  searcher.go_to(hideout.perches[perch].giveaway)
 }
 
-fn first_hidden() -> Int? {
-  for perch in 0..walk.hideout.perches.size {
+fn first_hidden(insects: Size) -> Int? {
+  for perch in 0..insects {
     if not walk.page.has_found(perch) { return perch }
   }
 

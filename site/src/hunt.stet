@@ -25,7 +25,7 @@ pub var ripple: Ripple? = none
 pub var fresh_find: Find? = none
 
 pub live advice = match @remark {
-  _ if walk.walk_on.running => "Pushing on through the leaves…"
+  _ if walk.is_waiting => walk.pushing_on
   some(:found(species)) => "{species.title}! It's in your sketchbook."
   some(:found_before(species)) => "You've already found that {species.title.lower_ascii()}."
   some(:only_leaves) => "Only leaves."
@@ -43,7 +43,7 @@ fn standing_advice() -> Text {
     }
   }
 
-  match (walk.remaining == 0, searcher.is_at_start) {
+  match (walk.remaining == some(0), searcher.is_at_start) {
     (false, true) => "Drag to lean, or step sideways."
     (false, false) => "Point at any outline that comes loose."
     (true, false) => "Go back to the start to see where they all were."
@@ -73,7 +73,7 @@ pub fn point_at(pixel: Vector) {
   }
 
   // Recording a find may bring in another tab's thicket, so keep hold of this one.
-  hideout = walk.hideout
+  hideout = walk.hideout else return
   outcome = outcome_of(touch, hideout.value, walk.page)
   @ripple = Ripple { number: (@ripple?.number else 0) +% 1, pixel, is_find: outcome is :found(_) }
   match outcome {
@@ -89,8 +89,8 @@ pub fn point_at(pixel: Vector) {
       say(:found(hideout.perches[perch].insect.species))
     }
     :found_before(perch) => say(:found_before(hideout.perches[perch].insect.species))
-    :leaves =>
-      say(if searcher.eye == Vector {} and walk.remaining > 0 { :too_soon } else { :only_leaves })
+    :leaves if searcher.eye == Vector {} and walk.remaining != some(0) => say(:too_soon)
+    :leaves => say(:only_leaves)
   }
 }
 

@@ -32,6 +32,7 @@ task forget_last_thicket {
 }
 
 pub fn press(event: PointerEvent) {
+  if walk.was_waiting_at(event.time_stamp) { return }
   @aimed = none
   if event.button == 0 { @pointers.press(event) }
 }
@@ -55,6 +56,7 @@ pub fn cancel(event: PointerEvent) { @pointers.cancel(event) }
 
 pub fn turn_wheel(event: PointerEvent) {
   event.prevent_default()
+  if walk.was_waiting_at(event.time_stamp) { return }
   reframe(gestures.wheel(event, always_zooms: true))
 }
 
@@ -78,6 +80,7 @@ pub fn hold_key(event: KeyEvent) {
   direction = direction_of(event.key) else return
   if event.alt or event.ctrl or event.meta { return }
   event.prevent_default()
+  if walk.was_waiting_at(event.time_stamp) { return }
 
   // Enter has to reach the thicket, and not the last button that was pressed.
   if event.shift { Window.focus("thicket") }
@@ -127,6 +130,7 @@ fn move_aim(by: Vector) {
 }
 
 // The first press only shows where the aim is.
-pub fn point_with_keys() {
+pub fn point_with_keys(event: KeyEvent) {
+  if walk.was_waiting_at(event.time_stamp) { return }
   if @aim is some(pixel) { hunt.point_at(pixel) } else { @aimed = @focal_pixel }
 }

@@ -1,4 +1,5 @@
 // What's shown over the thicket: an opening caption, a new sketch, a closing card, and rings.
+import ./hideout { Hideout }
 import ./hints
 import ./hunt
 import ./journal { Find }
@@ -11,15 +12,17 @@ import ./walk
 
 // This lets the pointer through, and goes as soon as the searcher moves.
 pub view Caption() {
+  hideout = walk.hideout else return
+
   if searcher.has_moved or not walk.page.finds.is_empty() { return }
   <section class="caption">
     <Silhouette species={walk.plan.newest_species()}/>
-    <h2>"You are looking straight at {walk.remaining.with_noun("insect", "insects")}."</h2>
+    <h2>"You are looking straight at {hideout.perches.size.with_noun("insect", "insects")}."</h2>
     if walk.plan.number == 1 {
       <p>
         "Each wears exactly the colors that lie behind it, but only from this spot. Drag to lean, and watch for an outline to come loose."
       </p>
-    } else if walk.hideout.choice_range() is some((fewest, most)) {
+    } else if hideout.choice_range() is some((fewest, most)) {
       choice =
         (if fewest < most { "{fewest} to " } else { "" }) + most.with_noun("perch", "perches")
       <p>"Each had {choice} to choose from, and chose to blend in."</p>
@@ -28,25 +31,27 @@ pub view Caption() {
 }
 
 pub view FreshSketch() {
+  hideout = walk.hideout else return
+
   if hunt.fresh_find is some(find) and walk.page.has_found(find.perch) {
-    <SketchCard find={find} key={find}/>
+    <SketchCard hideout={hideout} find={find} key={find}/>
   }
 }
 
 // The card goes in the corner that's further from its insect.
-view SketchCard(find: Find) {
-  var painter = Frozen.of(Painter(walk.hideout.value))
+view SketchCard(hideout: Frozen<Hideout>, find: Find) {
+  var painter = Frozen.of(Painter(hideout.value))
 
-  insect = walk.hideout.perches[find.perch].insect
+  insect = hideout.perches[find.perch].insect
 
   <aside class="fresh-sketch light" class.on-left={insect.still_middle(find.seen_from).x > 0.0}>
-    <Plates hideout={walk.hideout} painter={@painter} find={find}/>
+    <Plates hideout={hideout} painter={@painter} find={find}/>
     <h3>{insect.species.title}</h3>
   </aside>
 }
 
 pub view Farewell() {
-  if walk.remaining > 0 { return }
+  if walk.remaining != some(0) { return }
   <section class="farewell">
     <hgroup>
       <h2>"You've found them all."</h2>

@@ -1,6 +1,5 @@
 // The sketchbook, which has a page for each thicket and a sketch for each find.
 import icons { Icon }
-import worker
 import widgets/dialog
 import ./hideout { Hideout }
 import ./journal { Find, Page }
@@ -68,24 +67,25 @@ fn start_over() {
   if is_sure { walk.start_over() }
 }
 
-// An earlier thicket is grown again from its plan, so that no pictures have to be saved. That can
-// take a second, so a worker does it, and pages can still be turned meanwhile.
+// An earlier thicket is grown again from its plan, so that no pictures have to be saved.
 view Spread(page: Page) {
-  var hideout: Frozen<Hideout>? = if page.plan == walk.plan { walk.hideout } else { none }
+  var regrown: Frozen<Hideout>? = none
+
+  live is_current = page.plan == walk.plan
+  live hideout = if @is_current { walk.grown } else { @regrown }
 
   task regrow {
-    if @hideout is not none { return }
-    plan = page.plan
-    grown = await worker.run(() => Hideout.grow(plan))
+    run while not @is_current
 
-    // If no worker could be started, the page does the work itself.
-    @hideout = Frozen.of(grown else Hideout.grow(plan))
+    @regrown = await walk.grow(page.plan)
   }
 
   if @hideout is some(grown) {
     <Sketches page={page} hideout={grown}/>
   } else {
-    <p class="sketch blank" role="status">"Leafing back…"</p>
+    <p class="sketch blank" role="status">
+      if @is_current { {walk.pushing_on} } else { "Leafing back…" }
+    </p>
   }
 }
 

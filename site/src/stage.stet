@@ -2,6 +2,7 @@
 import browser
 import ./commands
 import ./framing { Screen }
+import ./hideout { Hideout }
 import ./input
 import ./painter { Painter, Shot, Showing }
 import ./searcher
@@ -15,13 +16,17 @@ const most_pixels = 3_500_000.0
 // A found insect takes this many seconds to turn its true color.
 const blush_time = 0.7
 
-live looseness =
-  walk.hideout.perches.map(it => it.insect.looseness(walk.hideout.thicket, searcher.eye))
+live looseness: List<F64> = match walk.grown {
+  some(hideout) => hideout.perches.map(it => it.insect.looseness(hideout.thicket, searcher.eye))
+  none => []
+}
 
 // How far each insect has blushed.
 var blushes: List<F64> = []
 
 pub view Stage() {
+  hideout = walk.grown else return
+
   <canvas
     class="thicket"
     class.leaving={walk.walk_on.running}
@@ -29,14 +34,14 @@ pub view Stage() {
     id="thicket"
     tabindex="0"
     role="application"
-    on.keydown={if event.key == "Enter" and not event.repeat { input.point_with_keys() }}
+    on.keydown={if event.key == "Enter" and not event.repeat { input.point_with_keys(event) }}
     aria-label="The thicket"
     on.pointerdown={input.press(event)}
     on.pointermove={input.move(event)}
     on.pointerup={input.lift(event)}
     on.pointercancel={input.cancel(event)}
     on.wheel={input.turn_wheel(event)}
-    on.mount={await animate(element)}
+    on.mount={await animate(element, hideout)}
   ></canvas>
   <div class="sunlight"></div>
   if input.aim is some(aim) {
@@ -44,9 +49,8 @@ pub view Stage() {
   }
 }
 
-fn animate(canvas: HTMLCanvasElement) {
+fn animate(canvas: HTMLCanvasElement, hideout: Frozen<Hideout>) {
   pen = canvas.get_context("2d") else return
-  hideout = walk.hideout
   painter = Painter(hideout.value)
   searcher.arrive()
   @blushes = List.filled(hideout.perches.size, 0.0)
@@ -64,6 +68,7 @@ fn animate(canvas: HTMLCanvasElement) {
 
     // A hidden tab gets no frames, so a long gap counts as a short one.
     now = await Window.next_frame()
+    walk.note_shown(now)
     seconds = min(now - last_frame, 250.0) / 1000.0
     last_frame = now
     sharpness.note_frame(seconds)

@@ -13,14 +13,20 @@ pub view Place() {
 }
 
 pub view Tally() {
-  <div class="pill tally">
+  <div class="pill tally" class.waiting={walk.is_waiting}>
     <div class="silhouettes">
-      for perch, it in walk.hideout.perches key perch {
-        <Silhouette species={it.insect.species} is_found={walk.page.has_found(perch)}/>
+      if walk.hideout is some(hideout) {
+        for perch, it in hideout.perches key perch {
+          <Silhouette species={it.insect.species} is_found={walk.page.has_found(perch)}/>
+        }
       }
     </div>
     <p class="remaining" role="status">
-      if walk.remaining == 0 { "All found" } else { "{walk.remaining} still hiding" }
+      match walk.remaining {
+        some(0) => "All found"
+        some(count) => "{count} still hiding"
+        none => {}
+      }
     </p>
   </div>
 }

@@ -1,6 +1,7 @@
-// The walk so far. The saved journal is the only state: the thicket, its insects and the number
-// that remain all follow from it, so a reload or a second tab shows the very same search.
+// The walk so far. The thicket, its insects and the number that remain all follow from the saved
+// journal, so a reload or a second tab shows the very same search.
 import storage
+import worker
 import ./hideout { Hideout }
 import ./journal { Find, Journal }
 import ./plan { Field, Plan, newest_edition }
@@ -11,8 +12,47 @@ live saved = storage.slot("journal", @first_journal)
 pub live journal = @saved.value
 pub live page = @journal.current
 pub live plan = @page.plan
-pub live hideout = Frozen.of(Hideout.grow(@plan))
-pub live remaining = @page.remaining(@hideout.perches.size)
+
+data Grown { plan: Plan, hideout: Frozen<Hideout> }
+
+var last_grown: Grown? = none
+
+// When that was first on the screen, by the clock that frames and events use.
+var shown_at: F64? = none
+
+// This plan's thicket, from when it's ready to be painted.
+pub live grown = if @last_grown is some(it) and it.plan == @plan { some(it.hideout) } else { none }
+
+// The thicket that's being searched, and its count. Both are none while the page waits for one.
+pub live hideout = if @shown_at is none or walk_on.running { none } else { @grown }
+pub live remaining = @hideout.map(it => @page.remaining(it.perches.size))
+pub live is_waiting = @hideout is none
+
+pub const pushing_on = "Pushing on through the leaves…"
+
+// Growing can take a second or more, so a worker does it, unless none can be started.
+pub fn grow(plan: Plan) -> Frozen<Hideout> {
+  from_worker = await worker.run(() => Hideout.grow(plan))
+  Frozen.of(from_worker else Hideout.grow(plan))
+}
+
+task grow_thicket {
+  restart on @plan
+
+  @last_grown = none
+  @shown_at = none
+  wanted = @plan
+  @last_grown = Grown { plan: wanted, hideout: await grow(wanted) }
+}
+
+pub fn note_shown(time: F64) {
+  if @shown_at is none { @shown_at = time }
+}
+
+// A busy page hears of a press late, so one that was made in the wait may arrive after it.
+pub fn was_waiting_at(time: F64) -> Bool {
+  @is_waiting or (@shown_at is some(shown) and time < shown)
+}
 
 fn new_journal() -> Journal {
   seed = u32(Random.below(1 << 32))
@@ -29,11 +69,12 @@ pub fn record(find: Find) {
   @saved.change(it => it.record(searched, find))
 }
 
-// Growing the next thicket holds the page up for a moment, so the picture fades out first.
+// The picture fades out first.
 pub action walk_on() {
   skip if running
 
-  (searched, insects, field) = (@plan, @hideout.perches.size, field_for_window())
+  insects = @grown?.perches.size else return
+  (searched, field) = (@plan, field_for_window())
   await sleep(400ms)
   @saved.change(it => it.walk_on(searched, insects, field))
 }

@@ -7,7 +7,7 @@ import ./vector { Vector }
 
 with test_tabs
 
-const pushing_on = "Pushing on through the leaves…"
+const waiting_words = "Pushing on through the leaves…"
 
 // Opens the page on a phone, and lets no time pass.
 fn open_saved(text: Str?, width: Int = 390, height: Int = 800) -> BrowserTab {
@@ -106,10 +106,10 @@ test "walking on from an old thicket begins a new one, whose insects stay put af
 test "the page says that it's pushing on as it opens, and a key then uses no hint" {
   set_time_limit(120s)
   tab = open_saved(old_journal(7, 5))
-  expect tab.is_visible(pushing_on)
+  expect tab.is_visible(waiting_words)
   tab.press("h")
   wait(1s)
-  expect not tab.is_visible(pushing_on) and whereabouts(tab) == "You are at the start"
+  expect not tab.is_visible(waiting_words) and whereabouts(tab) == "You are at the start"
   expect text_of(tab, ".remaining") == "6 still hiding"
   tab.press("h")
   expect text_of(tab, ".advice") == "One hooded mantis is in clear view from here."
@@ -144,7 +144,7 @@ test "in any wait the page says so, and nothing that's pressed counts, then or a
   set_time_limit(120s)
   tab = begin_wait(each(:opening, :reloading, :walking_on, :new_walk, :other_tabs_walk))
   bulb = tab.bounding_box(css("button[aria-label=Hint]"))
-  expect tab.is_visible(pushing_on) and tab.count(css(".remaining")) == 0
+  expect tab.is_visible(waiting_words) and text_of(tab, ".remaining") == ""
 
   for key in ["d", "h", "h", "right", "z", "shift+up", "enter"] { tab.press(key) }
   for (x, y) in [(195.0, 400.0), (bulb.x + 10.0, bulb.y + 10.0)] {
@@ -156,7 +156,7 @@ test "in any wait the page says so, and nothing that's pressed counts, then or a
   // These are still down when the thicket comes.
   tab.pointer_down()
   tab.key_down("h")
-  expect tab.is_visible(pushing_on)
+  expect tab.is_visible(waiting_words)
   wait(2s)
   tab.key_repeat("h")
   tab.key_up("h")
