@@ -68,6 +68,20 @@ pub fn click_at(tab: BrowserTab, pixel: Vector) {
   tab.pointer_up()
 }
 
+// Taps an arrow with Shift until the aim is within a tap of its goal.
+fn aim_along(tab: BrowserTab, distance: F64, back: Str, forward: Str) {
+  for _ in 0..(distance.abs() / 15.2).round().to_int_clamped() {
+    tab.press("shift+{if distance < 0.0 { back } else { forward }}")
+  }
+}
+
+// Moves the keyboard's aim from the middle of the clearing to a pixel.
+pub fn aim_at(tab: BrowserTab, pixel: Vector) {
+  gap = pixel - pixel_of(tab, Vector {})
+  aim_along(tab, gap.x, "left", "right")
+  aim_along(tab, gap.y, "up", "down")
+}
+
 // Goes to where an insect is given away, and clicks on it.
 pub fn find_insect(tab: BrowserTab, perch: Perch) {
   tab.press("s")

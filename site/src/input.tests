@@ -1,7 +1,7 @@
 import json
 import test_tabs { BrowserTab, css, wait }
 import ./color { Color }
-import ./helpers { color_on, drag, open_walk, pixel_of, text_of, thicket_canvas, whereabouts }
+import ./helpers { aim_at, color_on, drag, open_walk, pixel_of, text_of, thicket_canvas, whereabouts }
 import ./hideout { Hideout }
 import ./journal { Find, Journal, Page }
 import ./plan { Plan }
@@ -71,22 +71,13 @@ test "a pinch zooms, and a touch that's interrupted leaves one finger free to le
   expect whereabouts(tab) == "You are one step left"
 }
 
-// Taps an arrow with Shift until the aim is within a tap of its goal.
-fn aim_along(tab: BrowserTab, distance: F64, back: Str, forward: Str) {
-  for _ in 0..(distance.abs() / 15.2).round().to_int_clamped() {
-    tab.press("shift+{if distance < 0.0 { back } else { forward }}")
-  }
-}
-
 test "an insect can be found with the keyboard alone, even after pressing a button" {
   set_time_limit(120s)
   perch = Hideout.grow(first.current.plan).perches[0]
   tab = open_walk(first)
   tab.press_in("Hint", "enter")
   wait(500ms)
-  gap = pixel_of(tab, perch.insect.still_middle(perch.giveaway)) - pixel_of(tab, Vector {})
-  aim_along(tab, gap.x, "left", "right")
-  aim_along(tab, gap.y, "up", "down")
+  aim_at(tab, pixel_of(tab, perch.insect.still_middle(perch.giveaway)))
   expect whereabouts(tab) == "You are {perch.giveaway.description()}"
   tab.press("enter")
   expect text_of(tab, ".remaining") == "2 still hiding"

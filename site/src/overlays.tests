@@ -1,5 +1,5 @@
 import test_tabs { BrowserTab, css, wait }
-import ./helpers { click_at, open_walk, text_of, thicket_canvas, whereabouts }
+import ./helpers { aim_at, click_at, open_walk, text_of, thicket_canvas, whereabouts }
 import ./journal { Journal }
 import ./plan { Plan }
 import ./vector { Vector }
@@ -56,4 +56,37 @@ test "a drag that begins on a new sketch leans as far as any, and leaves it its 
   expect tab.count(card) == 1 and text_of(tab, ".remaining") == "4 still hiding"
   wait(500ms)
   expect tab.count(card) == 0
+}
+
+type Pointing = click | tap | enter | click_as_it_goes
+
+fn point(tab: BrowserTab, how: Pointing, pixel: Vector) {
+  match how {
+    :click => click_at(tab, pixel)
+    :tap => {
+      tab.finger_down(thicket_canvas, pixel.x, pixel.y)
+      tab.finger_up()
+    }
+    :enter => {
+      aim_at(tab, pixel)
+      tab.press("enter")
+    }
+    :click_as_it_goes => {
+      wait(3900ms)
+      tab.point_at(thicket_canvas, pixel.x, pixel.y)
+      tab.pointer_down()
+      wait(200ms)
+      tab.pointer_up()
+    }
+  }
+}
+
+test "however a card is pointed at, it's put away and nothing else happens" {
+  set_time_limit(120s)
+  tab = find_katydid()
+  (saved, place) = (tab.stored(:local, "journal"), whereabouts(tab))
+  point(tab, each(:click, :tap, :enter, :click_as_it_goes), behind_card)
+  expect tab.count(card) == 0 and tab.count(css(".ripple.find")) == 1
+  expect tab.stored(:local, "journal") == saved and whereabouts(tab) == place
+  expect text_of(tab, ".advice") != "Only leaves."
 }
