@@ -1,7 +1,8 @@
 // Pointing at things, and what the page says about it.
+import page { Rect }
 import ./hints
 import ./journal { Find }
-import ./pointing { Touch, outcome_of }
+import ./pointing { Card, Touch, outcome_of }
 import ./searcher
 import ./species { Species }
 import ./stance { start }
@@ -65,18 +66,35 @@ task forget_last_thicket {
   @fresh_find = none
 }
 
-pub fn point_at(pixel: Vector) {
+// Where the latest find's card is on the screen. It lets the pointer through, so that drags lean.
+pub fn card_box() -> Rect? { page.rect(".fresh-sketch") }
+
+fn card_in(box: Rect) -> Card {
+  Card {
+    top_left: searcher.lens.point_at(Vector { x: box.x, y: box.y }),
+    bottom_right: searcher.lens.point_at(Vector { x: box.x + box.width, y: box.y + box.height }),
+  }
+}
+
+// A card that was there when a press began still counts, though it may have gone since.
+pub fn point_at(pixel: Vector, box_at_press: Rect? = none) {
+  box = if card_box() is some(now) { some(now) } else { box_at_press }
   touch = Touch {
     glance: searcher.glance,
     point: searcher.lens.point_at(pixel),
     reach: pointer_reach / searcher.lens.scale,
+    card: box.map(it => card_in(it)),
   }
 
   // Recording a find may bring in another tab's thicket, so keep hold of this one.
   hideout = walk.hideout else return
   outcome = outcome_of(touch, hideout.value, walk.page)
-  @ripple = Ripple { number: (@ripple?.number else 0) +% 1, pixel, is_find: outcome is :found(_) }
+  if outcome != :card {
+    @ripple = Ripple { number: (@ripple?.number else 0) +% 1, pixel, is_find: outcome is :found(_) }
+  }
+
   match outcome {
+    :card => @fresh_find = none
     :found(perch) => {
       find = Find {
         perch,

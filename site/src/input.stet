@@ -1,5 +1,6 @@
 // Turns taps, drags, pinches, the wheel and held keys into the searcher's moves.
 import extra/gestures { Motion }
+import page { Rect }
 import ./hunt
 import ./searcher
 import ./vector { Vector }
@@ -14,6 +15,7 @@ const lean_speed = 520.0
 const aim_speed = 380.0
 
 var pointers = gestures.Pointers.new()
+var card_at_press: Rect? = none
 var held_arrows = Set<Text>()
 var is_shift_held = false
 
@@ -34,6 +36,7 @@ task forget_last_thicket {
 pub fn press(event: PointerEvent) {
   if walk.was_waiting_at(event.time_stamp) { return }
   @aimed = none
+  @card_at_press = hunt.card_box()
   if event.button == 0 { @pointers.press(event) }
 }
 
@@ -49,7 +52,7 @@ pub fn move(event: PointerEvent) {
 }
 
 pub fn lift(event: PointerEvent) {
-  if @pointers.lift(event) { hunt.point_at(Vector { x: event.x, y: event.y }) }
+  if @pointers.lift(event) { hunt.point_at(Vector { x: event.x, y: event.y }, box_at_press: @card_at_press) }
 }
 
 pub fn cancel(event: PointerEvent) { @pointers.cancel(event) }

@@ -6,21 +6,34 @@ import ./pose { Glance }
 import ./thicket { is_covered }
 import ./vector { Vector }
 
-// A fingertip covers everything within `reach` of its point.
-pub data Touch { glance: Glance, point: Vector, reach: F64 }
+// The part of the picture that a new sketch's card hides.
+pub data Card { top_left: Vector, bottom_right: Vector }
 
-pub type Outcome = found(perch: Int) | found_before(perch: Int) | leaves
+// A fingertip covers everything within `reach` of its point, except what's under the card.
+pub data Touch { glance: Glance, point: Vector, reach: F64, card: Card? = none }
+
+pub type Outcome = found(perch: Int) | found_before(perch: Int) | leaves | card
 
 // Below both of these an insect can't be told from the thicket, so hitting it would be pure luck.
 const faintest_contrast = 0.015
 const faintest_outline = 0.02
 
-// Whether this insect is what shows at the very middle of the fingertip.
-fn Touch.is_right_on(self, hideout: Hideout, perch: Int) -> Bool {
-  hideout.perches[perch].insect.has(@point, @glance) and hideout.is_open(perch, @point, @glance)
+fn Touch.card_hides(self, point: Vector) -> Bool {
+  @card is some(card)
+    and card.top_left.x <= point.x <= card.bottom_right.x
+    and card.top_left.y <= point.y <= card.bottom_right.y
 }
 
-fn Touch.reaches(self, spot: Vector) -> Bool { (spot - @point).length() <= @reach }
+// Whether this insect is what shows at the very middle of the fingertip.
+fn Touch.is_right_on(self, hideout: Hideout, perch: Int) -> Bool {
+  not @card_hides(@point)
+    and hideout.perches[perch].insect.has(@point, @glance)
+    and hideout.is_open(perch, @point, @glance)
+}
+
+fn Touch.reaches(self, spot: Vector) -> Bool {
+  (spot - @point).length() <= @reach and not @card_hides(@point) and not @card_hides(spot)
+}
 
 // Whether any of the fingertip is on a part of the insect that has nothing in front of it.
 fn Touch.lands_on(self, hideout: Hideout, perch: Int) -> Bool {
@@ -82,6 +95,15 @@ pub fn outcome_of(touch: Touch, hideout: Hideout, page: Page) -> Outcome {
       }
   }
 
+  // Pointing at the card does nothing else, and nothing is found by reaching under its edge.
+  claim (result == :card) == touch.card_hides(touch.point)
+  claim if result is :found(perch) {
+    insect = hideout.perches[perch].insect
+    insect.has(touch.point, touch.glance) or any spot in insect.spots(touch.glance) {
+      touch.reaches(spot) and not touch.card_hides(spot)
+    }
+  }
+
   // Pointing at a hidden insect that's clearly exposed is never a miss.
   claim every perch in 0..hideout.perches.size {
     if not page.has_found(perch)
@@ -125,6 +147,7 @@ pub fn outcome_of(touch: Touch, hideout: Hideout, page: Page) -> Outcome {
     0 <= perch < hideout.perches.size and page.has_found(perch) and touch.lands_on(hideout, perch)
   }
 
+  if touch.card_hides(touch.point) { return :card }
   target = touch.target(hideout)
   if target is some(perch) and not page.has_found(perch) and touch.can_make_out(hideout, perch) {
     return :found(perch)

@@ -1,4 +1,5 @@
 import ./journal { Find }
+import ./perch { Perch }
 import ./plan { Plan }
 import ./stance { Stance, lookouts, start }
 
@@ -142,4 +143,23 @@ test "an outline that has come loose can be pointed at in any gust" {
   expect insect.contrast(hideout.thicket, glance) < 0.015
   touch = Touch { glance, point: insect.middle(glance), reach: 16.0 }
   expect outcome_of(touch, hideout, Page { plan }) == :found(1)
+}
+
+test "a fingertip beside a card doesn't reach the insect that's under it" {
+  hideout = Hideout.grow(first)
+  Perch { insect, giveaway, .. } = hideout.perches[0]
+  middle = touch_middle(insect, giveaway)
+  corner = Vector { x: insect.radius(), y: insect.radius() }
+  card = Card { top_left: middle.point - corner, bottom_right: middle.point + corner }
+  page = Page { plan: first }
+  expect outcome_of(Touch { ..middle, card }, hideout, page) == :card
+  for side in [Vector { x: 1.0 }, Vector { x: -1.0 }, Vector { y: 1.0 }, Vector { y: -1.0 }] {
+    beside = Touch { ..middle, point: middle.point + side * (corner.x + 1.0), reach: corner.x }
+    expect outcome_of(beside, hideout, page) == :found(0)
+    expect outcome_of(Touch { ..beside, card }, hideout, page) != :found(0)
+  }
+
+  // What sticks out from under a card can still be found.
+  half = Card { ..card, bottom_right: middle.point + Vector { x: -1.0, y: corner.y } }
+  expect outcome_of(Touch { ..middle, card: half }, hideout, page) == :found(0)
 }
