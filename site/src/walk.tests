@@ -167,3 +167,30 @@ test "in any wait the page says so, and nothing that's pressed counts, then or a
   tab.press("h")
   expect text_of(tab, ".advice").ends_with(" is in clear view from here.")
 }
+
+const lost_words = "Your saved walk couldn't be read, so this is a new one."
+const damaged = `{"earlier":[{"plan"`
+
+test "a walk that can't be read is replaced with a word, which goes at the first step" {
+  set_time_limit(120s)
+  tab = open_saved(damaged)
+  wait(1s)
+  expect text_of(tab, ".place p") == "Thicket 1 · Guava grove at sunrise"
+  expect text_of(tab, ".remaining") == "3 still hiding" and tab.is_visible(lost_words)
+  expect tab.stored(:local, "journal.unread") == some(damaged)
+  replacement = tab.stored(:local, "journal")
+
+  // Neither time nor a click is a move.
+  click_at(tab, Vector { x: 195.0, y: 300.0 })
+  wait(10s)
+  expect tab.is_visible(lost_words)
+  tab.press("d")
+  wait(250ms)
+  expect not tab.is_visible(lost_words)
+  tab.press("s")
+  wait(250ms)
+  expect not tab.is_visible(lost_words)
+  tab.reload()
+  wait(1s)
+  expect tab.stored(:local, "journal") == replacement and not tab.is_visible(lost_words)
+}
