@@ -194,3 +194,40 @@ test "a walk that can't be read is replaced with a word, which goes at the first
   wait(1s)
   expect tab.stored(:local, "journal") == replacement and not tab.is_visible(lost_words)
 }
+
+test "the page says that a walk was lost just when it has replaced one on opening" {
+  set_time_limit(120s)
+  (text, is_lost) = each<(Text?, Bool)>(
+    (none, false),
+    (some(old_journal(1, 1)), false),
+    (some(""), true),
+    (some(old_journal(1, 0)), true),
+    (some(`{"current":{"plan":{"seed":1,"edition":"next"}}}`), true),
+  )
+
+  tab = open_saved(text)
+  wait(1s)
+  expect tab.is_visible(lost_words) == is_lost
+  tab.press("b")
+  tab.click("Start a new walk")
+  tab.click("Start over")
+  tab.press("escape")
+  expect not tab.is_visible(lost_words)
+  wait(1s)
+  expect tab.count(css(".caption")) == 1 and not tab.is_visible(lost_words)
+}
+
+test "the word of a lost walk is whole, and clear of all else, on every screen" {
+  set_time_limit(120s)
+  tab = open_saved(damaged)
+  wait(1s)
+  for (width, height) in [(1280, 800), (390, 800), (320, 568), (844, 340), (667, 375), (568, 280)] {
+    tab.resize(width, height)
+    box = tab.bounding_box(css(".lost-walk"))
+    expect box.x >= 0.0 and box.x + box.width <= F64(width)
+    expect box.y >= 0.0 and box.y + box.height <= F64(height)
+    expect not tab.overflows_horizontally(css(".lost-walk"))
+    expect not tab.bounding_boxes(css(".pill, .advice, .place, .caption"))
+      .any(it => it.overlaps(box))
+  }
+}
