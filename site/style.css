@@ -123,6 +123,23 @@ main > header { display: flex; align-items: center; gap: 8px; padding: 0 20px }
 .caption .silhouette { grid-row: span 2; width: 84px; height: 84px; fill: var(--sap); animation: rock 1.3s ease-in-out infinite alternate }
 .caption h2 { font-size: 1.7rem }
 
+.lost-walk {
+  place-self: start center;
+  margin: 4px 0 0;
+  padding: 8px 16px;
+  border-radius: 12px;
+  color: #33291a;
+  background: var(--cream);
+  font-size: 1rem;
+  text-align: center;
+  text-wrap: balance;
+}
+
+/* A low clearing hasn't room for both. */
+@container (max-height: 210px) {
+  .lost-walk ~ .caption { display: none }
+}
+
 @keyframes rock { from { rotate: -6deg } to { rotate: 6deg } }
 
 .farewell { z-index: 1; place-self: end center; display: flex; flex-wrap: wrap; justify-content: center; align-items: center; gap: 10px 24px; margin-bottom: 4px; padding: 14px 22px }

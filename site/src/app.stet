@@ -8,7 +8,7 @@ import ./controls { Controls, MoveButton }
 import ./help { Help }
 import ./hunt
 import ./input
-import ./overlays { Caption, Farewell, FreshSketch, HintRing, Ripple }
+import ./overlays { Caption, Farewell, FreshSketch, HintRing, LostWalk, Ripple }
 import ./pointing
 import ./sketchbook { Sketchbook }
 import ./stage { Stage }
@@ -50,7 +50,7 @@ view Page() {
         <MoveButton move={:open_help}><Icon name={icons.circle_question_mark}/></MoveButton>
       </div>
     </header>
-    <div id="clearing"><Caption/><Farewell/><FreshSketch/></div>
+    <div id="clearing"><LostWalk/><Caption/><Farewell/><FreshSketch/></div>
     <footer>
       <p class="advice" role="status">{hunt.advice}</p>
       <Controls/>

@@ -1,4 +1,4 @@
-// What's shown over the thicket: an opening caption, a new sketch, a closing card, and rings.
+// What's shown over the thicket: the opening notices, a new sketch, a closing card, and rings.
 import ./hideout { Hideout }
 import ./hints
 import ./hunt
@@ -28,6 +28,11 @@ pub view Caption() {
       <p>"Each had {choice} to choose from, and chose to blend in."</p>
     }
   </section>
+}
+
+pub view LostWalk() {
+  if not walk.is_stand_in or searcher.has_moved { return }
+  <p class="lost-walk" role="alert">"Your saved walk couldn't be read, so this is a new one."</p>
 }
 
 pub view FreshSketch() {

@@ -81,11 +81,17 @@ pub action walk_on() {
 
 pub fn start_over() { @saved.set(new_journal()) }
 
+// The thicket that took the place of an unreadable journal, if that happened as this page opened.
+var stand_in: Plan? = none
+pub live is_stand_in = @stand_in == some(@plan)
+
 // Without this, a reload before the first find would grow another thicket.
 task save_first_thicket {
   if @saved.found is not none { return }
 
   // A slot doesn't save its own default over text that it can't read, so that takes another
   // journal. The text is kept under "journal.unread".
-  @saved.set(if @saved.is_unreadable { new_journal() } else { @first_journal })
+  fresh = if @saved.is_unreadable { new_journal() } else { @first_journal }
+  if @saved.is_unreadable { @stand_in = fresh.current.plan }
+  @saved.set(fresh)
 }
