@@ -1,5 +1,5 @@
 #!/bin/sh
-# Times the built page on many thickets, which takes about five minutes. Run it from the project's
+# Times the built page on many thickets, which takes about four minutes. Run it from the project's
 # top after any change to how thickets grow.
 set -e
 stet build

@@ -2,7 +2,8 @@
 """Times the built page in Chromium, since a page test's clock stands still while a thicket grows.
 
 For each FIELD:SEED:NUMBER, it walks into that thicket and then reloads. Both have to be ready
-within 3 seconds. SITE names the built site's folder.
+within 3 seconds. It also checks that a key from a wait doesn't count late.
+SITE names the built site's folder.
 """
 import contextlib
 import functools
@@ -20,7 +21,7 @@ import time
 
 MOST_SECONDS = 3.0
 WINDOWS = {"tall": (390, 800), "wide": (1280, 800)}
-HARD_THICKETS = ["tall:7:5", "tall:17:10"]
+HARD_THICKETS = ["tall:7:5", "tall:17:10", "tall:19:10", "tall:23:7", "tall:49:5", "wide:39:5"]
 
 
 class Site(http.server.SimpleHTTPRequestHandler):
@@ -116,8 +117,24 @@ def time_waits(tab, thicket):
     return walking_in, reloading
 
 
+def check_late_key(tab):
+    """A busy page may hear of a key after the wait that it was pressed in."""
+    tab.open("tall", 7, 5, finds=0)
+    key = "new KeyboardEvent('keydown', {key: 'h', bubbles: true})"
+    tab.wait_for("Pushing on through the leaves")
+    tab.run(f"window.earlyKey = {key}")
+    tab.wait_for("6 still hiding")
+    for event, advice in [("earlyKey", "Drag to lean"), (key, "One hooded mantis")]:
+        tab.run(f"document.querySelector('main').dispatchEvent({event})")
+        time.sleep(0.5)
+        said = tab.run("document.querySelector('.advice').innerText")
+        if not said.startswith(advice):
+            sys.exit(f"After H, the page should say {advice!r}, but says {said!r}.")
+
+
 def main():
     with open_tab() as tab:
+        check_late_key(tab)
         waits = [time_waits(tab, thicket) for thicket in sys.argv[1:] or HARD_THICKETS]
     for name, seconds in zip(["Walking in", "Reloading"], zip(*waits)):
         print(f"{name}: usually {statistics.median(seconds):.2f} s, at worst {max(seconds):.2f} s")

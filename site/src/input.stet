@@ -1,6 +1,6 @@
 // Turns taps, drags, pinches, the wheel and held keys into the searcher's moves.
-import extra/gestures { Motion }
 import page { Rect }
+import extra/gestures { Motion }
 import ./hunt
 import ./searcher
 import ./vector { Vector }
@@ -52,7 +52,9 @@ pub fn move(event: PointerEvent) {
 }
 
 pub fn lift(event: PointerEvent) {
-  if @pointers.lift(event) { hunt.point_at(Vector { x: event.x, y: event.y }, box_at_press: @card_at_press) }
+  if @pointers.lift(event) {
+    hunt.point_at(Vector { x: event.x, y: event.y }, box_at_press: @card_at_press)
+  }
 }
 
 pub fn cancel(event: PointerEvent) { @pointers.cancel(event) }

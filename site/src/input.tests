@@ -1,7 +1,9 @@
 import json
 import test_tabs { BrowserTab, css, wait }
 import ./color { Color }
-import ./helpers { aim_at, color_on, drag, open_walk, pixel_of, text_of, thicket_canvas, whereabouts }
+import ./helpers {
+  aim_at, color_on, drag, open_walk, pixel_of, text_of, thicket_canvas, whereabouts,
+}
 import ./hideout { Hideout }
 import ./journal { Find, Journal, Page }
 import ./plan { Plan }
