@@ -227,7 +227,7 @@ main > header { display: flex; align-items: center; gap: 8px; padding: 0 20px }
 /* Four sketches or fewer are drawn larger, in two columns. */
 .sketches:not(:has(> :nth-child(5))) { grid-template-columns: repeat(auto-fill, min(380px, 100%)); justify-content: space-evenly; row-gap: 14px }
 
-.sketch { display: grid; align-content: start; gap: 2px }
+.sketch { position: relative; display: grid; align-content: start; gap: 2px }
 .sketch > * { margin: 0 }
 .sketch h3 { font-size: 1.15rem }
 .sketch h3 i { font-size: 0.85rem; font-weight: 400; white-space: nowrap }
@@ -249,7 +249,27 @@ main > header { display: flex; align-items: center; gap: 8px; padding: 0 20px }
 .tracing path { fill: rgb(255 255 255 / 0.16); stroke: #fffcf2; stroke-width: 3; stroke-linejoin: round }
 .traced .tracing, .hidden-plate:hover .tracing { opacity: 1 }
 
+/* A find's points are on a strip of tape that holds its two pictures down. */
+.sketch .points, .fresh-sketch .points {
+  position: absolute;
+  left: 50%;
+  translate: -50%;
+  rotate: -2deg;
+  margin: 0;
+  padding: 0 12px;
+  background: var(--sap);
+  box-shadow: 0 1px 3px rgb(60 40 10 / 0.4);
+  font-size: 0.9rem;
+  font-weight: 700;
+  line-height: 21px;
+  white-space: nowrap;
+}
+
+.sketch .points { top: -9px }
+.fresh-sketch .points { top: 4px }
+
 .fresh-sketch {
+  position: relative;
   place-self: start end;
   /* It's about 54px taller than half its width, and has to fit a low clearing. */
   width: clamp(150px, 2 * (100cqh - 54px), min(340px, 62vw));

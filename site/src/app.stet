@@ -18,13 +18,15 @@ import ./walk
 with Cast = FullCast {}
 
 // Whatever handlers are added later, only pointing at an insect takes one off the count.
-claim before walk.record(find) { pointing.outcome_of returned :found(find.perch) }
+claim before walk.record(perch, _) { pointing.outcome_of returned :found(perch) }
 
 // A search is abandoned only after the searcher has agreed to it.
 claim before walk.start_over() { dialog.confirm returned true }
 
 // Nothing else changes the saved journal.
 claim never uses Storage.set except [
+  walk.note_move,
+  walk.note_hint,
   walk.record,
   walk.walk_on,
   walk.start_over,

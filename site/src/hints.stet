@@ -33,12 +33,11 @@ task forget_last_thicket {
   @asked = none
 }
 
-pub fn is_about(perch: Int) -> Bool { @hint?.perch == some(perch) }
-
 pub fn ask() {
   hideout = walk.hideout else return
   perch = @hint?.perch else (first_hidden(hideout.perches.size) else return)
   @asked = Hint { perch, is_ringed: @hint is not none }
+  walk.note_hint(perch)
   searcher.go_to(hideout.perches[perch].giveaway)
 }
 

@@ -1,7 +1,6 @@
 // Pointing at things, and what the page says about it.
 import page { Rect }
 import ./hints
-import ./journal { Find }
 import ./pointing { Card, Touch, outcome_of }
 import ./searcher
 import ./species { Species }
@@ -22,8 +21,8 @@ pub data Ripple { number: Int, pixel: Vector, is_find: Bool }
 var remark: Remark? = none
 pub var ripple: Ripple? = none
 
-// The latest find, for as long as its sketch is on show.
-pub var fresh_find: Find? = none
+// The perch of the latest find, for as long as its sketch is on show.
+pub var fresh_find: Int? = none
 
 pub live advice = match @remark {
   _ if walk.is_waiting => walk.pushing_on
@@ -96,14 +95,8 @@ pub fn point_at(pixel: Vector, box_at_press: Rect? = none) {
   match outcome {
     :card => @fresh_find = none
     :found(perch) => {
-      find = Find {
-        perch,
-        seen_from: start.leaned_by(searcher.eye),
-        was_hinted: hints.is_about(perch),
-      }
-
-      walk.record(find)
-      show_off(find)
+      walk.record(perch, start.leaned_by(searcher.eye))
+      show_off(perch)
       say(:found(hideout.perches[perch].insect.species))
     }
     :found_before(perch) => say(:found_before(hideout.perches[perch].insect.species))
@@ -112,10 +105,10 @@ pub fn point_at(pixel: Vector, box_at_press: Rect? = none) {
   }
 }
 
-action show_off(find: Find) {
+action show_off(perch: Int) {
   restart if running
 
-  @fresh_find = find
+  @fresh_find = perch
   await sleep(5s)
   @fresh_find = none
 }

@@ -7,6 +7,7 @@ import ./helpers {
 }
 import ./hideout { Hideout }
 import ./journal { Find, Journal, Page }
+import ./perch { Perch }
 import ./plan { Plan }
 import ./pose { Glance }
 
@@ -150,6 +151,13 @@ test "the caption and the count tell of the insects that really came" {
   expect text_of(tab, ".place p") == "Thicket 6 · Guava grove at sunrise"
 }
 
+// A lean may save, and so catch up. The unheard journal comes after it, so that the find meets it.
+fn find_unaware_of(tab: BrowserTab, perch: Perch, unheard: Journal) {
+  lean_to(tab, perch.giveaway)
+  tab.store(:local, "journal", json.encode(unheard), is_heard: false)
+  click_at(tab, pixel_of(tab, perch.insect.still_middle(perch.giveaway)))
+}
+
 test "a tab that slept through another's walk doesn't count its find in the new thicket" {
   set_time_limit(120s)
   tab = open_walk(Journal(first))
@@ -158,8 +166,7 @@ test "a tab that slept through another's walk doesn't count its find in the new 
     current: Page { plan: Plan { seed: 1, number: 2 } },
   }
 
-  tab.store(:local, "journal", json.encode(moved_on), is_heard: false)
-  find_insect(tab, Hideout.grow(first).perches[0])
+  find_unaware_of(tab, Hideout.grow(first).perches[0], moved_on)
   wait(1s)
   expect text_of(tab, ".place p") == "Thicket 2 · Bamboo brake in the mist"
   expect text_of(tab, ".remaining") == "4 still hiding"
@@ -169,8 +176,7 @@ test "a tab that slept through the start of a new walk catches up at its next fi
   set_time_limit(120s)
   plan = Plan { seed: 1, number: 2 }
   tab = open_walk(Journal(plan))
-  tab.store(:local, "journal", json.encode(Journal(Plan { seed: 9 })), is_heard: false)
-  find_insect(tab, Hideout.grow(plan).perches[3])
+  find_unaware_of(tab, Hideout.grow(plan).perches[3], Journal(Plan { seed: 9 }))
   wait(1s)
   expect text_of(tab, ".place p") == "Thicket 1 · Guava grove at sunrise"
   expect text_of(tab, ".remaining") == "3 still hiding"

@@ -2,11 +2,21 @@
 import json { Json }
 import ./plan { Field, Plan, newest_edition }
 import ./stance { Stance }
+import ./worth { Points, Range, hinted_points }
 
-// `perch` is the insect's position in its hideout's list.
-pub data Find { perch: Int, seen_from: Stance, was_hinted: Bool = false }
+// `perch` is the insect's position in its hideout's list. A find from before there were scores has
+// no points.
+pub data Find { perch: Int, seen_from: Stance, was_hinted: Bool = false, points: Points? = none }
 
-pub data Page { plan: Plan, finds: List<Find> = [] }
+// `farthest` is how far the searcher has been, and `hinted` has each perch that a hint was about.
+pub data Page {
+  plan: Plan,
+  finds: List<Find> = [],
+  farthest: Range = :one_step,
+  hinted: List<Int> = [],
+}
+
+pub fn Page.is_scored(self) -> Bool { @finds.all(find => find.points is not none) }
 
 pub fn Page.has_found(self, perch: Int) -> Bool { @finds.any(find => find.perch == perch) }
 
@@ -36,14 +46,61 @@ pub fn Journal.find_count(self) -> Int {
   @earlier.sum(page => page.finds.size) + @current.finds.size
 }
 
+// Notes a move that was asked for in the thicket of this plan.
+pub fn Journal.note_move(edit self, plan: Plan, to: Stance) {
+  spec was = old @current
+  claim identical(self, Journal {
+    ..old self,
+    current: Page { ..was, farthest: @current.farthest },
+  })
+
+  claim @current.farthest.worth
+    == if was.plan == plan {
+      min(was.farthest.worth, Range.of(to).worth)
+    } else {
+      was.farthest.worth
+    }
+
+  if @current.plan == plan and not @current.farthest.holds(to) { @current.farthest = Range.of(to) }
+}
+
+pub fn Journal.note_hint(edit self, plan: Plan, perch: Int) {
+  spec was = old @current
+  claim identical(self, Journal { ..old self, current: Page { ..was, hinted: @current.hinted } })
+  claim every other: Int {
+    @current.hinted.has(other) == (was.hinted.has(other) or (was.plan == plan and other == perch))
+  }
+
+  if @current.plan == plan and not @current.hinted.has(perch) { @current.hinted.push(perch) }
+}
+
 // Adds a find that was made in the thicket of this plan. Another tab may have made the same find,
 // or walked on, and then nothing changes.
-pub fn Journal.record(edit self, plan: Plan, find: Find) {
-  spec is_new = old @current.plan == plan and not (old @current).has_found(find.perch)
-  claim @current.plan == old @current.plan and @earlier == old @earlier
-  claim @current.finds == if is_new { old @current.finds + [find] } else { old @current.finds }
+pub fn Journal.record(edit self, plan: Plan, perch: Int, seen_from: Stance) {
+  spec was = old @current
+  spec is_new = was.plan == plan and not was.has_found(perch)
+  claim @current.plan == was.plan and @earlier == old @earlier
+  claim @current.finds
+    == if is_new { was.finds + [was.new_find(perch, seen_from)] } else { was.finds }
 
-  if @current.plan == plan and not @current.has_found(find.perch) { @current.finds.push(find) }
+  if @current.plan == plan and not @current.has_found(perch) {
+    @current.finds.push(@current.new_find(perch, seen_from))
+  }
+}
+
+fn Page.new_find(self, perch: Int, seen_from: Stance) -> Find {
+  claim result.perch == perch and result.seen_from == seen_from
+  claim result.was_hinted == @hinted.has(perch)
+  claim result.points
+    == if not @is_scored() {
+      none
+    } else {
+      some(if @hinted.has(perch) { 1 } else { @farthest.worth })
+    }
+
+  was_hinted = @hinted.has(perch)
+  points = if was_hinted { hinted_points } else { @farthest.worth }
+  Find { perch, seen_from, was_hinted, points: if @is_scored() { some(points) } else { none } }
 }
 
 // A new find takes exactly one off the number that remain.
@@ -60,7 +117,7 @@ pub fn Journal.walk_on(edit self, from: Plan, insects: Size, field: Field) {
   spec is_over = old @current.plan == from and (old @current).remaining(insects) == 0
   claim if not is_over { identical(self, old self) }
   claim if is_over {
-    @earlier == old @earlier + [old @current] and @current.finds.is_empty()
+    @earlier == old @earlier + [old @current] and @current == Page { plan: @current.plan }
   }
 
   // It's the same walk, one thicket further on, so its insects are never an earlier thicket's.

@@ -5,6 +5,7 @@ import ./hunt
 import ./journal { Find }
 import ./painter { Painter }
 import ./plates { Plates }
+import ./scores { FindPoints }
 import ./searcher
 import ./stance { start }
 import ./tally { Silhouette }
@@ -38,7 +39,7 @@ pub view LostWalk() {
 pub view FreshSketch() {
   hideout = walk.hideout else return
 
-  if hunt.fresh_find is some(find) and walk.page.has_found(find.perch) {
+  if hunt.fresh_find is some(perch) and walk.page.find_of(perch) is some(find) {
     <SketchCard hideout={hideout} find={find} key={find}/>
   }
 }
@@ -52,6 +53,7 @@ view SketchCard(hideout: Frozen<Hideout>, find: Find) {
   <aside class="fresh-sketch light" class.on-left={insect.still_middle(find.seen_from).x > 0.0}>
     <Plates hideout={hideout} painter={@painter} find={find}/>
     <h3>{insect.species.title}</h3>
+    <FindPoints find={find}/>
   </aside>
 }
 

@@ -31,26 +31,28 @@ pub live is_at_start = @stance == start
 
 pub fn fit_to(screen: Screen) { @screen = screen }
 
+// A move counts toward the score at once, and not when the view has caught up.
+fn head_for(goal: Stance, pace: Pace) {
+  @stance = goal
+  @pace = pace
+  walk.note_move(goal)
+}
+
 // Leans by a distance in the picture's units, where y points down.
 pub fn lean(by: Vector) {
   wanted = by + @spare_lean
   whole = Vector { x: wanted.x.round(), y: wanted.y.round() }
   @spare_lean = wanted - whole
-  @stance = @stance.leaned_by(whole)
-  @pace = :brisk
+  head_for(@stance.leaned_by(whole), :brisk)
 }
 
-pub fn step(side: Side) {
-  @stance = @stance.stepped(side)
-  @pace = :strolling
-}
+pub fn step(side: Side) { head_for(@stance.stepped(side), :strolling) }
 
 // Walks to a stance, and takes in the whole field from there.
 pub fn go_to(goal: Stance) {
-  @stance = goal
+  head_for(goal, :strolling)
   @spare_lean = Vector {}
   @goal_framing = Framing {}
-  @pace = :strolling
 }
 
 // Every search begins at the start, with no glide that could give an insect away.

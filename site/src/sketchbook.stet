@@ -5,6 +5,7 @@ import ./hideout { Hideout }
 import ./journal { Find, Page }
 import ./painter { Painter }
 import ./plates { Plates }
+import ./scores { FindPoints }
 import ./species { note }
 import ./tally { Silhouette }
 import ./walk
@@ -112,6 +113,7 @@ view Sketch(hideout: Frozen<Hideout>, painter: Frozen<Painter>, find: Find) {
   <article class="sketch">
     <Plates hideout={hideout} painter={painter} find={find}/>
     <h3>"{kind.title} " <i>{kind.latin}</i></h3>
+    <FindPoints find={find}/>
     <p class="field-note">
       "Spotted {find.seen_from.description()}"
       if find.was_hinted { ", with a hint" }

@@ -63,11 +63,14 @@ pub fn Stance.stepped(self, side: Side) -> Stance {
 // The eye's offset in the picture's own units.
 pub fn Stance.eye(self) -> Vector { Vector { x: F64(@across), y: F64(-@rise) } }
 
+// How many steps from the start the nearest stone is, on either side.
+pub fn Stance.steps(self) -> Int { (@across.abs() + stride / 2) / stride }
+
 // Such as "two steps left, crouching".
 pub fn Stance.description(self) -> Text {
   if self == start { return "at the start" }
   side = if @across < 0 { "left" } else { "right" }
-  place = match (@across.abs() + stride / 2) / stride {
+  place = match @steps() {
     0 => if @across == 0 { "on the middle stone" } else { "leaning {side}" }
     1 => "one step {side}"
     2 => "two steps {side}"

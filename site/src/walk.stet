@@ -3,8 +3,9 @@
 import storage
 import worker
 import ./hideout { Hideout }
-import ./journal { Find, Journal }
+import ./journal { Journal }
 import ./plan { Field, Plan, newest_edition }
+import ./stance { Stance }
 
 var first_journal = new_journal()
 live saved = storage.slot("journal", @first_journal)
@@ -64,9 +65,21 @@ fn field_for_window() -> Field {
   if width < height { :tall } else { :wide }
 }
 
-pub fn record(find: Find) {
+// Any save may bring in another tab's thicket, and a move in the wait for that isn't made in it.
+pub fn note_move(to: Stance) {
+  if @is_waiting or @page.farthest.holds(to) { return }
   searched = @plan
-  @saved.change(it => it.record(searched, find))
+  @saved.change(it => it.note_move(searched, to))
+}
+
+pub fn note_hint(perch: Int) {
+  searched = @plan
+  @saved.change(it => it.note_hint(searched, perch))
+}
+
+pub fn record(perch: Int, seen_from: Stance) {
+  searched = @plan
+  @saved.change(it => it.record(searched, perch, seen_from))
 }
 
 // The picture fades out first.

@@ -119,7 +119,7 @@ type Wait = opening | reloading | walking_on | new_walk | other_tabs_walk
 
 // Leaves the page waiting for a thicket that has all of its insects still to find.
 fn begin_wait(kind: Wait) -> BrowserTab {
-  finds = List.filled_by(3, perch => Find { perch, seen_from: start })
+  finds = List.filled_by(3, perch => journal.Find { perch, seen_from: start })
   fresh = json.encode(Journal(Plan { seed: 2 }))
   finished = json.encode(Journal { current: journal.Page { plan: Plan { seed: 1 }, finds } })
   tab = open_saved(if kind is :opening | :reloading { fresh } else { finished })
