@@ -83,9 +83,13 @@ main > header { display: flex; align-items: center; gap: 8px; padding: 0 20px }
 .place p { margin: 0; color: inherit; opacity: 0.85; font-size: 0.85rem; white-space: nowrap; overflow: hidden; text-overflow: ellipsis }
 
 .tally { gap: 10px; height: 46px; padding: 0 18px 0 14px }
+.tally p { margin: 0 }
 .tally.waiting { visibility: hidden }
 .silhouettes { display: flex; gap: 2px }
 .remaining { font-weight: 600; white-space: nowrap }
+.score { padding-left: 12px; border-left: 1px solid rgb(255 255 255 / 0.22); font-variant-numeric: tabular-nums; white-space: nowrap }
+.score b { font-weight: 600 }
+.score .worth { color: var(--sap) }
 .silhouette { width: 32px; height: 32px; fill: rgb(251 246 223 / 0.42); transition: fill 0.7s }
 .silhouette.found.walking_leaf { fill: #d7f25c }
 .silhouette.found.giant_leaf { fill: #ffd04d }
@@ -145,6 +149,9 @@ main > header { display: flex; align-items: center; gap: 8px; padding: 0 20px }
 .farewell { z-index: 1; place-self: end center; display: flex; flex-wrap: wrap; justify-content: center; align-items: center; gap: 10px 24px; margin-bottom: 4px; padding: 14px 22px }
 .farewell h2 { font-size: 1.3rem }
 .farewell p { color: inherit; opacity: 0.85 }
+.farewell hgroup { display: grid; grid-template-columns: auto auto; align-items: baseline; justify-content: space-between; gap: 2px 18px }
+.farewell .result { color: var(--sap); font-size: 1.05rem; font-weight: 600; opacity: 1 }
+.farewell .onward { grid-column: 1 / -1 }
 
 .aim {
   position: absolute;
@@ -208,12 +215,15 @@ main > header { display: flex; align-items: center; gap: 8px; padding: 0 20px }
   user-select: text;
 }
 
-.sketchbook[open] { display: grid; grid-template-rows: auto minmax(0, 1fr) auto; gap: 10px }
+.sketchbook[open] { display: grid; grid-template-rows: auto auto minmax(0, 1fr) auto; gap: 10px }
 .sketchbook > * { margin: 0 }
 .sketchbook h2, .sketchbook h3, .fresh-sketch h3, .plates figcaption { margin: 0; font-family: var(--font-heading) }
 .sketchbook h2 { font-size: 1.8rem; font-style: italic; font-weight: 500 }
 .book-bar { display: flex; align-items: center; gap: 4px }
 .book-bar > :first-child { margin-right: auto }
+.book-scores { display: flex; flex-wrap: wrap; justify-content: space-between; gap: 0 24px; padding-bottom: 6px; border-bottom: 1px solid #cdbd97 }
+.book-scores p { margin: 0 }
+.book-scores .result { font-weight: 700 }
 
 .sketches {
   display: grid;
@@ -286,16 +296,23 @@ main > header { display: flex; align-items: center; gap: 8px; padding: 0 20px }
 
 @keyframes drop-in { from { opacity: 0; translate: 0 -24px; rotate: 3deg } }
 
+/* Where the top bar is short of width, the score goes under the count. */
+@media (max-width: 1000px) {
+  .tally { display: grid; grid-template-columns: auto auto; place-content: center; place-items: center; gap: 0 8px; padding: 0 18px }
+  .tally .silhouette { width: 22px; height: 22px }
+  .tally p { line-height: 1.25 }
+  .score { grid-column: span 2; padding: 0; border: 0 }
+}
+
 /* On a phone, the header has two rows and the controls are closer together. */
 @media (max-width: 720px) {
   main { grid-template-rows: 104px minmax(0, 1fr) 100px }
   main > header { display: grid; grid-template-columns: minmax(0, 1fr) auto; align-content: center; gap: 4px 8px; padding: 0 12px }
   .place { margin: 0 }
   .place h1 { font-size: 1.25rem }
-  .tally { order: 1; grid-column: span 2; justify-self: center; height: 36px }
-  .silhouette { width: 26px; height: 26px }
+  .tally { order: 1; grid-column: span 2; justify-self: center }
   .pill { gap: 0; padding: 2px 4px }
-  .pill.tally { gap: 8px; padding: 0 14px 0 10px }
+  .pill.tally { gap: 0 8px; padding: 0 16px }
   .pill button { min-width: 36px; width: 36px }
   .path-map { width: clamp(64px, 100vw - 256px, 150px) }
   .controls { gap: 6px }
@@ -305,6 +322,7 @@ main > header { display: flex; align-items: center; gap: 8px; padding: 0 20px }
   .caption h2 { font-size: 1.35rem }
   .caption p { grid-column: span 2 }
   .farewell { text-align: center }
+  .farewell hgroup { grid-template-columns: auto }
   .sketchbook { padding: 14px 12px 10px; border-left-width: 8px }
   .sketchbook h2 { font-size: 1.25rem }
   .gestures { grid-template-columns: 7rem 1fr }
@@ -322,8 +340,7 @@ main > header { display: flex; align-items: center; gap: 8px; padding: 0 20px }
   main { grid-template-rows: 54px minmax(0, 1fr) 96px }
   main > header { grid-template-columns: minmax(0, 1fr) auto auto }
   .tally { order: 0; grid-column: auto }
-  .silhouette { width: 22px; height: 22px }
-  .farewell p { display: none }
+  .farewell .onward { display: none }
   .fresh-sketch { max-width: 190px }
 }
 

@@ -20,6 +20,9 @@ with Cast = FullCast {}
 // Whatever handlers are added later, only pointing at an insect takes one off the count.
 claim before walk.record(perch, _) { pointing.outcome_of returned :found(perch) }
 
+// Only pointing at leaves is ever charged as a miss.
+claim before walk.note_miss(_) { pointing.outcome_of returned :leaves }
+
 // A search is abandoned only after the searcher has agreed to it.
 claim before walk.start_over() { dialog.confirm returned true }
 
@@ -27,6 +30,7 @@ claim before walk.start_over() { dialog.confirm returned true }
 claim never uses Storage.set except [
   walk.note_move,
   walk.note_hint,
+  walk.note_miss,
   walk.record,
   walk.walk_on,
   walk.start_over,

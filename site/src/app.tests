@@ -9,13 +9,21 @@ with test_tabs
 test "the controls fit the screen, and keep out of the clearing" {
   set_time_limit(120s)
   tab = open_walk(Journal(Plan { seed: 1, number: 5 }))
-  for (width, height) in [(1280, 800), (390, 800), (320, 568), (844, 390), (667, 375), (568, 280)] {
+  sizes = [
+    (1280, 800), (1001, 700), (721, 700), (390, 800), (320, 568), (844, 390), (667, 375),
+    (568, 280),
+  ]
+  for (width, height) in sizes {
     tab.resize(width, height)
     wait(500ms)
     clearing = tab.bounding_box(css("#clearing"))
     for box in tab.bounding_boxes(css(".pill, .advice, .place")) {
       expect box.x >= 0.0 and box.x + box.width <= F64(width) and not box.overlaps(clearing)
     }
+
+    (pill, score) = (tab.bounding_box(css(".tally")), tab.bounding_box(css(".score")))
+    expect score.y + score.height <= pill.y + pill.height and score.height >= 16.0
+    expect not tab.overflows_horizontally(css(".tally, .place h1"))
   }
 }
 

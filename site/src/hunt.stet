@@ -7,13 +7,14 @@ import ./species { Species }
 import ./stance { start }
 import ./vector { Vector }
 import ./walk
+import ./worth { miss_cost }
 
 must only panic explicitly
 
 // How near a click or a fingertip has to be, in pixels.
 const pointer_reach = 14.0
 
-type Remark = found(Species) | found_before(Species) | only_leaves | too_soon
+type Remark = found(Species) | found_before(Species) | only_leaves | missed | too_soon
 
 // A ring that spreads from the latest place that was pointed at. A new number starts it afresh.
 pub data Ripple { number: Int, pixel: Vector, is_find: Bool }
@@ -29,6 +30,7 @@ pub live advice = match @remark {
   some(:found(species)) => "{species.title}! It's in your sketchbook."
   some(:found_before(species)) => "You've already found that {species.title.lower_ascii()}."
   some(:only_leaves) => "Only leaves."
+  some(:missed) => "Only leaves. That costs {miss_cost}."
   some(:too_soon) if searcher.is_at_start => "From here they can't be seen at all. Lean first."
   some(:too_soon) | none => standing_advice()
 }
@@ -101,7 +103,7 @@ pub fn point_at(pixel: Vector, box_at_press: Rect? = none) {
     }
     :found_before(perch) => say(:found_before(hideout.perches[perch].insect.species))
     :leaves if searcher.eye == Vector {} and walk.remaining != some(0) => say(:too_soon)
-    :leaves => say(:only_leaves)
+    :leaves => say(if walk.note_miss(hideout.perches.size) { :missed } else { :only_leaves })
   }
 }
 

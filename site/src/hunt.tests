@@ -45,7 +45,7 @@ test "a lucky click from the start, a miss and a drag find nothing" {
   expect text_of(tab, ".advice") == "From here they can't be seen at all. Lean first."
   lean_to(tab, perch.giveaway)
   click_at(tab, Vector { x: 3.0, y: 790.0 })
-  expect text_of(tab, ".advice") == "Only leaves."
+  expect text_of(tab, ".advice") == "Only leaves. That costs 2."
   pixel = pixel_of(tab, perch.insect.still_middle(perch.giveaway))
   tab.point_at(thicket_canvas, pixel.x - 12.0, pixel.y)
   tab.pointer_down()

@@ -148,7 +148,7 @@ test "whatever interrupts a touch, the next drag leans and the next tap points" 
   expect whereabouts(tab) == "You are one step left"
   tab.finger_down(thicket_canvas, 3.0, 790.0, finger: 2)
   tab.finger_up(finger: 2)
-  expect text_of(tab, ".advice") == "Only leaves."
+  expect text_of(tab, ".advice") == "Only leaves. That costs 2."
 }
 
 // Where the map along the bottom draws the searcher's head.

@@ -2,7 +2,7 @@
 import json { Json }
 import ./plan { Field, Plan, newest_edition }
 import ./stance { Stance }
-import ./worth { Points, Range, hinted_points }
+import ./worth { Points, Range, hinted_points, miss_cost, most_points }
 
 // `perch` is the insect's position in its hideout's list. A find from before there were scores has
 // no points.
@@ -14,9 +14,32 @@ pub data Page {
   finds: List<Find> = [],
   farthest: Range = :one_step,
   hinted: List<Int> = [],
+  misses: Size = 0,
 }
 
 pub fn Page.is_scored(self) -> Bool { @finds.all(find => find.points is not none) }
+
+// Misses that outweigh the finds so far still count against the next.
+pub fn Page.score(self) -> Int? {
+  claim (result is none) == any find in @finds { find.points is none }
+  claim if result is some(score) {
+    score == max(@finds.sum(find => find.points else 0) - 2 * @misses, 0)
+  }
+
+  // However a search goes, it's never in debt, and never does better than a perfect one.
+  claim if result is some(score) { 0 <= score <= @perfect_score() }
+
+  var earned = 0
+  for find in @finds { earned += try find.points }
+  max(earned - miss_cost * @misses, 0)
+}
+
+// What a finished search is out of, since it has a find for each insect that came.
+pub fn Page.perfect_score(self) -> Int {
+  claim result == 10 * @finds.size
+
+  most_points * @finds.size
+}
 
 pub fn Page.has_found(self, perch: Int) -> Bool { @finds.any(find => find.perch == perch) }
 
@@ -72,6 +95,18 @@ pub fn Journal.note_hint(edit self, plan: Plan, perch: Int) {
   }
 
   if @current.plan == plan and not @current.hinted.has(perch) { @current.hinted.push(perch) }
+}
+
+// Notes that pointing got only leaves, and returns whether that cost anything.
+pub fn Journal.note_miss(edit self, plan: Plan, insects: Size) -> Bool {
+  spec was = old @current
+  claim result == (was.plan == plan and was.is_scored() and was.remaining(insects) > 0)
+  claim identical(self, Journal { ..old self, current: Page { ..was, misses: @current.misses } })
+  claim @current.misses == was.misses + (if result { 1 } else { 0 })
+
+  is_miss = @current.plan == plan and @current.is_scored() and @current.remaining(insects) > 0
+  if is_miss { @current.misses += 1 }
+  is_miss
 }
 
 // Adds a find that was made in the thicket of this plan. Another tab may have made the same find,

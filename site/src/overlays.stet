@@ -5,7 +5,7 @@ import ./hunt
 import ./journal { Find }
 import ./painter { Painter }
 import ./plates { Plates }
-import ./scores { FindPoints }
+import ./scores { FindPoints, search_result }
 import ./searcher
 import ./stance { start }
 import ./tally { Silhouette }
@@ -62,7 +62,8 @@ pub view Farewell() {
   <section class="farewell">
     <hgroup>
       <h2>"You've found them all."</h2>
-      <p>"There are more further in, on well-chosen perches."</p>
+      <p class="result">{search_result(walk.page, true)}</p>
+      <p class="onward">"There are more further in, on well-chosen perches."</p>
     </hgroup>
     <button class="primary" on.click={walk.walk_on()}>"Walk deeper"</button>
   </section>

@@ -88,5 +88,5 @@ test "however a card is pointed at, it's put away and nothing else happens" {
   point(tab, each(:click, :tap, :enter, :click_as_it_goes), behind_card)
   expect tab.count(card) == 0 and tab.count(css(".ripple.find")) == 1
   expect tab.stored(:local, "journal") == saved and whereabouts(tab) == place
-  expect text_of(tab, ".advice") != "Only leaves."
+  expect not text_of(tab, ".advice").starts_with("Only leaves.")
 }

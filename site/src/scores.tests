@@ -54,18 +54,151 @@ fn find(tab: BrowserTab, hider: Hider, steps: Int) {
 
 fn card_points(tab: BrowserTab) -> Text { text_of(tab, ".fresh-sketch .points") }
 
-test "a find is worth less for each step that has been taken, and keeps its points" {
+fn score(tab: BrowserTab) -> Text { text_of(tab, ".score") }
+fn closing_score(tab: BrowserTab) -> Text { text_of(tab, ".farewell .result") }
+
+// This is only leaves from all three stones.
+fn miss(tab: BrowserTab) { click_at(tab, Vector { x: 640.0, y: 300.0 }) }
+
+fn walk_deeper(tab: BrowserTab) {
+  tab.click("Walk deeper")
+  wait(1s)
+}
+
+test "pointing from the start, at a find, at its card or after the last find costs nothing" {
   set_time_limit(120s)
   tab = open()
-  for (steps, hider, points) in [(1, Hider.second, 10), (2, Hider.third, 6), (3, Hider.first, 3)] {
-    press(tab, "d")
-    find(tab, hider, steps)
-    expect card_points(tab) == "{points} points"
-  }
+  expect score(tab) == "Score 0 · finds worth 10"
+  miss(tab)
+  press(tab, "d")
+  find(tab, :second, 1)
+  find(tab, :second, 1)
+  card = tab.bounding_box(css(".fresh-sketch .points"))
+  click_at(tab, Vector { x: card.x + 5.0, y: card.y + 5.0 })
+  expect score(tab) == "Score 10 · finds worth 10" and tab.count(css(".fresh-sketch")) == 0
+  find(tab, :first, 1)
+  find(tab, :third, 1)
+  expect closing_score(tab) == "30 of 30 points · no misses"
+  press(tab, "d d")
+  miss(tab)
+  expect text_of(tab, ".advice") == "Only leaves."
+  expect closing_score(tab) == "30 of 30 points · no misses" and score(tab) == "Score 30"
+}
 
-  reload(tab)
+test "each step lowers a find's worth, a miss costs 2, and the next thicket begins afresh" {
+  set_time_limit(120s)
+  tab = open()
+  press(tab, "d")
+  find(tab, :second, 1)
+  expect card_points(tab) == "10 points"
+  press(tab, "d")
+  find(tab, :third, 2)
+  miss(tab)
+  expect card_points(tab) == "6 points" and score(tab) == "Score 14 · finds worth 6"
+  expect text_of(tab, ".advice") == "Only leaves. That costs 2."
   press(tab, "b")
+  expect text_of(tab, ".sketchbook .result") == "14 points so far · 1 miss"
+  press(tab, "escape d")
+  find(tab, :first, 3)
+  expect card_points(tab) == "3 points" and closing_score(tab) == "17 of 30 points · 1 miss"
+  tab.click("Walk deeper")
+  expect score(tab) == ""
+  wait(1s)
+  expect score(tab) == "Score 0 · finds worth 10"
+  press(tab, "b")
+  tab.click("Earlier page")
+  wait(1s)
+  expect text_of(tab, ".sketchbook .result") == "17 of 30 points · 1 miss"
   expect text_of(tab, ".sketch .points") == "3 points|10 points|6 points"
+}
+
+test "a lean counts to the nearest stone, and neither going back nor a reload undoes it" {
+  set_time_limit(120s)
+  tab = open()
+  press(tab, "d")
+  drag(tab, 80.0, 0.0)
+  expect whereabouts(tab) == "You are one step right" and score(tab) == "Score 0 · finds worth 10"
+  drag(tab, 20.0, 0.0)
+  expect whereabouts(tab) == "You are two steps right" and score(tab) == "Score 0 · finds worth 6"
+  press(tab, "s")
+  reload(tab)
+  expect score(tab) == "Score 0 · finds worth 6"
+  press(tab, "d")
+  find(tab, :second, 1)
+  expect score(tab) == "Score 6 · finds worth 6"
+  press(tab, "a a a a")
+  expect whereabouts(tab) == "You are three steps left" and score(tab) == "Score 6 · finds worth 3"
+}
+
+test "crouching, tiptoe and zoom are free, and a held arrow counts" {
+  set_time_limit(120s)
+  tab = open()
+  drag(tab, 0.0, 300.0)
+  drag(tab, 0.0, -390.0)
+  press(tab, "z z z")
+  expect score(tab) == "Score 0 · finds worth 10"
+  tab.key_down("left")
+  wait(1s)
+  expect score(tab) == "Score 0 · finds worth 6"
+}
+
+test "misses that take the score to 0 still count against later finds, after a reload too" {
+  set_time_limit(120s)
+  tab = open()
+  press(tab, "d")
+  for _ in 0..6 { miss(tab) }
+  expect score(tab) == "Score 0 · finds worth 10"
+  reload(tab)
+  press(tab, "d")
+  find(tab, :second, 1)
+  expect score(tab) == "Score 0 · finds worth 10" and text_of(tab, ".remaining") == "2 still hiding"
+  find(tab, :third, 1)
+  expect score(tab) == "Score 8 · finds worth 10"
+  find(tab, :first, 1)
+  expect closing_score(tab) == "18 of 30 points · 6 misses"
+}
+
+test "two tabs share their misses, and how far either has been" {
+  set_time_limit(120s)
+  (one, other) = (open(), open(none))
+  press(one, "d d")
+  miss(one)
+  press(other, "d")
+  miss(other)
+  find(other, :second, 1)
+  for tab in [one, other] {
+    expect score(tab) == "Score 2 · finds worth 6"
+      and text_of(tab, ".remaining") == "2 still hiding"
+  }
+}
+
+test "a tab that slept through the last find can't change the settled score" {
+  set_time_limit(120s)
+  tab = open()
+  press(tab, "d")
+  var finished = Journal(seventh_seed)
+  for perch in 0..3 { finished.record(seventh_seed, perch, Stance { across: 300 }) }
+  tab.store(:local, "journal", json.encode(finished), is_heard: false)
+  miss(tab)
+  expect text_of(tab, ".advice") == "Only leaves."
+  expect closing_score(tab) == "30 of 30 points · no misses"
+}
+
+test "a thicket that had a find before there were scores isn't scored, but the next is" {
+  set_time_limit(120s)
+  tab = open(old_journal(old_find))
+  expect text_of(tab, ".remaining") == "2 still hiding" and score(tab) == "Not scored"
+  press(tab, "d")
+  miss(tab)
+  expect text_of(tab, ".advice") == "Only leaves."
+  find(tab, :first, 1)
+  find(tab, :third, 1)
+  expect card_points(tab) == "Not scored" and closing_score(tab) == "Not scored"
+  press(tab, "b")
+  expect tab.texts(css(".sketchbook :is(.result, .points)")) == List.filled(4, "Not scored")
+  press(tab, "escape")
+  walk_deeper(tab)
+  expect score(tab) == "Score 0 · finds worth 10"
 }
 
 test "a reload forgets neither a hint nor how far it led" {
@@ -76,6 +209,7 @@ test "a reload forgets neither a hint nor how far it led" {
   reload(tab)
   press(tab, "d")
   for hider in Hider.all { find(tab, hider, 1) }
+  expect closing_score(tab) == "7 of 30 points · no misses"
   press(tab, "b")
   expect text_of(tab, ".sketch .points") == "1 point|3 points|3 points"
   expect tab.texts(css(".field-note")).map(it => it.contains("with a hint")) == [true, false, false]
@@ -106,13 +240,14 @@ test "a tab that slept through a hint or a find shows the points that were saved
   }
 }
 
-test "a move or a hint in a tab that slept through a walk costs nothing in the new thicket" {
+test "a move, a hint or a miss in a tab that slept through a walk costs nothing in the new thicket" {
   set_time_limit(120s)
   tab = open()
   press(tab, "d")
   moved_on = json.encode(Journal(Plan { ..seventh_seed, number: 2 }))
   tab.store(:local, "journal", moved_on, is_heard: false)
-  press(tab, each("d", "h"))
+  if each(some("d"), some("h"), none) is some(key) { tab.press(key) } else { miss(tab) }
+  wait(500ms)
   expect text_of(tab, ".remaining") == "4 still hiding"
   expect tab.stored(:local, "journal") == some(moved_on)
 }

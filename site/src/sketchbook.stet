@@ -5,7 +5,7 @@ import ./hideout { Hideout }
 import ./journal { Find, Page }
 import ./painter { Painter }
 import ./plates { Plates }
-import ./scores { FindPoints }
+import ./scores { FindPoints, search_result }
 import ./species { note }
 import ./tally { Silhouette }
 import ./walk
@@ -18,6 +18,7 @@ pub view Sketchbook(on.close) {
   live last_page = walk.journal.earlier.size
   live page_number = min(@chosen_page, @last_page)
   live page = walk.journal.earlier.get(@page_number) else walk.page
+  live is_over = @page_number < @last_page or walk.remaining == some(0)
 
   <dialog.Dialog class="sketchbook light" aria-label="Sketchbook" on.close={on.close()}>
     <div class="book-bar">
@@ -47,6 +48,7 @@ pub view Sketchbook(on.close) {
         <Icon name={icons.x}/>
       </button>
     </div>
+    <div class="book-scores"><p class="result">{search_result(@page, @is_over)}</p></div>
     <div class="sketches" class.traced={@is_tracing}><Spread page={@page} key={@page.plan}/></div>
     <div class="book-bar">
       <label>

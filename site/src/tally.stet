@@ -1,5 +1,6 @@
-// The bar along the top, which says where the searcher is and who's still hiding.
+// The bar along the top, which says where the searcher is, who's still hiding, and the score.
 import ./paths
+import ./scores { RunningScore }
 import ./species { Species }
 import ./walk
 
@@ -28,6 +29,7 @@ pub view Tally() {
         none => {}
       }
     </p>
+    <RunningScore/>
   </div>
 }
 

@@ -77,6 +77,11 @@ pub fn note_hint(perch: Int) {
   @saved.change(it => it.note_hint(searched, perch))
 }
 
+pub fn note_miss(insects: Size) -> Bool {
+  searched = @plan
+  @saved.change(it => it.note_miss(searched, insects))
+}
+
 pub fn record(perch: Int, seen_from: Stance) {
   searched = @plan
   @saved.change(it => it.record(searched, perch, seen_from))

@@ -1,9 +1,11 @@
-// What a find is worth, which goes by how far from the start the searcher has been.
+// What a find is worth, which goes by how far the searcher has been, and what a miss costs.
 import ./stance { Stance }
 
 pub type Points = Int where 1 <= it <= 10
 
+pub const most_points: Points = 10
 pub const hinted_points: Points = 1
+pub const miss_cost = 2
 
 // The first of these takes in the middle stone too.
 pub table Range | worth: Points {
