@@ -6,6 +6,7 @@
   --font-heading: "Iowan Old Style", "Palatino Linotype", Palatino, Georgia, serif;
   --cream: #fbf6df;
   --sap: #d7f25c;
+  --amber: #ffac63;
   --shade: rgb(10 20 14 / 0.78);
   color-scheme: dark;
   background: #0b1810;
@@ -72,9 +73,11 @@ main > footer { display: grid; align-content: end; justify-items: center; gap: 8
 .controls { display: flex; gap: 8px }
 .controls[inert] { opacity: 0.35 }
 
-.path-map { width: 150px; height: 44px }
+.path-map { width: 150px; height: 44px; overflow: visible }
 .path-map .stone { fill: rgb(251 246 223 / 0.3) }
 .path-map .stone.start { fill: var(--sap) }
+.path-map .drop line { stroke: var(--amber); stroke-width: 2px; stroke-linecap: round; vector-effect: non-scaling-stroke }
+.path-map .drop text { fill: var(--amber); font-size: 13px; font-weight: 700; text-anchor: middle }
 .path-map .searcher { fill: var(--cream); stroke: var(--cream); stroke-width: 2.4; stroke-linecap: round }
 
 main > header { display: flex; align-items: center; gap: 8px; padding: 0 20px }
@@ -326,6 +329,11 @@ main > header { display: flex; align-items: center; gap: 8px; padding: 0 20px }
   .sketchbook { padding: 14px 12px 10px; border-left-width: 8px }
   .sketchbook h2 { font-size: 1.25rem }
   .gestures { grid-template-columns: 7rem 1fr }
+}
+
+/* The map shrinks on a narrow phone, and its numbers mustn't. */
+@media (max-width: 365px) {
+  .path-map .drop text { font-size: 24px }
 }
 
 /* A phone on its side has little height to spare. */

@@ -3,9 +3,10 @@ import icons { Icon }
 import ./commands { Move }
 import ./framing { most_zoom }
 import ./searcher
-import ./stance { most_across, most_rise, stride }
+import ./stance { Stance, most_across, most_rise, stride }
 import ./vector { Vector }
 import ./walk
+import ./worth { Drop }
 
 pub view Controls() {
   live zoom = searcher.goal_framing.zoom
@@ -63,6 +64,8 @@ fn on_map(across: F64) -> Vector {
 view PathMap() {
   live feet = on_map(searcher.eye.x)
   live head_y = @feet.y - 13.0 + 6.0 * searcher.eye.y / F64(most_rise)
+  live is_scoring = walk.page.is_scored() and walk.remaining is some(count) and count > 0
+  live drop = if @is_scoring { walk.page.farthest.next_drop() } else { none }
 
   <svg
     class="path-map"
@@ -74,7 +77,25 @@ view PathMap() {
       place = on_map(F64(stone * stride))
       <ellipse class="stone" class.start={stone == 0} cx={place.x} cy={place.y} rx="6.5" ry="3"/>
     }
+    if @drop is some(drop) { <DropPosts drop={drop}/> }
     <line class="searcher" x1={@feet.x} y1={@feet.y} x2={@feet.x} y2={@head_y}/>
     <circle class="searcher" cx={@feet.x} cy={@head_y} r="3.2"/>
   </svg>
+  if @drop is some(drop) {
+    steps = Stance { across: drop.across }.steps()
+    <p class="drop-note sr-only">
+      "Finds drop to {drop.worth} points at {steps} steps, on either side."
+    </p>
+  }
+}
+
+// A post on each side of the path, with what finds are worth beyond it.
+view DropPosts(drop: Drop) {
+  for side in [-1, 1] {
+    foot = on_map(F64(side * drop.across))
+    <g class="drop">
+      <line x1={foot.x} y1={foot.y + 6.0} x2={foot.x} y2={foot.y - 9.0}/>
+      <text x={foot.x} y={foot.y - 13.0}>"{drop.worth}"</text>
+    </g>
+  }
 }

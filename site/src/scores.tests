@@ -78,7 +78,7 @@ test "pointing from the start, at a find, at its card or after the last find cos
   expect score(tab) == "Score 10 · finds worth 10" and tab.count(css(".fresh-sketch")) == 0
   find(tab, :first, 1)
   find(tab, :third, 1)
-  expect closing_score(tab) == "30 of 30 points · no misses"
+  expect closing_score(tab) == "30 of 30 points · no misses" and tab.count(css(".drop")) == 0
   press(tab, "d d")
   miss(tab)
   expect text_of(tab, ".advice") == "Only leaves."
@@ -188,6 +188,7 @@ test "a thicket that had a find before there were scores isn't scored, but the n
   set_time_limit(120s)
   tab = open(old_journal(old_find))
   expect text_of(tab, ".remaining") == "2 still hiding" and score(tab) == "Not scored"
+  expect tab.count(css(".drop, .drop-note")) == 0
   press(tab, "d")
   miss(tab)
   expect text_of(tab, ".advice") == "Only leaves."
@@ -250,4 +251,32 @@ test "a move, a hint or a miss in a tab that slept through a walk costs nothing 
   wait(500ms)
   expect text_of(tab, ".remaining") == "4 still hiding"
   expect tab.stored(:local, "journal") == some(moved_on)
+}
+
+fn x_on_map(tab: BrowserTab, selector: Str) -> F64 {
+  tab.attribute(css(selector), "x1")?.to_float() else panic("it isn't on the map")
+}
+
+test "the worth drops just where the map's post is, on either side, and the post moves on" {
+  set_time_limit(120s)
+  (key, side, post) =
+    each(("a", -1.0, ".drop:first-of-type line"), ("d", 1.0, ".drop:last-of-type line"))
+  tab = open()
+  for (worth, next, steps) in [(10, 6, 2), (6, 3, 3)] {
+    expect text_of(tab, ".drop text") == "{next}|{next}"
+    expect text_of(tab, ".drop-note")
+      == "Finds drop to {next} points at {steps} steps, on either side."
+    post_x = x_on_map(tab, post)
+    tab.press(key)
+    drag(tab, side * 83.0, 0.0)
+    expect (x_on_map(tab, "line.searcher") - post_x) * side < 0.0
+    expect score(tab) == "Score 0 · finds worth {worth}"
+    tab.press("s")
+    for _ in 1..steps { tab.press(key) }
+    drag(tab, side * 85.0, 0.0)
+    expect (x_on_map(tab, "line.searcher") - post_x) * side > 0.0
+    expect score(tab) == "Score 0 · finds worth {next}"
+  }
+
+  expect tab.count(css(".drop, .drop-note")) == 0
 }

@@ -1,5 +1,5 @@
 // What a find is worth, which goes by how far the searcher has been, and what a miss costs.
-import ./stance { Stance }
+import ./stance { Across, Stance, stride }
 
 pub type Points = Int where 1 <= it <= 10
 
@@ -26,3 +26,20 @@ pub fn Range.of(stance: Stance) -> Range {
 }
 
 pub fn Range.holds(self, stance: Stance) -> Bool { Int(Range.of(stance)) <= Int(self) }
+
+// The nearest place, on either side, where finds are worth less, and what they're worth there.
+pub data Drop { across: Across, worth: Points }
+
+pub fn Range.next_drop(self) -> Drop? {
+  claim every stance: Stance {
+    (Range.of(stance).worth < @worth) == (result is some(it) and stance.across.abs() >= it.across)
+  }
+
+  claim if result is some(it) { it.worth == Range.of(Stance { across: it.across }).worth }
+
+  match self {
+    :one_step => Drop { across: stride + stride / 2, worth: Range.two_steps.worth }
+    :two_steps => Drop { across: 2 * stride + stride / 2, worth: Range.three_steps.worth }
+    :three_steps => none
+  }
+}
