@@ -155,6 +155,27 @@ main > header { display: flex; align-items: center; gap: 8px; padding: 0 20px }
 .farewell hgroup { display: grid; grid-template-columns: auto auto; align-items: baseline; justify-content: space-between; gap: 2px 18px }
 .farewell .result { color: var(--sap); font-size: 1.05rem; font-weight: 600; opacity: 1 }
 .farewell .onward { grid-column: 1 / -1 }
+.ways-on { display: flex; justify-content: center; gap: 8px }
+
+/* The seventh thicket's card has the walk's scores too, each under its thicket's number. */
+.farewell.ends-walk { display: grid; justify-items: center; gap: 10px; background: rgb(10 20 14 / 0.9) }
+.walk-total { display: flex; flex-wrap: wrap; justify-content: center; align-items: center; gap: 8px 14px; max-width: 24rem }
+.walk-total p { margin: 0; opacity: 1 }
+.walk-total ol { display: flex; justify-content: center; gap: 4px; width: 100%; margin: 0; padding: 0; list-style: none; counter-reset: thicket }
+.walk-total li { flex: 0 1 44px; margin: 0; padding: 3px 0; border-radius: 8px; background: rgb(251 246 223 / 0.12); font-size: 1.1rem; font-weight: 600; line-height: 1.2; text-align: center }
+.walk-total li::before { display: block; content: counter(thicket) / "Thicket " counter(thicket) ": "; counter-increment: thicket; font-size: 0.8rem; font-weight: 400; opacity: 0.75 }
+.walk-total .total { font-family: var(--font-heading); font-size: 1.4rem; line-height: 1.2 }
+.walk-total .best.new { padding: 1px 12px; border-radius: 99px; color: #1c2a08; background: var(--sap); font-weight: 700 }
+
+/* In a low clearing it's laid out in three short rows. */
+@container (max-height: 250px) and (min-width: 500px) {
+  .farewell.ends-walk { gap: 4px; margin: 0; padding: 5px 14px }
+  .farewell.ends-walk hgroup { grid-template-columns: auto auto }
+  .walk-total { flex-wrap: nowrap; gap: 10px; max-width: none; white-space: nowrap }
+  .walk-total ol { gap: 3px; width: auto }
+  .walk-total li { flex: none; width: 28px; padding: 1px 0; font-size: 1rem }
+  .walk-total .total { font-size: 1.2rem }
+}
 
 .aim {
   position: absolute;
@@ -218,15 +239,15 @@ main > header { display: flex; align-items: center; gap: 8px; padding: 0 20px }
   user-select: text;
 }
 
-.sketchbook[open] { display: grid; grid-template-rows: auto auto minmax(0, 1fr) auto; gap: 10px }
+.sketchbook[open] { display: grid; grid-template-rows: auto minmax(0, 1fr) auto; gap: 10px }
 .sketchbook > * { margin: 0 }
 .sketchbook h2, .sketchbook h3, .fresh-sketch h3, .plates figcaption { margin: 0; font-family: var(--font-heading) }
 .sketchbook h2 { font-size: 1.8rem; font-style: italic; font-weight: 500 }
 .book-bar { display: flex; align-items: center; gap: 4px }
 .book-bar > :first-child { margin-right: auto }
-.book-scores { display: flex; flex-wrap: wrap; justify-content: space-between; gap: 0 24px; padding-bottom: 6px; border-bottom: 1px solid #cdbd97 }
+.book-scores { padding-right: 16px; text-align: right }
 .book-scores p { margin: 0 }
-.book-scores .result { font-weight: 700 }
+.book-scores .result { font-size: 1.1rem; font-weight: 700 }
 
 .sketches {
   display: grid;
@@ -328,6 +349,9 @@ main > header { display: flex; align-items: center; gap: 8px; padding: 0 20px }
   .farewell hgroup { grid-template-columns: auto }
   .sketchbook { padding: 14px 12px 10px; border-left-width: 8px }
   .sketchbook h2 { font-size: 1.25rem }
+  .book-bar:first-child { flex-wrap: wrap }
+  .book-bar hgroup { flex: 1 }
+  .book-scores { order: 1; display: flex; flex-wrap: wrap; justify-content: space-between; align-items: baseline; gap: 0 16px; width: 100%; padding: 0; text-align: left }
   .gestures { grid-template-columns: 7rem 1fr }
 }
 

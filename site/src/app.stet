@@ -18,7 +18,7 @@ import ./walk
 with Cast = FullCast {}
 
 // Whatever handlers are added later, only pointing at an insect takes one off the count.
-claim before walk.record(perch, _) { pointing.outcome_of returned :found(perch) }
+claim before walk.record(perch, _, _) { pointing.outcome_of returned :found(perch) }
 
 // Only pointing at leaves is ever charged as a miss.
 claim before walk.note_miss(_) { pointing.outcome_of returned :leaves }
@@ -26,7 +26,7 @@ claim before walk.note_miss(_) { pointing.outcome_of returned :leaves }
 // A search is abandoned only after the searcher has agreed to it.
 claim before walk.start_over() { dialog.confirm returned true }
 
-// Nothing else changes the saved journal.
+// Nothing else changes the saved journal or the best.
 claim never uses Storage.set except [
   walk.note_move,
   walk.note_hint,

@@ -1,4 +1,5 @@
 // What the buttons and their keys do.
+import widgets/dialog
 import widgets/shortcuts { Command }
 import ./hints
 import ./hunt
@@ -36,9 +37,9 @@ var listener = shortcuts.Listener()
 var is_key_from_wait = false
 pub var open_dialog: Dialog? = none
 
-fn open(dialog: Dialog) {
+fn open(which: Dialog) {
   input.release_keys()
-  @open_dialog = dialog
+  @open_dialog = which
 }
 
 pub fn close_dialog() { @open_dialog = none }
@@ -65,4 +66,16 @@ pub fn run(move: Move, asked_at: F64) {
     :open_sketchbook => open(:sketchbook)
     :open_help => open(:help)
   }
+}
+
+pub fn start_over() {
+  input.release_keys()
+  is_sure = await dialog.confirm(
+    "Start a new walk?",
+    detail: "This empties the sketchbook, and goes back to a first thicket.",
+    accept: "Start over",
+    is_destructive: true,
+  )
+
+  if is_sure { walk.start_over() }
 }

@@ -97,7 +97,7 @@ pub fn point_at(pixel: Vector, box_at_press: Rect? = none) {
   match outcome {
     :card => @fresh_find = none
     :found(perch) => {
-      walk.record(perch, start.leaned_by(searcher.eye))
+      walk.record(perch, start.leaned_by(searcher.eye), hideout.perches.size)
       show_off(perch)
       say(:found(hideout.perches[perch].insect.species))
     }

@@ -1,5 +1,6 @@
-// The record of a walk, which is all that the page saves. It has a page for each thicket.
+// The record of a walk. It has a page for each thicket.
 import json { Json }
+import ./best { Best }
 import ./plan { Field, Plan, newest_edition }
 import ./stance { Stance }
 import ./worth { Points, Range, hinted_points, miss_cost, most_points }
@@ -58,7 +59,13 @@ pub fn Page.remaining(self, insects: Size) -> Size {
   count
 }
 
-pub data Journal { earlier: List<Page> = [], current: Page }
+// A walk's score is that of its first so many thickets.
+pub const walk_length = 7
+
+// How a walk's total compared with the best before it.
+pub type Ending = new_best | no_better
+
+pub data Journal { earlier: List<Page> = [], current: Page, ending: Ending? = none }
 pub Journal is Json
 
 pub fn Journal.new(plan: Plan) -> Journal { Journal { current: Page { plan } } }
@@ -67,6 +74,53 @@ pub fn Journal.pages(self) -> List<Page> { @earlier + [@current] }
 
 pub fn Journal.find_count(self) -> Int {
   @earlier.sum(page => page.finds.size) + @current.finds.size
+}
+
+pub fn Journal.counted_pages(self) -> List<Page> {
+  pages = @pages()
+  pages[..min(pages.size, walk_length)]
+}
+
+// The sum so far, with the search that's under way. It's none if a thicket lacks a score.
+pub fn Journal.walk_score(self) -> Int? {
+  spec all = @earlier + [@current]
+  spec counted = all[..min(all.size, 7)]
+  claim (result is not none)
+    == every i, page in counted { page.plan.number == i + 1 and page.is_scored() }
+  claim if result is some(sum) { sum == counted.sum(page => page.score() else 0) }
+
+  var sum = 0
+  for i, page in @counted_pages() {
+    if page.plan.number != i + 1 { return none }
+    sum += try page.score()
+  }
+
+  sum
+}
+
+pub fn Journal.total(self) -> Int? {
+  if @ending is none { none } else { @walk_score() }
+}
+
+// Gives the walk its total, if the seventh search is over. That's only done once, since the total
+// would tie with the best that it has set.
+pub fn Journal.end_walk(edit self, plan: Plan, insects: Size, best: Best) {
+  spec is_due = old @ending is none
+    and old @current.plan == plan
+    and plan.number == 7
+    and (old @current).remaining(insects) == 0
+  claim @earlier == old @earlier and @current == old @current
+  claim @ending
+    == if is_due and (old self).walk_score() is some(total) {
+      some(if best.is_beaten_by(total) { Ending.new_best } else { Ending.no_better })
+    } else {
+      old @ending
+    }
+
+  if @ending is not none or @current.plan != plan or plan.number != walk_length { return }
+  if @current.remaining(insects) == 0 and @walk_score() is some(total) {
+    @ending = if best.is_beaten_by(total) { :new_best } else { :no_better }
+  }
 }
 
 // Notes a move that was asked for in the thicket of this plan.

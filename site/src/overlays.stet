@@ -1,11 +1,12 @@
 // What's shown over the thicket: the opening notices, a new sketch, a closing card, and rings.
+import ./commands
 import ./hideout { Hideout }
 import ./hints
 import ./hunt
-import ./journal { Find }
+import ./journal { Find, walk_length }
 import ./painter { Painter }
 import ./plates { Plates }
-import ./scores { FindPoints, search_result }
+import ./scores { FindPoints, WalkTotal, search_result }
 import ./searcher
 import ./stance { start }
 import ./tally { Silhouette }
@@ -58,14 +59,24 @@ view SketchCard(hideout: Frozen<Hideout>, find: Find) {
 }
 
 pub view Farewell() {
+  live ends_walk = walk.plan.number == walk_length
+
   if walk.remaining != some(0) { return }
-  <section class="farewell">
+  <section class="farewell" class.ends-walk={@ends_walk} aria-label="This search's result">
     <hgroup>
       <h2>"You've found them all."</h2>
       <p class="result">{search_result(walk.page, true)}</p>
-      <p class="onward">"There are more further in, on well-chosen perches."</p>
+      if not @ends_walk {
+        <p class="onward">"There are more further in, on well-chosen perches."</p>
+      }
     </hgroup>
-    <button class="primary" on.click={walk.walk_on()}>"Walk deeper"</button>
+    if @ends_walk { <WalkTotal/> }
+    <div class="ways-on">
+      <button class="primary" on.click={walk.walk_on()}>"Walk deeper"</button>
+      if @ends_walk {
+        <button on.click={await commands.start_over()}>"Start a new walk"</button>
+      }
+    </div>
   </section>
 }
 

@@ -1,7 +1,7 @@
 import json
 import test_tabs { BrowserTab, css, open_blank_tab, wait }
 import ./helpers { click_at, drag, text_of, whereabouts }
-import ./journal { Journal, Page }
+import ./journal { Journal }
 import ./plan { Plan }
 import ./stance { Stance }
 import ./vector { Vector }
@@ -279,4 +279,146 @@ test "the worth drops just where the map's post is, on either side, and the post
   }
 
   expect tab.count(css(".drop, .drop-note")) == 0
+}
+
+fn find_by_hint(tab: BrowserTab) {
+  press(tab, "h h")
+  ring = tab.bounding_box(css(".hint-ring"))
+  click_at(tab, Vector { x: ring.x + ring.width / 2.0, y: ring.y + ring.height / 2.0 })
+}
+
+fn finish_by_hints(tab: BrowserTab) {
+  while text_of(tab, ".remaining") != "All found" { find_by_hint(tab) }
+}
+
+fn walk_by_hints(tab: BrowserTab) {
+  for number in 1..=7 {
+    if number > 1 { walk_deeper(tab) }
+    expect tab.count(css(".walk-total")) == 0
+    finish_by_hints(tab)
+    expect tab.is_visible("Start a new walk") == (number == 7)
+  }
+}
+
+fn walk_total(tab: BrowserTab) -> Text { text_of(tab, ".walk-total :is(li, p)") }
+
+fn book_score(tab: BrowserTab) -> Text {
+  tab.press("b")
+  words = text_of(tab, ".walk-score")
+  tab.press("escape")
+  words
+}
+
+test "a first walk's total is the best, after a reload, a later thicket and a new walk too" {
+  set_time_limit(300s)
+  tab = open()
+  expect book_score(tab) == "This walk: 0 so far"
+  walk_by_hints(tab)
+  expect walk_total(tab) == "3|4|5|5|6|6|6|This walk: 35 of 350|A new best!"
+  reload(tab)
+  expect walk_total(tab) == "3|4|5|5|6|6|6|This walk: 35 of 350|A new best!"
+  walk_deeper(tab)
+  finish_by_hints(tab)
+  expect closing_score(tab) == "6 of 60 points · no misses" and walk_total(tab) == ""
+  expect book_score(tab) == "This walk: 35 of 350 · Your best: 35"
+  tab.press("b")
+  tab.click("Start a new walk")
+  tab.click("Start over")
+  reload(tab)
+  expect book_score(tab) == "This walk: 0 so far · Your best: 35"
+}
+
+test "a walk with an unscored thicket gets no total, and sets no best" {
+  set_time_limit(300s)
+  tab = open(old_journal(old_find))
+  walk_by_hints(tab)
+  expect closing_score(tab) == "6 of 60 points · no misses"
+  expect walk_total(tab) == "No total for this walk, since a thicket has no score."
+  expect book_score(tab) == "No total for this walk" and tab.stored(:local, "best") is none
+}
+
+// The journal of that walk by hints, with one insect left in the seventh thicket.
+fn nearly_done(first_misses: Size = 0) -> Text {
+  var journal = Journal(seventh_seed)
+  for _ in 0..first_misses { _ = journal.note_miss(seventh_seed, 3) }
+  for found in [3, 4, 5, 5, 6, 6, 5] {
+    plan = journal.current.plan
+    for perch in 0..found {
+      journal.note_hint(plan, perch)
+      journal.record(plan, perch, Stance { across: 300 })
+    }
+
+    if plan.number < 7 { journal.walk_on(plan, found, :wide) }
+  }
+
+  json.encode(journal)
+}
+
+test "only a higher total is a new best, even in a tab that slept through the last" {
+  set_time_limit(120s)
+  (best, misses, card, kept) = each(
+    (35, 0, "3|4|5|5|6|6|6|This walk: 35 of 350|Your best: 35", 35),
+    (35, 2, "0|4|5|5|6|6|6|This walk: 32 of 350|Your best: 35", 35),
+    (34, 0, "3|4|5|5|6|6|6|This walk: 35 of 350|A new best!", 35),
+  )
+
+  tab = open(nearly_done(first_misses: misses))
+  tab.store(:local, "best", "\{\"total\":{best}}", is_heard: false)
+  find_by_hint(tab)
+  expect walk_total(tab) == card
+  reload(tab)
+  expect walk_total(tab) == card and tab.stored(:local, "best") == some("\{\"total\":{kept}}")
+}
+
+test "the last card asks before a new walk, and an arrow that was held doesn't lean in that" {
+  set_time_limit(120s)
+  tab = open(nearly_done())
+  expect book_score(tab) == "This walk: 34 so far"
+  find_by_hint(tab)
+  tab.click("Start a new walk")
+  tab.click("Cancel")
+  expect walk_total(tab).ends_with("A new best!")
+  tab.key_down("left")
+  tab.click("Start a new walk")
+  tab.key_up("left")
+  tab.click("Start over")
+  wait(2s)
+  expect score(tab) == "Score 0 · finds worth 10"
+  expect book_score(tab) == "This walk: 0 so far · Your best: 35"
+}
+
+test "a best is saved at once, and outlasts a damaged journal" {
+  set_time_limit(120s)
+  tab = open(nearly_done())
+  find_by_hint(tab)
+  tab.store(:local, "journal", `{"current":`, is_heard: false)
+  reload(tab)
+  expect book_score(tab) == "This walk: 0 so far · Your best: 35"
+}
+
+test "a best that couldn't be saved is shown, and is saved before its walk is abandoned" {
+  set_time_limit(120s)
+  tab = open(nearly_done())
+  tab.set_storage_full(true)
+  find_by_hint(tab)
+  expect book_score(tab) == "This walk: 35 of 350 · Your best: 35"
+  tab.set_storage_full(false)
+  tab.press_in("Start a new walk", "enter")
+  tab.click("Start over")
+  reload(tab)
+  expect book_score(tab) == "This walk: 0 so far · Your best: 35"
+}
+
+test "the last card fits the clearing of every screen" {
+  set_time_limit(120s)
+  tab = open(nearly_done())
+  tab.store(:local, "best", each(none, some(`{"total":350}`)))
+  find_by_hint(tab)
+  for (width, height) in [(1280, 800), (390, 700), (320, 568), (844, 340), (640, 320), (568, 280)] {
+    tab.resize(width, height)
+    (card, clearing) = (tab.bounding_box(css(".farewell")), tab.bounding_box(css("#clearing")))
+    expect card.x >= 0.0 and card.x + card.width <= F64(width)
+    expect card.y >= clearing.y and card.y + card.height <= clearing.y + clearing.height
+    expect not tab.overflows_horizontally(css(".farewell, .walk-total, .walk-total li"))
+  }
 }

@@ -1,11 +1,12 @@
 // The sketchbook, which has a page for each thicket and a sketch for each find.
 import icons { Icon }
 import widgets/dialog
+import ./commands
 import ./hideout { Hideout }
 import ./journal { Find, Page }
 import ./painter { Painter }
 import ./plates { Plates }
-import ./scores { FindPoints, search_result }
+import ./scores { FindPoints, WalkSoFar, search_result }
 import ./species { note }
 import ./tally { Silhouette }
 import ./walk
@@ -28,6 +29,9 @@ pub view Sketchbook(on.close) {
           "Page {@page_number + 1} of {@last_page + 1} · {walk.journal.find_count().with_noun("find", "finds")} in all"
         </p>
       </hgroup>
+      <div class="book-scores">
+        <p class="result">{search_result(@page, @is_over)}</p><WalkSoFar/>
+      </div>
       <button
         class="ghost icon"
         aria-label="Earlier page"
@@ -48,26 +52,14 @@ pub view Sketchbook(on.close) {
         <Icon name={icons.x}/>
       </button>
     </div>
-    <div class="book-scores"><p class="result">{search_result(@page, @is_over)}</p></div>
     <div class="sketches" class.traced={@is_tracing}><Spread page={@page} key={@page.plan}/></div>
     <div class="book-bar">
       <label>
         <input type="checkbox" role="switch" checked={edit @is_tracing}/>"Trace the hidden outlines"
       </label>
-      <button class="ghost small" on.click={await start_over()}>"Start a new walk"</button>
+      <button class="ghost small" on.click={await commands.start_over()}>"Start a new walk"</button>
     </div>
   </dialog.Dialog>
-}
-
-fn start_over() {
-  is_sure = await dialog.confirm(
-    "Start a new walk?",
-    detail: "This empties the sketchbook, and goes back to a first thicket.",
-    accept: "Start over",
-    is_destructive: true,
-  )
-
-  if is_sure { walk.start_over() }
 }
 
 // An earlier thicket is grown again from its plan, so that no pictures have to be saved.

@@ -58,7 +58,7 @@ test "a find joins the sketchbook, both hidden and exposed" {
 
   tab.click("Sketchbook")
   wait(1s)
-  expect text_of(tab, ".book-bar p") == "Page 1 of 1 · 1 find in all"
+  expect text_of(tab, ".book-bar hgroup p") == "Page 1 of 1 · 1 find in all"
   expect tab.count(css(".sketch.blank")) == 2
   expect text_of(tab, ".field-note")
     == "Spotted {perch.giveaway.description()}. Its perch blended {perch.blend / 10}%."
@@ -72,7 +72,7 @@ test "earlier pages keep their finds" {
   blends = Hideout.grow(first).perches.map(it => it.blend / 10)
   tab = open_walk(second_thicket())
   tab.press("b")
-  expect text_of(tab, ".book-bar p") == "Page 2 of 2 · 3 finds in all"
+  expect text_of(tab, ".book-bar hgroup p") == "Page 2 of 2 · 3 finds in all"
   expect tab.count(css(".sketch.blank")) == 4 and tab.is_disabled("Later page")
   tab.click("Earlier page")
   expect tab.is_visible("Leafing back…")
@@ -98,11 +98,11 @@ test "a new walk empties the sketchbook, but only after asking" {
   tab.click("Sketchbook")
   tab.click("Start a new walk")
   tab.click("Cancel")
-  expect text_of(tab, ".book-bar p") == "Page 2 of 2 · 3 finds in all"
+  expect text_of(tab, ".book-bar hgroup p") == "Page 2 of 2 · 3 finds in all"
   tab.click("Start a new walk")
   tab.click("Start over")
   wait(1s)
-  expect text_of(tab, ".book-bar p") == "Page 1 of 1 · 0 finds in all"
+  expect text_of(tab, ".book-bar hgroup p") == "Page 1 of 1 · 0 finds in all"
   expect text_of(tab, ".remaining") == "3 still hiding"
 }
 

@@ -2,6 +2,7 @@
 // journal, so a reload or a second tab shows the very same search.
 import storage
 import worker
+import ./best { Best }
 import ./hideout { Hideout }
 import ./journal { Journal }
 import ./plan { Field, Plan, newest_edition }
@@ -9,10 +10,14 @@ import ./stance { Stance }
 
 var first_journal = new_journal()
 live saved = storage.slot("journal", @first_journal)
+live saved_best = storage.slot("best", Best {})
 
 pub live journal = @saved.value
 pub live page = @journal.current
 pub live plan = @page.plan
+
+// The journal's total is counted too, in case it was saved and the best wasn't.
+pub live best = @saved_best.value.counting(@journal.total())
 
 data Grown { plan: Plan, hideout: Frozen<Hideout> }
 
@@ -82,9 +87,20 @@ pub fn note_miss(insects: Size) -> Bool {
   @saved.change(it => it.note_miss(searched, insects))
 }
 
-pub fn record(perch: Int, seen_from: Stance) {
-  searched = @plan
-  @saved.change(it => it.record(searched, perch, seen_from))
+pub fn record(perch: Int, seen_from: Stance, insects: Size) {
+  @saved_best.read_again()
+  (searched, to_beat) = (@plan, @saved_best.value)
+  @saved.change(it => {
+    it.record(searched, perch, seen_from)
+    it.end_walk(searched, insects, to_beat)
+  })
+
+  keep_best()
+}
+
+fn keep_best() {
+  total = @journal.total() else return
+  @saved_best.change(it => it = it.counting(total))
 }
 
 // The picture fades out first.
@@ -97,7 +113,10 @@ pub action walk_on() {
   @saved.change(it => it.walk_on(searched, insects, field))
 }
 
-pub fn start_over() { @saved.set(new_journal()) }
+pub fn start_over() {
+  keep_best()
+  @saved.set(new_journal())
+}
 
 // The thicket that took the place of an unreadable journal, if that happened as this page opened.
 var stand_in: Plan? = none
