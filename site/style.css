@@ -115,6 +115,7 @@ main > header { display: flex; align-items: center; gap: 8px; padding: 0 20px }
 
 .caption h2, .farewell h2 { margin: 0; font-family: var(--font-heading); font-weight: 500; line-height: 1.2 }
 .caption p { margin: 0 }
+.caption b { color: var(--sap); font-weight: 600 }
 
 .caption {
   place-self: end center;
@@ -216,7 +217,8 @@ main > header { display: flex; align-items: center; gap: 8px; padding: 0 20px }
 @keyframes spread { from { scale: 0.2; opacity: 1 } }
 
 .help { width: min(36rem, 100vw - 24px); max-width: none }
-.help h2 { font-family: var(--font-heading); font-size: 1.6rem; font-style: italic; font-weight: 500 }
+.help h2 { font-family: var(--font-heading); font-size: 1.6rem; font-style: italic; font-weight: 500; outline: none }
+.help h3 { font-family: var(--font-heading); font-size: 1.3rem; font-style: italic; font-weight: 500 }
 .gestures { display: grid; grid-template-columns: auto 1fr; gap: 6px 20px }
 .gestures dt { font-weight: 600 }
 .gestures dd { margin: 0 }
@@ -374,6 +376,12 @@ main > header { display: flex; align-items: center; gap: 8px; padding: 0 20px }
   .tally { order: 0; grid-column: auto }
   .farewell .onward { display: none }
   .fresh-sketch { max-width: 190px }
+}
+
+/* The caption gives up its picture to keep all its words in a very low clearing. */
+@container (max-height: 175px) {
+  .caption { display: block; margin-bottom: 4px; padding: 10px 16px }
+  .caption .silhouette { display: none }
 }
 
 @media (prefers-reduced-motion: reduce) {

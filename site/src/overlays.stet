@@ -22,7 +22,8 @@ pub view Caption() {
     <h2>"You are looking straight at {hideout.perches.size.with_noun("insect", "insects")}."</h2>
     if walk.plan.number == 1 {
       <p>
-        "Each wears exactly the colors that lie behind it, but only from this spot. Drag to lean, and watch for an outline to come loose."
+        "Each wears exactly the colors that lie behind it, but only from this spot. Drag to lean, and watch for an outline to come loose. "
+        <b>"The less you stray, the more you score."</b>
       </p>
     } else if hideout.choice_range() is some((fewest, most)) {
       choice =

@@ -422,3 +422,23 @@ test "the last card fits the clearing of every screen" {
     expect not tab.overflows_horizontally(css(".farewell, .walk-total, .walk-total li"))
   }
 }
+
+test "the help explains scoring, and the first caption has a word on it that fits every screen" {
+  set_time_limit(120s)
+  tab = open()
+  expect text_of(tab, ".caption p").ends_with("loose. The less you stray, the more you score.")
+  for (width, height) in [(1280, 800), (320, 568), (844, 340), (667, 375), (640, 320), (568, 280)] {
+    tab.resize(width, height)
+    expect tab.bounding_box(css(".caption")).y >= tab.bounding_box(css("#clearing")).y
+  }
+
+  tab.press("?")
+  expect tab.bounding_box(css(".help h2")).y >= 0.0
+  expect tab.texts(css(".scoring dd")) == [
+    "10 points",
+    "6 points",
+    "3 points",
+    "1 point, and the steps that it walks you count",
+    "Pointing at only leaves costs 2, except from the start",
+  ]
+}
