@@ -442,3 +442,22 @@ test "the help explains scoring, and the first caption has a word on it that fit
     "Pointing at only leaves costs 2, except from the start",
   ]
 }
+
+test "the tap that makes the last find doesn't also press the button that comes up under it" {
+  set_time_limit(120s)
+  plan = Plan { seed: 11, field: :tall, edition: :second }
+  var journal = Journal(plan)
+  for perch in [1, 2] { journal.record(plan, perch, Stance { across: 300 }) }
+  tab = open(json.encode(journal))
+  tab.resize(390, 800)
+  press(tab, "h")
+  tab.finger_down(css(".thicket"), 232.0, 660.0)
+  tab.finger_up()
+  wait(1s)
+  expect closing_score(tab) == "21 of 30 points · no misses"
+  button = tab.bounding_box("Walk deeper")
+  expect button.x < 232.0 < button.x + button.width and button.y < 660.0 < button.y + button.height
+  tab.tap("Walk deeper")
+  wait(1s)
+  expect text_of(tab, ".remaining") == "4 still hiding"
+}

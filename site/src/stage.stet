@@ -40,6 +40,8 @@ pub view Stage() {
     on.pointermove={input.move(event)}
     on.pointerup={input.lift(event)}
     on.pointercancel={input.cancel(event)}
+    // A tap's click comes after its find, and would press a closing card's button that has come up.
+    on.touchend={event.prevent_default()}
     on.wheel={input.turn_wheel(event)}
     on.mount={await animate(element, hideout)}
   ></canvas>
