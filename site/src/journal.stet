@@ -68,6 +68,21 @@ pub type Ending = new_best | no_better
 pub data Journal { earlier: List<Page> = [], current: Page, ending: Ending? = none }
 pub Journal is Json
 
+// Nothing that's done in a walk may take back a find's points, a miss, a hint or a step.
+spec fn carries_on(before: Journal, after: Journal) -> Bool {
+  (was, now) = (before.current, after.current)
+  is_same_search = after.earlier == before.earlier
+    and now.plan == was.plan
+    and now.finds.size >= was.finds.size
+    and now.finds[..was.finds.size] == was.finds
+    and now.is_scored() == was.is_scored()
+    and now.misses >= was.misses
+    and now.farthest.worth <= was.farthest.worth
+    and every perch in was.hinted { now.hinted.has(perch) }
+  (is_same_search or after.earlier == before.earlier + [was])
+    and (before.ending is none or after.ending == before.ending)
+}
+
 pub fn Journal.new(plan: Plan) -> Journal { Journal { current: Page { plan } } }
 
 pub fn Journal.pages(self) -> List<Page> { @earlier + [@current] }
@@ -105,6 +120,7 @@ pub fn Journal.total(self) -> Int? {
 // Gives the walk its total, if the seventh search is over. That's only done once, since the total
 // would tie with the best that it has set.
 pub fn Journal.end_walk(edit self, plan: Plan, insects: Size, best: Best) {
+  claim carries_on(old self, self)
   spec is_due = old @ending is none
     and old @current.plan == plan
     and plan.number == 7
@@ -125,6 +141,7 @@ pub fn Journal.end_walk(edit self, plan: Plan, insects: Size, best: Best) {
 
 // Notes a move that was asked for in the thicket of this plan.
 pub fn Journal.note_move(edit self, plan: Plan, to: Stance) {
+  claim carries_on(old self, self)
   spec was = old @current
   claim identical(self, Journal {
     ..old self,
@@ -142,6 +159,7 @@ pub fn Journal.note_move(edit self, plan: Plan, to: Stance) {
 }
 
 pub fn Journal.note_hint(edit self, plan: Plan, perch: Int) {
+  claim carries_on(old self, self)
   spec was = old @current
   claim identical(self, Journal { ..old self, current: Page { ..was, hinted: @current.hinted } })
   claim every other: Int {
@@ -153,6 +171,7 @@ pub fn Journal.note_hint(edit self, plan: Plan, perch: Int) {
 
 // Notes that pointing got only leaves, and returns whether that cost anything.
 pub fn Journal.note_miss(edit self, plan: Plan, insects: Size) -> Bool {
+  claim carries_on(old self, self)
   spec was = old @current
   claim result == (was.plan == plan and was.is_scored() and was.remaining(insects) > 0)
   claim identical(self, Journal { ..old self, current: Page { ..was, misses: @current.misses } })
@@ -166,9 +185,10 @@ pub fn Journal.note_miss(edit self, plan: Plan, insects: Size) -> Bool {
 // Adds a find that was made in the thicket of this plan. Another tab may have made the same find,
 // or walked on, and then nothing changes.
 pub fn Journal.record(edit self, plan: Plan, perch: Int, seen_from: Stance) {
+  claim carries_on(old self, self)
   spec was = old @current
   spec is_new = was.plan == plan and not was.has_found(perch)
-  claim @current.plan == was.plan and @earlier == old @earlier
+  claim identical(self, Journal { ..old self, current: Page { ..was, finds: @current.finds } })
   claim @current.finds
     == if is_new { was.finds + [was.new_find(perch, seen_from)] } else { was.finds }
 
@@ -203,6 +223,7 @@ pub proof fn a_find_counts_once(before: Page, after: Page, find: Find, insects: 
 
 // Turns to a new page, but only once the search of this plan's thicket is over.
 pub fn Journal.walk_on(edit self, from: Plan, insects: Size, field: Field) {
+  claim carries_on(old self, self)
   spec is_over = old @current.plan == from and (old @current).remaining(insects) == 0
   claim if not is_over { identical(self, old self) }
   claim if is_over {
