@@ -1,6 +1,7 @@
 import json
 import test_tabs { BrowserTab, css, open_blank_tab, wait }
-import ./helpers { click_at, drag, text_of, whereabouts }
+import ./color { Color }
+import ./helpers { click_at, color_on, drag, text_of, whereabouts }
 import ./journal { Journal }
 import ./plan { Plan }
 import ./stance { Stance }
@@ -200,6 +201,24 @@ test "a thicket that had a find before there were scores isn't scored, but the n
   press(tab, "escape")
   walk_deeper(tab)
   expect score(tab) == "Score 0 · finds worth 10"
+}
+
+// A diagonal of pixels across both pictures of the only sketch.
+fn sketch_colors(tab: BrowserTab) -> List<Color> {
+  press(tab, "b")
+  ["hidden", "exposed"].flat_map(plate => {
+    canvas = css(".sketch .{plate}-plate canvas")
+    List.filled_by(12, i => color_on(tab, canvas, Vector { x: 12.0, y: 12.0 } * F64(i + 1)))
+  })
+}
+
+test "a find from before there were scores has the pictures of one that's made there now" {
+  set_time_limit(120s)
+  old_colors = sketch_colors(open(old_journal(old_find)))
+  tab = open()
+  press(tab, "d")
+  find(tab, :second, 1)
+  expect sketch_colors(tab) == old_colors
 }
 
 test "a reload forgets neither a hint nor how far it led" {
