@@ -8,10 +8,27 @@ pub const most_zoom = 4.0
 // The canvas is `size` pixels, and its clearing is the part that no control covers.
 pub data Screen { size: Vector, clearing_middle: Vector, clearing_size: Vector }
 
+// Whether a window of this size lies the other way from the field. A square one never does.
+pub fn is_turned(size: Vector, field: Field) -> Bool {
+  match field {
+    :wide => size.y > size.x
+    :tall => size.x > size.y
+  }
+}
+
 // The scale at which the whole field fits in the clearing.
-pub fn Screen.fit(self, field: Field) -> F64 {
+fn Screen.fit(self, field: Field) -> F64 {
   fit = min(@clearing_size.x / field.half_width, @clearing_size.y / field.half_height) / 2.0
   max(fit, 0.05)
+}
+
+// The scale of a view that isn't zoomed. In a turned window, a field that fitted would leave the
+// edges bare. A window that's been squeezed flat counts as one pixel thick.
+pub fn Screen.least_scale(self, field: Field) -> F64 {
+  claim if not is_turned(@size, field) { identical(result, @fit(field)) }
+
+  if not is_turned(@size, field) { return @fit(field) }
+  @fit(field) * max(@size.x, @size.y) / max(min(@size.x, @size.y), 1.0)
 }
 
 // The nearest pixel that's in the clearing.
@@ -23,7 +40,7 @@ pub fn Screen.in_clearing(self, pixel: Vector) -> Vector {
 pub data Framing { zoom: F64 = 1.0, middle: Vector = Vector {} }
 
 pub fn Framing.lens(self, screen: Screen, field: Field) -> Lens {
-  Lens.aimed(screen.size, @middle, screen.clearing_middle, screen.fit(field) * @zoom)
+  Lens.aimed(screen.size, @middle, screen.clearing_middle, screen.least_scale(field) * @zoom)
 }
 
 // Zooms about a point of the picture, which stays where it is on the screen.

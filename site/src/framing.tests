@@ -28,15 +28,24 @@ test "a close view reaches the field's corner, and zooming out shows it all agai
   expect close.zoomed(0.001, corner, :wide) == Framing {}
 }
 
-test "the whole field fits any clearing of 80 pixels or more" (
+test "the whole field fits any clearing of 80 pixels or more, in a window that isn't turned" (
   width: u16,
   height: u16,
   field: Field,
 ) {
   size = Vector { x: F64(width) + 80.0, y: F64(height) + 80.0 }
-  screen = Screen { size: size * 2.0, clearing_middle: size * 0.75, clearing_size: size }
+  square = Vector { x: size.x + size.y, y: size.x + size.y }
+  window = if (size.x > size.y) == (field == :wide) { size * 2.0 } else { square }
+  screen = Screen { size: window, clearing_middle: size * 0.75, clearing_size: size }
   for far_corner in [field.reach(), -field.reach()] {
     offset = Framing {}.lens(screen, field).pixel_of(far_corner) - screen.clearing_middle
     expect offset.x.abs() <= size.x / 2.0 + 0.001 and offset.y.abs() <= size.y / 2.0 + 0.001
   }
+}
+
+test "a turned window that's been squeezed flat still has a picture that can be painted" {
+  (size, field) = each((Vector { x: 800.0 }, Field.tall), (Vector { y: 800.0 }, Field.wide))
+  screen = Screen { size, clearing_middle: size / 2.0, clearing_size: size }
+  lens = Framing {}.lens(screen, field)
+  expect lens.scale.is_finite() and lens.origin == size / 2.0
 }

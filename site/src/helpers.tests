@@ -34,7 +34,12 @@ pub fn open_walk(
 pub fn pixel_of(tab: BrowserTab, point: Vector, field: Field = :wide) -> Vector {
   box = tab.bounding_box(css("#clearing"))
   scale = min(box.width / field.half_width, box.height / field.half_height) / 2.0
-  Vector { x: box.x + box.width / 2.0, y: box.y + box.height / 2.0 } + point * scale
+
+  // The picture is larger in a turned window.
+  window = tab.bounding_box(css("main"))
+  ratio = if field == :tall { window.width / window.height } else { window.height / window.width }
+  Vector { x: box.x + box.width / 2.0, y: box.y + box.height / 2.0 }
+    + point * scale * max(ratio, 1.0)
 }
 
 pub fn color_on(tab: BrowserTab, canvas: Str, pixel: Vector) -> Color {

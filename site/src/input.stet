@@ -45,9 +45,8 @@ pub fn move(event: PointerEvent) {
   if motion.pointer_count > 1 or event.shift {
     reframe(motion)
   } else {
-    searcher.lean(
-      Vector { x: motion.dx, y: motion.dy } * (drag_gain / searcher.screen.fit(walk.plan.field))
-    )
+    scale = searcher.screen.least_scale(walk.plan.field)
+    searcher.lean(Vector { x: motion.dx, y: motion.dy } * (drag_gain / scale))
   }
 }
 

@@ -1,6 +1,6 @@
 // Where the searcher is and what they're looking at. Controls set a goal, and the view glides to
 // it.
-import ./framing { Framing, Screen }
+import ./framing { Framing, Screen, is_turned }
 import ./pose { Glance }
 import ./stance { Side, Stance, start }
 import ./vector { Vector }
@@ -29,7 +29,16 @@ pub live glance = Glance { eye: @eye, time: @breeze_time }
 pub live lens = @framing.lens(@screen, walk.plan.field)
 pub live is_at_start = @stance == start
 
-pub fn fit_to(screen: Screen) { @screen = screen }
+// A window that has just become turned gets the view that it would have opened with.
+pub fn fit_to(screen: Screen) {
+  field = walk.plan.field
+  if is_turned(screen.size, field) and not is_turned(@screen.size, field) {
+    @goal_framing = Framing {}
+    @framing = Framing {}
+  }
+
+  @screen = screen
+}
 
 // A move counts toward the score at once, and not when the view has caught up.
 fn head_for(goal: Stance, pace: Pace) {
