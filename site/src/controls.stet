@@ -14,7 +14,7 @@ pub view Controls() {
   // Being inert keeps a press that begins in a wait from ending as a click after it.
   <div class="controls" inert={walk.is_waiting}>
     <div class="pill">
-      <MoveButton move={:go_to_start} is_spent={searcher.is_at_start and @zoom == 1.0}>
+      <MoveButton move={:go_to_start} is_spent={searcher.is_at_start and not searcher.is_reframed}>
         <Icon name={icons.locate_fixed}/>
       </MoveButton>
       <MoveButton move={:step_left} is_spent={searcher.stance.across == -most_across}>

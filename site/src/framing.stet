@@ -31,6 +31,13 @@ pub fn Screen.least_scale(self, field: Field) -> F64 {
   @fit(field) * max(@size.x, @size.y) / max(min(@size.x, @size.y), 1.0)
 }
 
+// How much of the field's width and height is in the clearing, when nothing is zoomed.
+fn Screen.share_shown(self, field: Field) -> Vector {
+  if not is_turned(@size, field) { return Vector { x: 1.0, y: 1.0 } }
+  reach = @clearing_size / 2.0 / @least_scale(field)
+  Vector { x: min(reach.x / field.half_width, 1.0), y: min(reach.y / field.half_height, 1.0) }
+}
+
 // The nearest pixel that's in the clearing.
 pub fn Screen.in_clearing(self, pixel: Vector) -> Vector {
   @clearing_middle + (pixel - @clearing_middle).within(@clearing_size / 2.0)
@@ -44,14 +51,21 @@ pub fn Framing.lens(self, screen: Screen, field: Field) -> Lens {
 }
 
 // Zooms about a point of the picture, which stays where it is on the screen.
-pub fn Framing.zoomed(self, factor: F64, about: Vector, field: Field) -> Framing {
+pub fn Framing.zoomed(self, factor: F64, about: Vector, screen: Screen, field: Field) -> Framing {
   zoom = (@zoom * factor).clamp(1.0, most_zoom)
-  Framing { zoom, middle: about + (@middle - about) * (@zoom / zoom) }.panned(Vector {}, field)
+  Framing { zoom, middle: about + (@middle - about) * (@zoom / zoom) }.kept_in(screen, field)
 }
 
-// The view can go as far as the field's edges, and no further.
-pub fn Framing.panned(self, by: Vector, field: Field) -> Framing {
-  Framing { zoom: @zoom, middle: (@middle + by).within(field.reach() * (1.0 - 1.0 / @zoom)) }
+pub fn Framing.panned(self, by: Vector, screen: Screen, field: Field) -> Framing {
+  Framing { zoom: @zoom, middle: @middle + by }.kept_in(screen, field)
+}
+
+// The view can go as far as the field's edges, and no further. A turned window cuts off the field's
+// ends, so it can go to those even when it isn't zoomed, and every insect stays within reach.
+pub fn Framing.kept_in(self, screen: Screen, field: Field) -> Framing {
+  shown = screen.share_shown(field) / @zoom
+  slack = Vector { x: field.half_width * (1.0 - shown.x), y: field.half_height * (1.0 - shown.y) }
+  Framing { zoom: @zoom, middle: @middle.within(slack) }
 }
 
 // Goes a share of the way to the goal. Easing the view's width, and not its zoom, keeps the point

@@ -14,7 +14,7 @@ test "the whole field fits the clearing at first" {
 
 test "the point that's zoomed about stays still, all the way in" {
   about = Vector { x: 400.0, y: -100.0 }
-  goal = Framing {}.zoomed(2.0, about, :wide)
+  goal = Framing {}.zoomed(2.0, about, laptop, :wide)
   for framing in [goal, Framing {}.toward(goal, 0.3)] {
     expect (framing.lens(laptop, :wide).pixel_of(about) - Vector { x: 580.0, y: 230.0 }).length()
       < 0.001
@@ -22,10 +22,10 @@ test "the point that's zoomed about stays still, all the way in" {
 }
 
 test "a close view reaches the field's corner, and zooming out shows it all again" {
-  close = Framing {}.zoomed(100.0, Vector {}, :wide).panned(corner * 9.0, :wide)
+  close = Framing {}.zoomed(100.0, Vector {}, laptop, :wide).panned(corner * 9.0, laptop, :wide)
   expect close.zoom == most_zoom
   expect close.lens(laptop, :wide).pixel_of(corner) == Vector { x: 760.0, y: 465.0 }
-  expect close.zoomed(0.001, corner, :wide) == Framing {}
+  expect close.zoomed(0.001, corner, laptop, :wide) == Framing {}
 }
 
 test "the whole field fits any clearing of 80 pixels or more, in a window that isn't turned" (
@@ -48,4 +48,49 @@ test "a turned window that's been squeezed flat still has a picture that can be 
   screen = Screen { size, clearing_middle: size / 2.0, clearing_size: size }
   lens = Framing {}.lens(screen, field)
   expect lens.scale.is_finite() and lens.origin == size / 2.0
+}
+
+// A window of any shape, with bars like the page's above and below its clearing.
+fn screen_of(width: u16, height: u16) -> Screen {
+  clearing_size = Vector { x: F64(width % 4000) + 200.0, y: F64(height % 4000) + 80.0 }
+  Screen {
+    size: clearing_size + Vector { y: 180.0 },
+    clearing_middle: clearing_size / 2.0 + Vector { y: 76.0 },
+    clearing_size,
+  }
+}
+
+fn is_in_clearing(point: Vector, framing: Framing, screen: Screen, field: Field) -> Bool {
+  pixel = framing.lens(screen, field).pixel_of(point)
+  (screen.in_clearing(pixel) - pixel).length() < 0.001
+}
+
+test "in any window, at any zoom, looking around brings each corner of the field into view" (
+  width: u16,
+  height: u16,
+  field: Field,
+  closeness: u8,
+) {
+  screen = screen_of(width, height)
+  framing = Framing {}.zoomed(1.0 + F64(closeness) / 64.0, Vector {}, screen, field)
+  for far_corner in [field.reach(), -field.reach()] {
+    expect is_in_clearing(far_corner, framing.panned(far_corner, screen, field), screen, field)
+  }
+}
+
+test "looking around shows no more of the clearing than the field and the opening view" (
+  width: u16,
+  height: u16,
+  field: Field,
+  closeness: u8,
+  x: i16,
+  y: i16,
+) {
+  screen = screen_of(width, height)
+  framing = Framing {}.zoomed(1.0 + F64(closeness) / 64.0, Vector {}, screen, field)
+    .panned(Vector { x: F64(x), y: F64(y) }, screen, field)
+  opening = screen.clearing_size / 2.0 / Framing {}.lens(screen, field).scale
+  reach = screen.clearing_size / 2.0 / framing.lens(screen, field).scale
+  expect framing.middle.x.abs() + reach.x <= max(field.half_width, opening.x) + 0.001
+  expect framing.middle.y.abs() + reach.y <= max(field.half_height, opening.y) + 0.001
 }

@@ -28,9 +28,11 @@ pub var screen = Screen { size: Vector {}, clearing_middle: Vector {}, clearing_
 pub live glance = Glance { eye: @eye, time: @breeze_time }
 pub live lens = @framing.lens(@screen, walk.plan.field)
 pub live is_at_start = @stance == start
+pub live is_reframed = @goal_framing != Framing {}
 
 // A window that has just become turned gets the view that it would have opened with.
 pub fn fit_to(screen: Screen) {
+  if screen == @screen { return }
   field = walk.plan.field
   if is_turned(screen.size, field) and not is_turned(@screen.size, field) {
     @goal_framing = Framing {}
@@ -38,6 +40,8 @@ pub fn fit_to(screen: Screen) {
   }
 
   @screen = screen
+  @goal_framing = @goal_framing.kept_in(screen, field)
+  @framing = @framing.kept_in(screen, field)
 }
 
 // A move counts toward the score at once, and not when the view has caught up.
@@ -57,7 +61,7 @@ pub fn lean(by: Vector) {
 
 pub fn step(side: Side) { head_for(@stance.stepped(side), :strolling) }
 
-// Walks to a stance, and takes in the whole field from there.
+// Walks to a stance, and takes the opening view from there.
 pub fn go_to(goal: Stance) {
   head_for(goal, :strolling)
   @spare_lean = Vector {}
@@ -74,18 +78,18 @@ pub fn arrive() {
 
 pub fn zoom(factor: F64, pixel: Vector) {
   about = @goal_framing.lens(@screen, walk.plan.field).point_at(pixel)
-  @goal_framing = @goal_framing.zoomed(factor, about, walk.plan.field)
+  @goal_framing = @goal_framing.zoomed(factor, about, @screen, walk.plan.field)
 }
 
-// Drags a close view by some pixels.
+// Drags a close view, or a turned window's, by some pixels.
 pub fn pan(pixels: Vector) {
   scale = @goal_framing.lens(@screen, walk.plan.field).scale
-  @goal_framing = @goal_framing.panned(-pixels / scale, walk.plan.field)
+  @goal_framing = @goal_framing.panned(-pixels / scale, @screen, walk.plan.field)
 }
 
 // With reduced motion the air is still, and the view goes straight to its goal.
 pub fn advance(seconds: F64, is_still: Bool) {
-  if not @is_at_start or @goal_framing.zoom > 1.0 { @has_moved = true }
+  if not @is_at_start or @is_reframed { @has_moved = true }
   if not is_still { @breeze_time += seconds }
   @framing = @framing.toward(@goal_framing, if is_still { 1.0 } else { share_at(:brisk, seconds) })
   gap = (@eye - @stance.eye()) * (if is_still { 0.0 } else { 1.0 - share_at(@pace, seconds) })

@@ -1,7 +1,8 @@
 // What the searcher sees in a turned window.
 import test_tabs { BrowserTab, css, wait }
 import ./color { Color }
-import ./helpers { click_at, color_on, open_walk, text_of, thicket_canvas, whereabouts }
+import ./helpers { click_at, color_on, open_walk, pixel_of, text_of, thicket_canvas, whereabouts }
+import ./hideout { Hideout }
 import ./journal { Journal }
 import ./plan { Plan }
 
@@ -20,12 +21,18 @@ fn turn(tab: BrowserTab, width: Int, height: Int) {
   wait(500ms)
 }
 
-fn drag_right(tab: BrowserTab, pixels: F64) {
-  tab.point_at(thicket_canvas, 150.0, 200.0)
+fn drag_by(tab: BrowserTab, pixels: Vector) {
+  tab.point_at(thicket_canvas, 190.0, 200.0)
   tab.pointer_down()
-  tab.point_at(thicket_canvas, 150.0 + pixels, 200.0)
+  tab.point_at(thicket_canvas, 190.0 + pixels.x, 200.0 + pixels.y)
   tab.pointer_up()
   wait(500ms)
+}
+
+fn look_around(tab: BrowserTab, pixels: Vector) {
+  tab.key_down("shift")
+  drag_by(tab, pixels)
+  tab.key_up("shift")
 }
 
 fn is_spent(tab: BrowserTab, button: Str) -> Bool {
@@ -96,10 +103,10 @@ test "a wide thicket fills an upright window" {
 
 test "a drag leans in step with the larger picture" {
   tab = open_walk(tall, width: 800, height: 390)
-  drag_right(tab, 80.0)
+  drag_by(tab, Vector { x: 80.0 })
   expect whereabouts(tab) == "You are one step right"
   expect text_of(tab, ".score") == "Score 0 · finds worth 10"
-  drag_right(tab, 80.0)
+  drag_by(tab, Vector { x: 80.0 })
   expect whereabouts(tab) == "You are two steps right"
   expect text_of(tab, ".score") == "Score 0 · finds worth 6"
 }
@@ -176,4 +183,84 @@ test "becoming turned gives the opening view, and other changes of size keep the
   expect picture(tab) == opening
   press(tab, "escape")
   expect picture(tab) == opening and is_spent(tab, "Zoom out")
+}
+
+// From where it's given away, each of these insects is beyond a window of 800 by 390.
+const outlying = Plan { seed: 6, field: :tall, edition: :second }
+
+type Looking = shift_and_drag | two_fingers | aim
+
+// Goes as far down the field as the view will go.
+fn look_down(tab: BrowserTab, how: Looking) {
+  match how {
+    :shift_and_drag => look_around(tab, Vector { y: -190.0 })
+    :two_fingers => {
+      for move in 0..=10 {
+        for finger in [1, 2] {
+          (x, y) = (300.0 * F64(finger), 300.0 - 20.0 * F64(move))
+          if move == 0 {
+            tab.finger_down(thicket_canvas, x, y, finger: finger)
+          } else {
+            tab.finger_move(thicket_canvas, x, y, finger: finger)
+          }
+        }
+      }
+
+      for finger in [1, 2] { tab.finger_up(finger: finger) }
+    }
+    :aim => {
+      for key in ["shift", "down"] { tab.key_down(key) }
+      wait(2s)
+      for key in ["down", "shift"] { tab.key_up(key) }
+    }
+  }
+
+  wait(500ms)
+}
+
+test "an insect beyond a turned window is found by looking around, which costs nothing" {
+  set_time_limit(120s)
+  perch = Hideout.grow(outlying).perches[0]
+  tab = open_walk(Journal(outlying), width: 800, height: 390)
+  press(tab, "d d")
+  drag_by(tab, Vector { y: -100.0 })
+  beyond = pixel_of(tab, perch.insect.still_middle(perch.giveaway), field: :tall)
+  expect beyond.y > 390.0
+  look_down(tab, each(:shift_and_drag, :two_fingers, :aim))
+  expect whereabouts(tab) == "You are {perch.giveaway.description()}"
+  expect has_leaves_at_both_sides(tab)
+
+  // The field's end was 285 pixels from the middle, and is now at the clearing's edge, 139 away.
+  click_at(tab, beyond - Vector { y: 146.0 })
+  expect text_of(tab, ".remaining") == "2 still hiding"
+  expect text_of(tab, ".score") == "Score 6 · finds worth 6"
+}
+
+test "looking around brings back no bare edge, and going back to the start undoes it" {
+  set_time_limit(120s)
+  tab = open_walk(wide, width: 390, height: 800)
+  opening = picture(tab)
+  look_around(tab, Vector { y: 500.0 })
+  expect picture(tab) == opening and is_spent(tab, "Back to the start")
+  expect tab.count(css(".caption")) == 1
+  look_around(tab, Vector { x: -180.0, y: 500.0 })
+  expect picture(tab) != opening and has_leaves_at_top_and_bottom(tab)
+  expect tab.count(css(".caption")) == 0 and whereabouts(tab) == "You are at the start"
+  expect is_spent(tab, "Zoom out") and not is_spent(tab, "Back to the start")
+  tab.click("Back to the start")
+  wait(500ms)
+  expect picture(tab) == opening and is_spent(tab, "Back to the start")
+}
+
+test "a window that isn't turned can't look around unzoomed, and keeps nothing of one that could" {
+  set_time_limit(120s)
+  tab = open_walk(tall, width: 390, height: 800)
+  opening = picture(tab)
+  look_around(tab, Vector { x: 150.0, y: 150.0 })
+  expect picture(tab) == opening
+  turn(tab, 800, 390)
+  look_around(tab, Vector { y: 150.0 })
+  expect not is_spent(tab, "Back to the start")
+  turn(tab, 390, 800)
+  expect picture(tab) == opening and is_spent(tab, "Back to the start")
 }
