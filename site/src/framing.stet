@@ -50,6 +50,15 @@ pub fn Framing.lens(self, screen: Screen, field: Field) -> Lens {
   Lens.aimed(screen.size, @middle, screen.clearing_middle, screen.least_scale(field) * @zoom)
 }
 
+// The opening view, unless a turned window cuts off some of this circle there. Then it's the view
+// that has the circle nearest its middle.
+pub fn Framing.taking_in(middle: Vector, radius: F64, screen: Screen, field: Field) -> Framing {
+  shown = screen.share_shown(field)
+  is_whole = middle.x.abs() + radius <= field.half_width * shown.x
+    and middle.y.abs() + radius <= field.half_height * shown.y
+  if is_whole { Framing {} } else { Framing { middle }.kept_in(screen, field) }
+}
+
 // Zooms about a point of the picture, which stays where it is on the screen.
 pub fn Framing.zoomed(self, factor: F64, about: Vector, screen: Screen, field: Field) -> Framing {
   zoom = (@zoom * factor).clamp(1.0, most_zoom)

@@ -94,3 +94,29 @@ test "looking around shows no more of the clearing than the field and the openin
   expect framing.middle.x.abs() + reach.x <= max(field.half_width, opening.x) + 0.001
   expect framing.middle.y.abs() + reach.y <= max(field.half_height, opening.y) + 0.001
 }
+
+test "a circle of the field that's taken in is in the clearing, if the clearing is large enough" (
+  width: u16,
+  height: u16,
+  field: Field,
+  x: i8,
+  y: i8,
+) {
+  (screen, radius) = (screen_of(width, height), 90.0)
+  middle = Vector {
+    x: (field.half_width - radius) * F64(x) / 128.0,
+    y: (field.half_height - radius) * F64(y) / 128.0,
+  }
+
+  framing = Framing.taking_in(middle, radius, screen, field)
+  expect framing.zoom == 1.0 and is_in_clearing(middle, framing, screen, field)
+  corners = [1.0, -1.0].map(side => middle + Vector { x: radius, y: radius } * side)
+  across = 2.0 * radius * framing.lens(screen, field).scale
+  if across <= min(screen.clearing_size.x, screen.clearing_size.y) {
+    expect corners.all(it => is_in_clearing(it, framing, screen, field))
+  }
+
+  if corners.all(it => is_in_clearing(it, Framing {}, screen, field)) {
+    expect framing == Framing {}
+  }
+}

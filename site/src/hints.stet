@@ -1,4 +1,5 @@
 // Hints. The first walks the searcher to where an insect is given away, and the second rings it.
+import ./perch { Perch, most_swing }
 import ./searcher
 import ./walk
 
@@ -38,7 +39,12 @@ pub fn ask() {
   perch = @hint?.perch else (first_hidden(hideout.perches.size) else return)
   @asked = Hint { perch, is_ringed: @hint is not none }
   walk.note_hint(perch)
-  searcher.go_to(hideout.perches[perch].giveaway)
+  lead_to(hideout.perches[perch])
+}
+
+fn lead_to(it: Perch) {
+  searcher.go_to(it.giveaway)
+  searcher.look_toward(it.insect.still_middle(it.giveaway), it.insect.radius() + most_swing)
 }
 
 fn first_hidden(insects: Size) -> Int? {

@@ -77,7 +77,8 @@ test "the last find's sketch doesn't hide the next hint" {
 
 test "no card or control is ever over the insect that a hint has just ringed" {
   set_time_limit(120s)
-  (width, height, field) = each((390, 700, Field.tall), (844, 340, Field.wide))
+  (width, height) = each((390, 700), (844, 340))
+  field: Field = each(:tall, :wide)
   tab = open_walk(Journal(Plan { seed: 1, number: 2, field }), width: width, height: height)
   for _ in 0..4 {
     ring = ring_an_insect(tab)
@@ -91,6 +92,8 @@ test "no card or control is ever over the insect that a hint has just ringed" {
       height: 4.0 * inset,
     }
 
+    expect insect.x >= 0.0 and insect.x + insect.width <= F64(width)
+    expect insect.y >= 0.0 and insect.y + insect.height <= F64(height)
     for cover in tab.bounding_boxes(css("#clearing > *, header > *, footer > *")) {
       expect not cover.overlaps(insect)
     }

@@ -68,6 +68,11 @@ pub fn go_to(goal: Stance) {
   @goal_framing = Framing {}
 }
 
+// Makes sure that a circle of the field is in view.
+pub fn look_toward(middle: Vector, radius: F64) {
+  @goal_framing = Framing.taking_in(middle, radius, @screen, walk.plan.field)
+}
+
 // Every search begins at the start, with no glide that could give an insect away.
 pub fn arrive() {
   go_to(start)

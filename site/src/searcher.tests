@@ -264,3 +264,37 @@ test "a window that isn't turned can't look around unzoomed, and keeps nothing o
   turn(tab, 390, 800)
   expect picture(tab) == opening and is_spent(tab, "Back to the start")
 }
+
+test "hints alone lead to insects beyond either end of a turned window" {
+  set_time_limit(120s)
+  (plan, width, height) =
+    each((outlying, 800, 390), (Plan { seed: 3, field: :wide, edition: :second }, 390, 800))
+  tab = open_walk(Journal(plan), width: width, height: height)
+  for _ in 0..3 {
+    press(tab, "h")
+    at_first_hint = picture(tab)
+    press(tab, "h")
+    expect picture(tab) == at_first_hint and is_spent(tab, "Zoom out")
+    Ring { middle, across } = ring(tab)
+
+    // The ring is half as wide again as the insect.
+    (clearing, radius) = (tab.bounding_box(css("#clearing")), across / 3.0)
+    expect radius <= middle.x <= clearing.width - radius
+    expect radius <= middle.y - clearing.y <= clearing.height - radius
+    click_at(tab, middle)
+    wait(1s)
+  }
+
+  expect text_of(tab, ".farewell .result") == "3 of 30 points · no misses"
+}
+
+test "a ring that turning has left out of view comes back with another hint, at no cost" {
+  set_time_limit(120s)
+  tab = open_walk(Journal(outlying), width: 390, height: 800)
+  press(tab, "h h")
+  saved = tab.stored(:local, "journal")
+  turn(tab, 800, 390)
+  expect ring(tab).middle.y > 390.0
+  press(tab, "h")
+  expect 54.0 < ring(tab).middle.y < 332.0 and tab.stored(:local, "journal") == saved
+}
