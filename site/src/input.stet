@@ -1,6 +1,7 @@
 // Turns taps, drags, pinches, the wheel and held keys into the searcher's moves.
 import page { Rect }
 import extra/gestures { Motion }
+import ./framing { is_turned }
 import ./hunt
 import ./searcher
 import ./vector { Vector }
@@ -15,6 +16,7 @@ const lean_speed = 520.0
 const aim_speed = 380.0
 
 var pointers = gestures.Pointers.new()
+var was_turned = false
 var card_at_press: Rect? = none
 var held_arrows = Set<Text>()
 var is_shift_held = false
@@ -33,14 +35,25 @@ task forget_last_thicket {
   @aimed = none
 }
 
+// A finger that's down as the window turns lands somewhere else in it, and mustn't lean or miss.
+// Its event may come before the next frame has measured the screen, so this asks the window.
+fn forget_pointers_on_turning() {
+  (width, height) = Window.size()
+  is_turned_now = is_turned(Vector { x: F64(width), y: F64(height) }, walk.plan.field)
+  if is_turned_now != @was_turned { @pointers = gestures.Pointers.new() }
+  @was_turned = is_turned_now
+}
+
 pub fn press(event: PointerEvent) {
   if walk.was_waiting_at(event.time_stamp) { return }
+  forget_pointers_on_turning()
   @aimed = none
   @card_at_press = hunt.card_box()
   if event.button == 0 { @pointers.press(event) }
 }
 
 pub fn move(event: PointerEvent) {
+  forget_pointers_on_turning()
   motion = @pointers.move(event) else return
   if motion.pointer_count > 1 or event.shift {
     reframe(motion)
@@ -51,6 +64,7 @@ pub fn move(event: PointerEvent) {
 }
 
 pub fn lift(event: PointerEvent) {
+  forget_pointers_on_turning()
   if @pointers.lift(event) {
     hunt.point_at(Vector { x: event.x, y: event.y }, box_at_press: @card_at_press)
   }

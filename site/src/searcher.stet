@@ -32,6 +32,10 @@ pub live is_reframed = @goal_framing != Framing {}
 
 // A window that has just become turned gets the view that it would have opened with.
 pub fn fit_to(screen: Screen) {
+  // No change of window moves the searcher, or saves anything.
+  claim @stance == old @stance and identical(@eye, old @eye)
+  claim never uses Storage.set
+
   if screen == @screen { return }
   field = walk.plan.field
   if is_turned(screen.size, field) and not is_turned(@screen.size, field) {

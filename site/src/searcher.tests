@@ -298,3 +298,23 @@ test "a ring that turning has left out of view comes back with another hint, at 
   press(tab, "h")
   expect 54.0 < ring(tab).middle.y < 332.0 and tab.stored(:local, "journal") == saved
 }
+
+// Once the window has turned, the same spot of the glass is far away in the window's own pixels.
+test "a finger that's down as the window turns neither leans nor misses" {
+  set_time_limit(120s)
+  (journal, has_slid) = (each(tall, wide), each(false, true))
+  tab = open_walk(journal, width: 390, height: 800)
+  press(tab, "d")
+  saved = tab.stored(:local, "journal")
+  tab.finger_down(thicket_canvas, 20.0, 250.0)
+
+  // The page hears of the finger before it paints another frame.
+  tab.resize(800, 390)
+  if has_slid { tab.finger_move(thicket_canvas, 250.0, 370.0) }
+  tab.finger_up()
+  wait(500ms)
+  expect whereabouts(tab) == "You are one step right" and tab.stored(:local, "journal") == saved
+  tab.finger_down(thicket_canvas, 20.0, 250.0)
+  tab.finger_up()
+  expect text_of(tab, ".advice") == "Only leaves. That costs 2."
+}
