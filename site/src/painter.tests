@@ -85,6 +85,16 @@ test "nor on a phone's dense screen" {
   expect with_and_without(tab, pixels, pixel_ratio: 3.0).count_unlike() == 0
 }
 
+test "nor in a turned window's larger picture" {
+  set_time_limit(120s)
+  plan = Plan { seed: 187, field: :tall, edition: :second }
+  tab = open_walk(Journal(plan), width: 800, height: 390)
+  pixels = Hideout.grow(plan).perches
+    .flat_map(it => cross_on(tab, it.insect, start, field: :tall))
+    .filter(pixel => 0.0 <= pixel.y < 389.0)
+  expect pixels.size > 300 and with_and_without(tab, pixels).count_unlike() == 0
+}
+
 test "nor after a walk back to the start, with another insect found" {
   set_time_limit(120s)
   plan = Plan { seed: 1 }

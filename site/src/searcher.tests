@@ -318,3 +318,11 @@ test "a finger that's down as the window turns neither leans nor misses" {
   tab.finger_up()
   expect text_of(tab, ".advice") == "Only leaves. That costs 2."
 }
+
+test "the help says to look around, in a turned window alone" {
+  tab = open_walk(tall, width: 800, height: 390)
+  press(tab, "?")
+  expect text_of(tab, ".turned-note").starts_with("This thicket runs past the edges of your window")
+  turn(tab, 390, 800)
+  expect tab.count(css(".help")) == 1 and tab.count(css(".turned-note")) == 0
+}
