@@ -4,8 +4,8 @@ import ./habitat { Habitat }
 import ./species { Species }
 import ./vector { Vector }
 
-// Insects keep to a field, which reaches this far from the picture's middle, and which always fits
-// on the screen. A phone that's held upright gets a tall one.
+// Insects keep to a field, which reaches this far from the picture's middle, and which fits on
+// the screen unless the window is turned. A phone that's held upright gets a tall one.
 pub table Field | half_width: F64 | half_height: F64 {
   wide          | 760.0           | 370.0
   tall          | 370.0           | 600.0
