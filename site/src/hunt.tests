@@ -255,3 +255,32 @@ test "whatever was saved, opening the page leaves a journal that can be read, an
   expect json.try_decode<Journal>(tab.stored(:local, "journal") else "") is not none
   expect tab.stored(:local, "journal.unread") == damage
 }
+
+const ringed_plan = Plan { seed: 128, edition: :second }
+
+// Rings the first insect, and then zooms in so many times.
+fn open_ringed(width: Int, height: Int, zooms: Int) -> BrowserTab {
+  tab = open_walk(Journal(ringed_plan), width: width, height: height)
+  for _ in 0..2 { tab.press("h") }
+  for _ in 0..zooms { tab.press("z") }
+  wait(500ms)
+  tab
+}
+
+test "a click on the outline of a body up close, or of a leg in a large window, finds the insect" {
+  set_time_limit(120s)
+  (width, height, zooms, x, y) = each((1280, 800, 3, 668.0, 590.0), (1920, 1080, 0, 989.0, 523.0))
+  tab = open_ringed(width, height, zooms)
+  click_at(tab, Vector { x, y })
+  expect text_of(tab, ".advice") == "Walking leaf! It's in your sketchbook."
+  expect text_of(tab, ".remaining") == "2 still hiding"
+  expect text_of(tab, ".score") == "Score 1 · finds worth 6"
+}
+
+test "a click that's inside the ring, but well clear of its insect, is a miss" {
+  set_time_limit(120s)
+  tab = open_ringed(1280, 800, 3)
+  click_at(tab, Vector { x: 560.0, y: 380.0 })
+  expect text_of(tab, ".advice") == "Only leaves. That costs 2."
+  expect text_of(tab, ".remaining") == "3 still hiding"
+}
