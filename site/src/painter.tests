@@ -1,7 +1,9 @@
 // These compare the canvas, pixel for pixel, with the same picture painted with no insects.
 import test_tabs { BrowserTab, css, wait }
 import ./cast { FullCast }
-import ./helpers { color_on, drag, lean_to, open_walk, pixel_of, thicket_canvas, whereabouts }
+import ./helpers {
+  click_at, color_on, drag, lean_to, open_walk, pixel_of, text_of, thicket_canvas, whereabouts,
+}
 import ./journal { Find, Journal, Page }
 import ./perch { most_swing }
 import ./plan { Field, Plan }
@@ -173,4 +175,41 @@ test "a hair's breadth from the start, there's still no edge, shadow or tint" {
   }
 
   expect plain > 100 and painted != bare
+}
+
+// An insect's shadow darkens the leaves, so the last pixel that it makes paler is its outline's.
+test "the outermost pixels of a painted outline find its insect, in any window and at any zoom" {
+  set_time_limit(120s)
+  (width, height, turns) = each((390, 800, 0), (390, 800, 1), (1280, 800, 6), (2560, 1440, 1))
+  tab = open_walk(Journal(Plan { seed: 128, edition: :second }), width: width, height: height)
+  for _ in 0..2 { tab.press("h") }
+  wait(500ms)
+  unzoomed = tab.bounding_box(css(".hint-ring"))
+  middle = Vector { x: unzoomed.x, y: unzoomed.y } + Vector { x: 0.5, y: 0.5 } * unzoomed.width
+  tab.point_at(thicket_canvas, middle.x, middle.y)
+  for _ in 0..turns { tab.scroll_by(thicket_canvas, 0.0, -300.0) }
+  wait(500ms)
+
+  // The ring is half as wide again as the insect.
+  step = tab.bounding_box(css(".hint-ring")).width / 3.0 / 80.0
+  rays =
+    List.filled_by(6, i => List.filled_by(80, n => middle + Vector.polar(F64(i), F64(n) * step)))
+  pixels = rays.flat_map(ray => ray).map(it => Vector { x: it.x.floor(), y: it.y.floor() })
+  Pair { painted, bare } = with_and_without(tab, pixels)
+  for ray in 0..6 {
+    outermost = List
+        .filled_by(80, n => ray * 80 + n)
+        .last_where(i => painted[i].red > bare[i].red + 8.0)
+      else panic("it isn't painted")
+    click_at(tab, pixels[outermost])
+    expect text_of(tab, ".advice")
+      == if ray == 0 {
+        "Walking leaf! It's in your sketchbook."
+      } else {
+        "You've already found that walking leaf."
+      }
+
+    // The first find's card has to go, since it could be in the way.
+    if ray == 0 { wait(5s) }
+  }
 }

@@ -1,3 +1,5 @@
+import math { tau }
+import random { Rng }
 import ./journal { Find }
 import ./perch { Perch }
 import ./plan { Plan }
@@ -53,12 +55,13 @@ fn insect_showing_at(point: Vector, hideout: Hideout, glance: Glance) -> Int? {
     }
   }
 
-  if nearest is none { return none }
-  is_behind_a_leaf = hideout.thicket.blades.any(it => {
+  if nearest is none or is_behind_a_leaf(point, depth, hideout, glance) { none } else { nearest }
+}
+
+fn is_behind_a_leaf(point: Vector, depth: F64, hideout: Hideout, glance: Glance) -> Bool {
+  hideout.thicket.blades.any(it => {
     it.pose.depth <= depth and it.outline.half_at(it.pose.frame(glance).locate(point)) is not none
   })
-
-  if is_behind_a_leaf { none } else { nearest }
 }
 
 // From this stance no leaf hides either insect, but the near one covers most of the far one.
@@ -162,4 +165,60 @@ test "a fingertip beside a card doesn't reach the insect that's under it" {
   // What sticks out from under a card can still be found.
   half = Card { ..card, bottom_right: middle.point + Vector { x: -1.0, y: corner.y } }
   expect outcome_of(Touch { ..middle, card: half }, hideout, page) == :found(0)
+}
+
+// Somewhere under the painter's pen, which is 0.024 of a body wide, as it goes round each part.
+fn points_of_outline(insect: Insect, glance: Glance, edit rng: Rng) -> List<Vector> {
+  var points = List<Vector>()
+  for part in insect.species.anatomy().parts {
+    for edge in [part.outline.low, part.outline.high] {
+      for x in [0.0, rng.float() * 0.1, rng.float(), rng.float(), 1.0] {
+        on_body = part.frame.place(edge.point_at(x)) + Vector.polar(rng.float() * tau, 0.012)
+        points.push(insect.pose.frame(glance).place(on_body))
+      }
+    }
+  }
+
+  points
+}
+
+// The closer the view, the less of the picture a fingertip covers, so a pinpoint is the worst case.
+test "pointing at any species' outline does what pointing at the insect does, at any zoom" {
+  set_time_limit(120s)
+  plan = Plan { seed: 3, number: 5, edition: :second }
+  hideout = Hideout.grow(plan)
+  expect Set.of(hideout.perches.map(it => it.insect.species)).size == 5
+  var rng = random.new(1)
+  for perch, it in hideout.perches {
+    glance = Glance { eye: it.giveaway.eye(), time: rng.float() * 12.0 }
+    bare = points_of_outline(it.insect, glance, edit rng)
+      .filter(point => not is_behind_a_leaf(point, it.insect.pose.depth, hideout, glance))
+    expect bare.size > 40
+    found = Page { plan, finds: [Find { perch, seen_from: it.giveaway }] }
+    for point in bare {
+      touch = Touch { glance, point, reach: [0.0, 1.5, 4.0, 30.0][rng.below(4)] }
+      expect outcome_of(touch, hideout, Page { plan }) == :found(perch)
+      expect outcome_of(touch, hideout, found) == :found_before(perch)
+    }
+  }
+}
+
+test "where an outline lies over a farther insect, pointing is at the one whose outline it is" {
+  set_time_limit(120s)
+  hideout = Hideout.grow(overlapping)
+  glance = Glance { eye: in_line.eye() }
+  var rng = random.new(1)
+  var outline = List<Vector>()
+  for _ in 0..10 {
+    outline += points_of_outline(hideout.perches[near].insect, glance, edit rng)
+  }
+
+  over_far_one = outline.filter(point => insect_showing_at(point, hideout, glance) == some(far))
+  expect over_far_one.size > 10
+  for point in over_far_one {
+    touch = Touch { glance, point, reach: 4.0 }
+    expect outcome_of(touch, hideout, page_with([])) == :found(near)
+    expect outcome_of(touch, hideout, page_with([far])) == :found(near)
+    expect outcome_of(touch, hideout, page_with([near])) == :found_before(near)
+  }
 }
