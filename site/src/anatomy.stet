@@ -11,6 +11,13 @@ pub data Anatomy { parts: List<Part>, eyes: List<Vector> }
 // No part reaches further than this from the middle.
 pub const body_radius = 0.66
 
+// The outline that comes loose is called a rim here. It's painted this wide, along each part's edges.
+pub const rim_width = 0.024
+
+// For pointing, an edge is cut into straight pieces, which stray from it by less than 0.001.
+const edge_pieces = 32
+const rim_reach = rim_width / 2.0 + 0.001
+
 fn at(x: F64, y: F64) -> Vector { Vector { x, y } }
 
 fn part(kind: Kind, outline: Outline, from: Vector, to: Vector, half_width: F64) -> Part {
@@ -114,6 +121,28 @@ pub fn mantis() -> Anatomy {
 pub fn Anatomy.has(self, point: Vector) -> Bool {
   @parts.any(it => it.outline.half_at(it.frame.locate(point)) is not none)
 }
+
+// For each piece of each edge, the point of its rim that's nearest to this one.
+pub fn Anatomy.rim_near(self, point: Vector) -> List<Vector> {
+  var nearest = List<Vector>()
+  for it in @parts {
+    for edge in [it.outline.low, it.outline.high] {
+      corners = List.filled_by(edge_pieces + 1, i => {
+        it.frame.place(edge.point_at((F64(i) / F64(edge_pieces)).powi(2)))
+      })
+
+      for i in 0..edge_pieces {
+        on_edge = point.onto(corners[i], corners[i + 1])
+        gap = (point - on_edge).length()
+        nearest.push(if gap <= rim_reach { point } else { on_edge + (point - on_edge) * (rim_reach / gap) })
+      }
+    }
+  }
+
+  nearest
+}
+
+pub fn Anatomy.rim_has(self, point: Vector) -> Bool { @rim_near(point).has(point) }
 
 // Points that are spread evenly over the body, at which it's compared with the thicket.
 pub fn Anatomy.spots(self) -> List<Vector> {

@@ -34,6 +34,17 @@ pub fn Insect.has(self, point: Vector, glance: Glance) -> Bool {
   @species.anatomy().has(@pose.frame(glance).locate(point))
 }
 
+// The same for its rim, which is where its outline is painted once that comes loose.
+pub fn Insect.rim_has(self, point: Vector, glance: Glance) -> Bool {
+  @species.anatomy().rim_has(@pose.frame(glance).locate(point))
+}
+
+// Points all round its rim, each as near to this one as its own piece of the rim comes.
+pub fn Insect.rim_near(self, point: Vector, glance: Glance) -> List<Vector> {
+  frame = @pose.frame(glance)
+  @species.anatomy().rim_near(frame.locate(point)).map(it => frame.place(it))
+}
+
 // Where each of its spots appears.
 pub fn Insect.spots(self, glance: Glance) -> List<Vector> {
   frame = @pose.frame(glance)

@@ -1,5 +1,6 @@
 // Paints a hideout: the thicket from back to front, with each insect at its own depth.
 import browser
+import ./anatomy { rim_width }
 import ./cast { Cast }
 import ./color { Color }
 import ./foliage { Palette, fill, hold }
@@ -81,7 +82,7 @@ fn Painter.paint_rim(
   fill(pen, silhouette, "rgb(8 16 10 / {0.6 * strength})")
   hold(pen, shot.lens.project(frame))
   pen.line_join = :round
-  pen.line_width = 0.024
+  pen.line_width = rim_width
   pen.stroke_style = showing.blush_or("rgb(255 252 220 / {0.85 * strength})")
   pen.stroke(silhouette)
 }

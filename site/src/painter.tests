@@ -180,18 +180,16 @@ test "a hair's breadth from the start, there's still no edge, shadow or tint" {
 // An insect's shadow darkens the leaves, so the last pixel that it makes paler is its outline's.
 test "the outermost pixels of a painted outline find its insect, in any window and at any zoom" {
   set_time_limit(120s)
-  (width, height, turns) = each((390, 800, 0), (390, 800, 1), (1280, 800, 6), (2560, 1440, 1))
+  (width, height, zooms) = each((390, 800, 0), (1280, 800, 2), (2560, 1440, 2))
   tab = open_walk(Journal(Plan { seed: 128, edition: :second }), width: width, height: height)
   for _ in 0..2 { tab.press("h") }
+  for _ in 0..zooms { tab.press("z") }
   wait(500ms)
-  unzoomed = tab.bounding_box(css(".hint-ring"))
-  middle = Vector { x: unzoomed.x, y: unzoomed.y } + Vector { x: 0.5, y: 0.5 } * unzoomed.width
-  tab.point_at(thicket_canvas, middle.x, middle.y)
-  for _ in 0..turns { tab.scroll_by(thicket_canvas, 0.0, -300.0) }
-  wait(500ms)
+  ring = tab.bounding_box(css(".hint-ring"))
+  middle = Vector { x: ring.x + ring.width / 2.0, y: ring.y + ring.height / 2.0 }
 
   // The ring is half as wide again as the insect.
-  step = tab.bounding_box(css(".hint-ring")).width / 3.0 / 80.0
+  step = ring.width / 3.0 / 80.0
   rays =
     List.filled_by(6, i => List.filled_by(80, n => middle + Vector.polar(F64(i), F64(n) * step)))
   pixels = rays.flat_map(ray => ray).map(it => Vector { x: it.x.floor(), y: it.y.floor() })

@@ -24,11 +24,31 @@ fn Touch.card_hides(self, point: Vector) -> Bool {
     and card.top_left.y <= point.y <= card.bottom_right.y
 }
 
-// Whether this insect is what shows at the very middle of the fingertip.
-fn Touch.is_right_on(self, hideout: Hideout, perch: Int) -> Bool {
+// Whether the very middle of the fingertip is within an insect's body or its outline.
+fn Touch.is_within(self, insect: Insect) -> Bool {
+  insect.has(@point, @glance) or insect.rim_has(@point, @glance)
+}
+
+// The same, with no card, leaf or body in front.
+fn Touch.is_on(self, hideout: Hideout, perch: Int) -> Bool {
   not @card_hides(@point)
-    and hideout.perches[perch].insect.has(@point, @glance)
+    and @is_within(hideout.perches[perch].insect)
     and hideout.is_open(perch, @point, @glance)
+}
+
+// Whether this insect is what shows there. A nearer one's outline is painted over it.
+fn Touch.is_right_on(self, hideout: Hideout, perch: Int) -> Bool {
+  if not @is_on(hideout, perch) { return false }
+  for other in 0..hideout.perches.size {
+    if hideout.is_in_front(other, perch) and @is_on(hideout, other) { return false }
+  }
+
+  true
+}
+
+// The points of an insect that the rest of the fingertip may reach.
+fn Touch.marks_on(self, insect: Insect) -> List<Vector> {
+  insect.spots(@glance) + insect.rim_near(@point, @glance)
 }
 
 fn Touch.reaches(self, spot: Vector) -> Bool {
@@ -37,9 +57,9 @@ fn Touch.reaches(self, spot: Vector) -> Bool {
 
 // Whether any of the fingertip is on a part of the insect that has nothing in front of it.
 fn Touch.lands_on(self, hideout: Hideout, perch: Int) -> Bool {
-  spots = hideout.perches[perch].insect.spots(@glance)
-  @is_right_on(hideout, perch)
-    or spots.any(spot => @reaches(spot) and hideout.is_open(perch, spot, @glance))
+  marks = @marks_on(hideout.perches[perch].insect)
+  @is_on(hideout, perch)
+    or marks.any(mark => @reaches(mark) and hideout.is_open(perch, mark, @glance))
 }
 
 fn Touch.target(self, hideout: Hideout) -> Int? {
@@ -89,9 +109,9 @@ pub fn outcome_of(touch: Touch, hideout: Hideout, page: Page) -> Outcome {
   // It's never found through a leaf, or through an insect that's nearer.
   claim if result is :found(perch) {
     insect = hideout.perches[perch].insect
-    (insect.has(touch.point, touch.glance) and is_bare(insect, touch.point, hideout, touch.glance))
-      or any spot in insect.spots(touch.glance) {
-        touch.reaches(spot) and is_bare(insect, spot, hideout, touch.glance)
+    (touch.is_within(insect) and is_bare(insect, touch.point, hideout, touch.glance))
+      or any mark in touch.marks_on(insect) {
+        touch.reaches(mark) and is_bare(insect, mark, hideout, touch.glance)
       }
   }
 
@@ -99,8 +119,17 @@ pub fn outcome_of(touch: Touch, hideout: Hideout, page: Page) -> Outcome {
   claim (result == :card) == touch.card_hides(touch.point)
   claim if result is :found(perch) {
     insect = hideout.perches[perch].insect
-    insect.has(touch.point, touch.glance) or any spot in insect.spots(touch.glance) {
-      touch.reaches(spot) and not touch.card_hides(spot)
+    touch.is_within(insect)
+      or any mark in touch.marks_on(insect) { touch.reaches(mark) and not touch.card_hides(mark) }
+  }
+
+  // Pointing at an outline that can be seen, with nothing in front of it, is never a miss.
+  claim every perch, it in hideout.perches {
+    if it.insect.rim_has(touch.point, touch.glance)
+        and hideout.is_open(perch, touch.point, touch.glance)
+        and (page.has_found(perch)
+          or it.insect.looseness(hideout.thicket, touch.glance.eye) >= 0.02) {
+      result is not :leaves
     }
   }
 

@@ -44,12 +44,31 @@ test "an insect can't be found through the leaves that cover it" {
   expect tried > 5
 }
 
+// Points that lie close together all along an insect's edges, in its own space.
+fn edge_points(insect: Insect) -> List<Vector> {
+  insect.species.anatomy().parts.flat_map(part => {
+    [part.outline.low, part.outline.high].flat_map(edge => {
+      List.filled_by(201, i => part.frame.place(edge.point_at((F64(i) / 200.0).powi(2))))
+    })
+  })
+}
+
+// Half of the outline's width sticks out past the edge, and pointing allows it 0.001 more.
+const past_edge = 0.013
+
+fn is_over(insect: Insect, point: Vector, glance: Glance) -> Bool {
+  on_body = insect.pose.frame(glance).locate(point)
+  on_body.length() < 1.0
+    and (insect.species.anatomy().has(on_body)
+      or edge_points(insect).any(it => (it - on_body).length() <= past_edge))
+}
+
 // A plain model, which looks at every blade and insect and takes the nearest by its depth.
 fn insect_showing_at(point: Vector, hideout: Hideout, glance: Glance) -> Int? {
   var nearest: Int? = none, depth = 1.0
   for perch, it in hideout.perches {
     pose = it.insect.pose
-    if pose.depth < depth and it.insect.species.anatomy().has(pose.frame(glance).locate(point)) {
+    if pose.depth < depth and is_over(it.insect, point, glance) {
       nearest = perch
       depth = pose.depth
     }
@@ -111,8 +130,9 @@ test "a broad fingertip takes the insect at its middle, though it reaches anothe
     point = hideout.perches[perch].insect.spots(glance)
         .first_where(spot => { insect_showing_at(spot, hideout, glance) == some(perch) })
       else panic("it's out of sight")
-    touch = Touch { glance, point, reach: 60.0 }
+    touch = Touch { glance, point, reach: 50.0 }
     expect touch.lands_on(hideout, near) and touch.lands_on(hideout, far)
+    expect not touch.lands_on(hideout, 0)
     expect outcome_of(touch, hideout, page_with([])) == :found(perch)
 
     // Only the one in front is clear enough to be found by a touch on the other's body.
@@ -121,13 +141,16 @@ test "a broad fingertip takes the insect at its middle, though it reaches anothe
   }
 }
 
-test "a near miss counts if it's within the fingertip's reach" {
+test "a near miss counts if the outline is within the fingertip's reach" {
   hideout = Hideout.grow(first)
   perch = hideout.perches[0]
   touch = touch_middle(perch.insect, perch.giveaway)
   point = touch.point + Vector { x: perch.insect.radius() + 5.0 }
-  gap = perch.insect.spots(touch.glance)
-      .filter(spot => insect_showing_at(spot, hideout, touch.glance) == some(0))
+  frame = perch.insect.pose.frame(touch.glance)
+  gap = edge_points(perch.insect)
+      .map(it => frame.place(it))
+      .map(it => it + (point - it) * (past_edge * frame.along.length() / (point - it).length()))
+      .filter(spot => not is_behind_a_leaf(spot, perch.insect.pose.depth, hideout, touch.glance))
       .map(spot => (spot - point).length())
       .min()
     else panic("it's out of sight")
@@ -213,7 +236,9 @@ test "where an outline lies over a farther insect, pointing is at the one whose 
     outline += points_of_outline(hideout.perches[near].insect, glance, edit rng)
   }
 
-  over_far_one = outline.filter(point => insect_showing_at(point, hideout, glance) == some(far))
+  over_far_one = outline.filter(
+    point => hideout.perches[far].insect.has(point, glance) and hideout.is_open(far, point, glance)
+  )
   expect over_far_one.size > 10
   for point in over_far_one {
     touch = Touch { glance, point, reach: 4.0 }

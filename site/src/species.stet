@@ -33,13 +33,14 @@ const spots_of_each: List<List<Vector>> = anatomies.map(it => it.spots())
 pub fn Species.anatomy(self) -> read Anatomy { anatomies[Int(self)] }
 pub fn Species.spots(self) -> [Vector] { spots_of_each[Int(self)] }
 
-test "every body fits its radius, and has enough spots to be judged by" {
+test "every body fits its radius with its outline, and has enough spots to be judged by" {
   for species in Species.all {
     expect species.spots().size >= 30
     for part in species.anatomy().parts {
       for tenths in 0..=10 {
         for edge in [part.outline.low, part.outline.high] {
-          expect part.frame.place(edge.point_at(F64(tenths) / 10.0)).length() <= anatomy.body_radius
+          on_edge = part.frame.place(edge.point_at(F64(tenths) / 10.0))
+          expect on_edge.length() + anatomy.rim_width / 2.0 <= anatomy.body_radius
         }
       }
     }

@@ -10,6 +10,14 @@ pub fn Vector.polar(angle: F64, length: F64) -> Vector {
 
 pub fn Vector.length(self) -> F64 { (@x * @x + @y * @y).sqrt() }
 
+pub fn Vector.dot(self, other: Vector) -> F64 { @x * other.x + @y * other.y }
+
+// The nearest point of the straight line between two others.
+pub fn Vector.onto(self, from: Vector, to: Vector) -> Vector {
+  line = to - from
+  from + line * ((self - from).dot(line) / line.dot(line)).clamp(0.0, 1.0)
+}
+
 // The nearest point that's no further from (0, 0) than `reach`, across or down.
 pub fn Vector.within(self, reach: Vector) -> Vector {
   Vector { x: min(max(@x, -reach.x), reach.x), y: min(max(@y, -reach.y), reach.y) }
