@@ -62,6 +62,19 @@ fn Touch.lands_on(self, hideout: Hideout, perch: Int) -> Bool {
     or marks.any(mark => @reaches(mark) and hideout.is_open(perch, mark, @glance))
 }
 
+// Of some insects that the fingertip lands on, the one that's closest to its middle.
+fn Touch.closest(self, hideout: Hideout, perches: [Int]) -> Int? {
+  claim if result is some(perch) { perches.has(perch) } else { perches.is_empty() }
+
+  perches.min_by(perch => {
+    @marks_on(hideout.perches[perch].insect)
+        .filter(mark => @reaches(mark) and hideout.is_open(perch, mark, @glance))
+        .map(mark => (mark - @point).length())
+        .min()
+      else @reach
+  })
+}
+
 fn Touch.target(self, hideout: Hideout) -> Int? {
   claim if result is some(perch) { 0 <= perch < hideout.perches.size }
 
@@ -183,28 +196,41 @@ pub fn outcome_of(touch: Touch, hideout: Hideout, page: Page) -> Outcome {
   }
 
   is_on_a_find = target is some(perch) and page.has_found(perch)
+  var findable = List<Int>(), known = List<Int>()
   for perch in 0..hideout.perches.size {
+    invariant every it in known {
+      0 <= it < perch and page.has_found(it) and touch.lands_on(hideout, it)
+    }
+
+    invariant every it in findable {
+      0 <= it < perch
+        and not page.has_found(it)
+        and touch.lands_on(hideout, it)
+        and touch.can_make_out(hideout, it)
+        and (not is_on_a_find or hideout.is_clear(it, touch.glance))
+    }
+
     invariant every passed in 0..perch {
-      page.has_found(passed)
-        or not touch.lands_on(hideout, passed)
-        or not hideout.is_clear(passed, touch.glance)
+      if touch.lands_on(hideout, passed) {
+        if page.has_found(passed) {
+          not known.is_empty()
+        } else if hideout.is_clear(passed, touch.glance)
+            or (not is_on_a_find and touch.can_make_out(hideout, passed)) {
+          not findable.is_empty()
+        }
+      }
     }
 
-    invariant is_on_a_find or every passed in 0..perch {
-      page.has_found(passed)
-        or not touch.lands_on(hideout, passed)
-        or not touch.can_make_out(hideout, passed)
+    if not touch.lands_on(hideout, perch) { continue }
+    if page.has_found(perch) {
+      known.push(perch)
+    } else if touch.can_make_out(hideout, perch)
+        and (not is_on_a_find or hideout.is_clear(perch, touch.glance)) {
+      findable.push(perch)
     }
-
-    if page.has_found(perch) or not touch.lands_on(hideout, perch) { continue }
-    if is_on_a_find and not hideout.is_clear(perch, touch.glance) { continue }
-    if touch.can_make_out(hideout, perch) { return :found(perch) }
   }
 
+  if touch.closest(hideout, findable) is some(perch) { return :found(perch) }
   if target is some(perch) and is_on_a_find { return :found_before(perch) }
-  for perch in 0..hideout.perches.size {
-    if page.has_found(perch) and touch.lands_on(hideout, perch) { return :found_before(perch) }
-  }
-
-  :leaves
+  if touch.closest(hideout, known) is some(perch) { :found_before(perch) } else { :leaves }
 }

@@ -247,3 +247,24 @@ test "where an outline lies over a farther insect, pointing is at the one whose 
     expect outcome_of(touch, hideout, page_with([near])) == :found_before(near)
   }
 }
+
+// A click on the outline's last pixel may be a hair's breadth outside it.
+test "a touch just beside an outline is at that insect, though it reaches another" {
+  set_time_limit(120s)
+  hideout = Hideout.grow(overlapping)
+  glance = Glance { eye: in_line.eye() }
+  for perch in [0, far, near] {
+    insect = hideout.perches[perch].insect
+    frame = insect.pose.frame(glance)
+    beside = edge_points(insect)
+        .map(it => frame.place(it * (1.0 + 0.02 / it.length())))
+        .filter(point => not hideout.perches.any(it => it.insect.has(point, glance)))
+        .filter(point => not is_behind_a_leaf(point, insect.pose.depth, hideout, glance))
+        .max_by(point => (point - insect.middle(glance)).length())
+      else panic("it's out of sight")
+    touch = Touch { glance, point: beside, reach: 300.0 }
+    expect [0, far, near].all(it => touch.lands_on(hideout, it) and not touch.is_on(hideout, it))
+    expect outcome_of(touch, hideout, page_with([])) == :found(perch)
+    expect outcome_of(touch, hideout, page_with([0, 1, 2, 3])) == :found_before(perch)
+  }
+}
