@@ -326,3 +326,37 @@ test "the help says to look around, in a turned window alone" {
   turn(tab, 390, 800)
   expect tab.count(css(".help")) == 1 and tab.count(css(".turned-note")) == 0
 }
+
+test "only a turned window says that insects may be out of view, and to look around" {
+  set_time_limit(120s)
+  tab = open_walk(Journal(outlying), width: 800, height: 390)
+  expect text_of(tab, ".caption h2") == "3 insects are hiding here."
+  expect text_of(tab, ".caption .looking")
+    == "Some may be out of view. To look around, drag with two fingers, or Shift-drag with a mouse."
+  press(tab, "d")
+  expect text_of(tab, ".advice") == "Point at any loose outline, or look around."
+
+  upright = open_walk(Journal(outlying), width: 390, height: 800)
+  expect text_of(upright, ".caption h2") == "You are looking straight at 3 insects."
+  expect upright.count(css(".caption .looking")) == 0
+  press(upright, "d")
+  expect text_of(upright, ".advice") == "Point at any outline that comes loose."
+}
+
+test "turning after a hint keeps its insect in view, and adds no ring" {
+  set_time_limit(120s)
+  is_ringed = each(true, false)
+  tab = open_walk(Journal(Plan { seed: 11, field: :tall, edition: :second }), width: 390)
+  press(tab, if is_ringed { "h h" } else { "h" })
+  turn(tab, 800, 390)
+  if is_ringed {
+    expect ring(tab).is_about(439.0, 286.0, 107.0)
+  } else {
+    expect tab.count(css(".hint-ring")) == 0
+  }
+
+  expect whereabouts(tab) == "You are three steps left, on tiptoe"
+  click_at(tab, Vector { x: 439.0, y: 286.0 })
+  expect text_of(tab, ".remaining") == "2 still hiding"
+  expect text_of(tab, ".score") == "Score 1 · finds worth 3"
+}
