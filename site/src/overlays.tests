@@ -90,3 +90,61 @@ test "however a card is pointed at, it's put away and nothing else happens" {
   expect tab.stored(:local, "journal") == saved and whereabouts(tab) == place
   expect not text_of(tab, ".advice").starts_with("Only leaves.")
 }
+
+const looking_words =
+  "Some may be out of view. To look around, drag with two fingers, or Shift-drag with a mouse."
+
+// Windows that are turned for each field, down to 320 pixels wide and 280 high.
+const on_side: List<(Int, Int)> = [
+  (1280, 800), (800, 390), (844, 340), (721, 280), (667, 375), (640, 320), (568, 280), (540, 400),
+  (480, 320), (400, 280), (320, 280),
+]
+
+const upright: List<(Int, Int)> = [
+  (768, 1024), (390, 800), (320, 568), (320, 480), (320, 420), (320, 380), (320, 321),
+]
+
+fn is_inside(tab: BrowserTab, inner: Str, outer: Str) -> Bool {
+  around = tab.bounding_box(css(outer))
+  tab.bounding_boxes(css(inner)).all(box => {
+    around.x <= box.x
+      and around.y <= box.y
+      and box.x + box.width <= around.x + around.width
+      and box.y + box.height <= around.y + around.height
+  })
+}
+
+// Every insect of seed 187 is in view at 800 by 390, and the thicket of seed 309 is one short.
+test "in every turned window, any thicket's caption and advice say to look around, and fit" {
+  set_time_limit(120s)
+  (plan, count) = each(
+    (Plan { seed: 187, field: :tall, edition: :second }, 3),
+    (Plan { seed: 309, number: 5, field: :tall }, 5),
+    (Plan { seed: 128, edition: :second }, 3),
+    (Plan { seed: 128, number: 2, edition: :second }, 4),
+  )
+
+  sizes = if plan.field == :tall { on_side } else { upright }
+  tab = open_walk(Journal(plan), width: 600, height: 600)
+  expect text_of(tab, ".caption h2") == "You are looking straight at {count} insects."
+  usual_words = text_of(tab, ".caption p")
+  for (width, height) in sizes {
+    tab.resize(width, height)
+    wait(250ms)
+    expect text_of(tab, ".caption h2") == "{count} insects are hiding here."
+    expect is_inside(tab, ".caption", "#clearing") and is_inside(tab, ".caption > *", ".caption")
+
+    // Only a window that's both narrow and low goes without the usual words.
+    words = tab.texts(css(".caption p"))
+    expect words == [looking_words, usual_words]
+      or (width < 568 and height < 568 and words == [looking_words])
+  }
+
+  tab.press("d")
+  for (width, height) in sizes {
+    tab.resize(width, height)
+    wait(250ms)
+    expect text_of(tab, ".advice") == "Point at any loose outline, or look around."
+    expect is_inside(tab, ".advice, .controls", "main > footer")
+  }
+}

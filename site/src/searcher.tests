@@ -360,3 +360,69 @@ test "turning after a hint keeps its insect in view, and adds no ring" {
   expect text_of(tab, ".remaining") == "2 still hiding"
   expect text_of(tab, ".score") == "Score 1 · finds worth 3"
 }
+
+// The ring is half as wide again as its insect.
+fn is_ringed_insect_in_view(tab: BrowserTab) -> Bool {
+  (Ring { middle, across }, clearing) = (ring(tab), tab.bounding_box(css("#clearing")))
+  across / 3.0 <= middle.x <= clearing.width - across / 3.0
+    and across / 3.0 <= middle.y - clearing.y <= clearing.height - across / 3.0
+}
+
+const outlying_wide = Plan { seed: 3, field: :wide, edition: :second }
+
+type Meanwhile = nothing | zooming | looking_away | stepping_off_and_back | opening_help
+
+test "whatever was done at a hint's place, turning either way gives the hint's own view" {
+  set_time_limit(120s)
+  tab = open_walk(Journal(each(outlying, outlying_wide)), width: 390, height: 800)
+  press(tab, "h h")
+  var (width, height) = (390, 800)
+  for meanwhile in Meanwhile.all.flat_map(it => [it, it]) {
+    match meanwhile {
+      :nothing => {}
+      :zooming => press(tab, "z z z")
+      :looking_away => {
+        press(tab, "z")
+        look_around(tab, Vector { x: 150.0, y: 150.0 })
+      }
+      :stepping_off_and_back =>
+        press(tab, if whereabouts(tab).contains("left") { "d a" } else { "a d" })
+      :opening_help => press(tab, "z ?")
+    }
+
+    (saved, place) = (tab.stored(:local, "journal"), whereabouts(tab))
+    (width, height) = (height, width)
+    turn(tab, width, height)
+    after_turning = ring(tab)
+    if meanwhile == :opening_help { tab.press("escape") }
+    expect text_of(tab, ".advice") == "The walking leaf is inside the ring."
+    expect is_ringed_insect_in_view(tab)
+    expect tab.stored(:local, "journal") == saved and whereabouts(tab) == place
+    press(tab, "h")
+    expect ring(tab) == after_turning
+  }
+}
+
+test "a hinted insect stays in view as the window's edge is dragged from one shape to the other" {
+  set_time_limit(120s)
+  plan = each(outlying, outlying_wide)
+  tab = open_walk(Journal(plan), width: 600, height: 600)
+  press(tab, "h h")
+  for long in [601, 700, 900, 1200] {
+    if plan.field == :tall { turn(tab, long, 600) } else { turn(tab, 600, long) }
+    expect is_ringed_insect_in_view(tab)
+  }
+}
+
+test "a hint has no hold on turning once its place is left, or its insect is found" {
+  set_time_limit(120s)
+  tab = open_walk(Journal(outlying), width: 390, height: 800)
+  press(tab, "h h")
+  if each(true, false) { press(tab, "a") } else { click_at(tab, ring(tab).middle) }
+  press(tab, "z")
+  turn(tab, 800, 390)
+  expect is_spent(tab, "Zoom out")
+  press(tab, "z")
+  turn(tab, 390, 800)
+  expect not is_spent(tab, "Zoom out")
+}
