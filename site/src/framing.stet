@@ -1,7 +1,7 @@
 // Which part of the field is on the screen.
 import ./lens { Lens }
 import ./plan { Field }
-import ./vector { Vector }
+import ./vector { Circle, Vector }
 
 pub const most_zoom = 4.0
 
@@ -50,13 +50,19 @@ pub fn Framing.lens(self, screen: Screen, field: Field) -> Lens {
   Lens.aimed(screen.size, @middle, screen.clearing_middle, screen.least_scale(field) * @zoom)
 }
 
+// Whether all of a circle of the field is in the clearing.
+pub fn Framing.shows(self, circle: Circle, screen: Screen, field: Field) -> Bool {
+  (gap, shown) = (circle.middle - @middle, screen.share_shown(field) / @zoom)
+  gap.x.abs() + circle.radius <= field.half_width * shown.x
+    and gap.y.abs() + circle.radius <= field.half_height * shown.y
+}
+
 // The opening view, unless a turned window cuts off some of this circle there. Then it's the view
 // that has the circle nearest its middle.
-pub fn Framing.taking_in(middle: Vector, radius: F64, screen: Screen, field: Field) -> Framing {
-  shown = screen.share_shown(field)
-  is_whole = middle.x.abs() + radius <= field.half_width * shown.x
-    and middle.y.abs() + radius <= field.half_height * shown.y
-  if is_whole { Framing {} } else { Framing { middle }.kept_in(screen, field) }
+pub fn Framing.taking_in(circle: Circle, screen: Screen, field: Field) -> Framing {
+  opening = Framing {}
+  if opening.shows(circle, screen, field) { return opening }
+  Framing { middle: circle.middle }.kept_in(screen, field)
 }
 
 // Zooms about a point of the picture, which stays where it is on the screen.

@@ -108,7 +108,7 @@ test "a circle of the field that's taken in is in the clearing, if the clearing 
     y: (field.half_height - radius) * F64(y) / 128.0,
   }
 
-  framing = Framing.taking_in(middle, radius, screen, field)
+  framing = Framing.taking_in(Circle { middle, radius }, screen, field)
   expect framing.zoom == 1.0 and is_in_clearing(middle, framing, screen, field)
   corners = [1.0, -1.0].map(side => middle + Vector { x: radius, y: radius } * side)
   across = 2.0 * radius * framing.lens(screen, field).scale

@@ -1,6 +1,8 @@
 // Hints. The first walks the searcher to where an insect is given away, and the second rings it.
+import ./insect { Insect }
 import ./perch { Perch, most_swing }
 import ./searcher
+import ./vector { Circle }
 import ./walk
 
 data Hint { perch: Int, is_ringed: Bool }
@@ -26,6 +28,7 @@ pub live in_view = if @hint is some(it)
   none
 }
 
+pub live circle_in_view = @in_view.map(insect => circle_round(insect))
 pub live is_ringed = @hint?.is_ringed else false
 
 task forget_last_thicket {
@@ -44,7 +47,12 @@ pub fn ask() {
 
 fn lead_to(it: Perch) {
   searcher.go_to(it.giveaway)
-  searcher.look_toward(it.insect.still_middle(it.giveaway), it.insect.radius() + most_swing)
+  searcher.look_toward(circle_round(it.insect))
+}
+
+// What an insect keeps within, from where the searcher stands.
+fn circle_round(insect: Insect) -> Circle {
+  Circle { middle: insect.still_middle(searcher.stance), radius: insect.radius() + most_swing }
 }
 
 fn first_hidden(insects: Size) -> Int? {

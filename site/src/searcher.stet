@@ -3,7 +3,7 @@
 import ./framing { Framing, Screen, is_turned }
 import ./pose { Glance }
 import ./stance { Side, Stance, start }
-import ./vector { Vector }
+import ./vector { Circle, Vector }
 import ./walk
 
 // The higher a pace is, the sooner the view catches up with its goal.
@@ -30,22 +30,37 @@ pub live lens = @framing.lens(@screen, walk.plan.field)
 pub live is_at_start = @stance == start
 pub live is_reframed = @goal_framing != Framing {}
 
-// A window that has just become turned gets the view that it would have opened with.
-pub fn fit_to(screen: Screen) {
+// `hinted` is round the insect that the page says is in view, if there is one.
+pub fn fit_to(screen: Screen, hinted: Circle?) {
   // No change of window moves the searcher, or saves anything.
   claim @stance == old @stance and identical(@eye, old @eye)
   claim never uses Storage.set
 
   if screen == @screen { return }
   field = walk.plan.field
-  if is_turned(screen.size, field) and not is_turned(@screen.size, field) {
-    @goal_framing = Framing {}
-    @framing = Framing {}
+  if fresh_view(screen, hinted) is some(fresh) {
+    @goal_framing = fresh
+    @framing = fresh
   }
 
   @screen = screen
   @goal_framing = @goal_framing.kept_in(screen, field)
   @framing = @framing.kept_in(screen, field)
+}
+
+// The view to start afresh with in a window of a new size, or none if the present one is kept.
+fn fresh_view(screen: Screen, hinted: Circle?) -> Framing? {
+  field = walk.plan.field
+  has_turned = is_turned(screen.size, field) != is_turned(@screen.size, field)
+  if hinted is some(circle) {
+    // A window may turn in many steps, as when its edge is dragged.
+    is_cut_off = @goal_framing.zoom == 1.0
+      and @goal_framing.shows(circle, @screen, field)
+      and not @goal_framing.kept_in(screen, field).shows(circle, screen, field)
+    if has_turned or is_cut_off { return Framing.taking_in(circle, screen, field) }
+  }
+
+  if has_turned and is_turned(screen.size, field) { Framing {} } else { none }
 }
 
 // A move counts toward the score at once, and not when the view has caught up.
@@ -73,8 +88,8 @@ pub fn go_to(goal: Stance) {
 }
 
 // Makes sure that a circle of the field is in view.
-pub fn look_toward(middle: Vector, radius: F64) {
-  @goal_framing = Framing.taking_in(middle, radius, @screen, walk.plan.field)
+pub fn look_toward(circle: Circle) {
+  @goal_framing = Framing.taking_in(circle, @screen, walk.plan.field)
 }
 
 // Every search begins at the start, with no glide that could give an insect away.

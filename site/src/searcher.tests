@@ -288,12 +288,13 @@ test "hints alone lead to insects beyond either end of a turned window" {
   expect text_of(tab, ".farewell .result") == "3 of 30 points · no misses"
 }
 
-test "a ring that turning has left out of view comes back with another hint, at no cost" {
+test "a ring that looking around has left out of view comes back with another hint, at no cost" {
   set_time_limit(120s)
   tab = open_walk(Journal(outlying), width: 390, height: 800)
   press(tab, "h h")
   saved = tab.stored(:local, "journal")
   turn(tab, 800, 390)
+  look_around(tab, Vector { y: 180.0 })
   expect ring(tab).middle.y > 390.0
   press(tab, "h")
   expect 54.0 < ring(tab).middle.y < 332.0 and tab.stored(:local, "journal") == saved

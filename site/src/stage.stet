@@ -3,6 +3,7 @@ import browser
 import ./commands
 import ./framing { Screen }
 import ./hideout { Hideout }
+import ./hints
 import ./input
 import ./painter { Painter, Shot, Showing }
 import ./searcher
@@ -99,7 +100,7 @@ fn measure(canvas: HTMLCanvasElement) {
   clearing = document.element("div#clearing").get_bounding_client_rect()
   clearing_size = Vector { x: clearing.width, y: clearing.height }
   clearing_middle = Vector { x: clearing.x, y: clearing.y } + clearing_size / 2.0
-  searcher.fit_to(Screen { size, clearing_middle, clearing_size })
+  searcher.fit_to(Screen { size, clearing_middle, clearing_size }, hints.circle_in_view)
 }
 
 fn pixel_ratio(sharpness: Sharpness) -> F64 {

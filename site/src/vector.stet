@@ -26,6 +26,8 @@ pub fn Vector.within(self, reach: Vector) -> Vector {
 // A quarter turn clockwise.
 pub fn Vector.turned(self) -> Vector { Vector { x: -@y, y: @x } }
 
+pub data Circle { middle: Vector, radius: F64 }
+
 // Where a flat shape lies. Its own point (0, 0) is at `origin`, and its x and y axes run `along`
 // and `across`.
 pub data Frame { origin: Vector, along: Vector, across: Vector }
