@@ -130,6 +130,9 @@ main > header { display: flex; align-items: center; gap: 8px; padding: 0 20px }
 
 .caption .silhouette { grid-row: span 2; width: 84px; height: 84px; fill: var(--sap); animation: rock 1.3s ease-in-out infinite alternate }
 .caption h2 { font-size: 1.7rem }
+.caption.turned p { grid-column: -2; font-size: 0.9rem; line-height: 1.35 }
+.caption.turned .silhouette { grid-row: span 3 }
+.caption .looking { color: var(--amber); font-weight: 600 }
 
 .lost-walk {
   place-self: start center;
@@ -344,9 +347,9 @@ main > header { display: flex; align-items: center; gap: 8px; padding: 0 20px }
   .controls { gap: 6px }
   .advice { font-size: 0.8rem; white-space: nowrap }
   .caption { gap: 6px 12px; padding: 14px 16px }
-  .caption .silhouette { grid-row: auto; width: 56px; height: 56px }
+  .caption .silhouette, .caption.turned .silhouette { grid-row: auto; width: 56px; height: 56px }
   .caption h2 { font-size: 1.35rem }
-  .caption p { grid-column: span 2 }
+  .caption p, .caption.turned p { grid-column: span 2 }
   .farewell { text-align: center }
   .farewell hgroup { grid-template-columns: auto }
   .sketchbook { padding: 14px 12px 10px; border-left-width: 8px }
@@ -382,6 +385,26 @@ main > header { display: flex; align-items: center; gap: 8px; padding: 0 20px }
 @container (max-height: 175px) {
   .caption { display: block; margin-bottom: 4px; padding: 10px 16px }
   .caption .silhouette { display: none }
+}
+
+/* A turned window's has more words, so it gives up its picture sooner, and then shrinks. */
+@container (max-height: 270px) or ((max-height: 345px) and (max-width: 400px)) {
+  .caption.turned { display: block; margin-bottom: 2px; padding: 5px 12px }
+  .caption.turned .silhouette { display: none }
+  .caption.turned h2 { font-size: 1.2rem }
+  .caption.turned p { font-size: 0.8rem; line-height: 1.25 }
+}
+
+@container (max-height: 220px) {
+  .lost-walk ~ .caption.turned { display: none }
+}
+
+/* The words on looking around are the last to go. */
+@container (max-height: 125px) or ((max-height: 175px) and (max-width: 500px)) {
+  .caption.turned { padding: 3px 12px }
+  .caption.turned h2 { font-size: 1rem }
+  .caption.turned p { line-height: 1.2 }
+  .caption .looking ~ p { display: none }
 }
 
 @media (prefers-reduced-motion: reduce) {

@@ -2,10 +2,8 @@
 import widgets/dialog
 import widgets/shortcuts
 import ./commands
-import ./framing { is_turned }
 import ./journal { walk_length }
 import ./searcher
-import ./walk
 import ./worth { Range, hinted_points, miss_cost }
 
 pub view Help(on.close) {
@@ -17,7 +15,7 @@ pub view Help(on.close) {
       "apart, and each insect is left wearing the wrong piece of thicket. Every one is in clear "
       "view from somewhere on the path, so try crouching and standing on tiptoe too."
     </p>
-    if is_turned(searcher.screen.size, walk.plan.field) {
+    if searcher.is_window_turned {
       <p class="turned-note">
         "This thicket runs past the edges of your window, and insects may be out there. Drag with "
         "Shift, or with two fingers, to look around for free."

@@ -47,6 +47,7 @@ fn standing_advice() -> Text {
 
   match (walk.remaining == some(0), searcher.is_at_start) {
     (false, true) => "Drag to lean, or step sideways."
+    (false, false) if searcher.is_window_turned => "Point at any loose outline, or look around."
     (false, false) => "Point at any outline that comes loose."
     (true, false) => "Go back to the start to see where they all were."
     (true, true) => "They were in plain sight all along."

@@ -17,9 +17,19 @@ pub view Caption() {
   hideout = walk.hideout else return
 
   if searcher.has_moved or not walk.page.finds.is_empty() { return }
-  <section class="caption">
+
+  count = hideout.perches.size
+
+  <section class="caption" class.turned={searcher.is_window_turned}>
     <Silhouette species={walk.plan.newest_species()}/>
-    <h2>"You are looking straight at {hideout.perches.size.with_noun("insect", "insects")}."</h2>
+    if searcher.is_window_turned {
+      <h2>"{count.with_noun("insect is", "insects are")} hiding here."</h2>
+      <p class="looking">
+        "Some may be out of view. To look around, drag with two fingers, or Shift-drag with a mouse."
+      </p>
+    } else {
+      <h2>"You are looking straight at {count.with_noun("insect", "insects")}."</h2>
+    }
     if walk.plan.number == 1 {
       <p>
         "Each wears exactly the colors that lie behind it, but only from this spot. Drag to lean, and watch for an outline to come loose. "

@@ -27,6 +27,7 @@ pub var screen = Screen { size: Vector {}, clearing_middle: Vector {}, clearing_
 
 pub live glance = Glance { eye: @eye, time: @breeze_time }
 pub live lens = @framing.lens(@screen, walk.plan.field)
+pub live is_window_turned = is_turned(@screen.size, walk.plan.field)
 pub live is_at_start = @stance == start
 pub live is_reframed = @goal_framing != Framing {}
 

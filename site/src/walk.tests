@@ -221,8 +221,12 @@ test "the word of a lost walk is whole, and clear of all else, on every screen" 
   set_time_limit(120s)
   tab = open_saved(damaged)
   wait(1s)
-  for (width, height) in [(1280, 800), (390, 800), (320, 568), (844, 340), (667, 375), (568, 280)] {
+  sizes = [
+    (1280, 800), (390, 800), (320, 568), (320, 500), (320, 400), (844, 340), (667, 375), (568, 280),
+  ]
+  for (width, height) in sizes {
     tab.resize(width, height)
+    wait(250ms)
     box = tab.bounding_box(css(".lost-walk"))
     expect box.x >= 0.0 and box.x + box.width <= F64(width)
     expect box.y >= 0.0 and box.y + box.height <= F64(height)
