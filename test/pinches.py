@@ -48,9 +48,25 @@ def spread(tab, x, y):
     touch(tab, "touchEnd")
 
 
+def scroll_and_spread(tab, x, y):
+    """The browser has already taken one finger for scrolling when the other comes down."""
+    touch(tab, "touchStart", [(x - 30, y + 40)])
+    for down in [20, 0]:
+        touch(tab, "touchMove", [(x - 30, y + down)])
+    spread(tab, x, y)
+
+
+def spread_on_trackpad(tab, x, y):
+    tab.call(
+        "Input.synthesizePinchGesture",
+        x=x, y=y, scaleFactor=1.5, relativeSpeed=2000, gestureSourceType="mouse",
+    )
+
+
 def press(tab, words):
     button = f"b => (b.ariaLabel ?? b.innerText) == '{words}'"
-    tab.run(f"[...document.querySelectorAll('button')].find({button}).click()")
+    if not tab.run(f"[...document.querySelectorAll('button')].find({button}).click(), true"):
+        sys.exit(f"There's no {words!r} to press.")
     time.sleep(0.4)
 
 
@@ -80,5 +96,46 @@ def check_dialogs():
             expect_untouched(tab)
 
 
+def check_everywhere(is_phone):
+    """The places are on the bars, the controls, the dialogs, and the backdrops round those."""
+    pinches = [spread, scroll_and_spread] + ([] if is_phone else [spread_on_trackpad])
+    with open_game(is_phone) as tab:
+        for opener in [None, "Sketchbook", "Start a new walk", "How to search"]:
+            if opener == "How to search":
+                press(tab, "Cancel")
+                press(tab, "Close")
+            if opener:
+                press(tab, opener)
+            for pinch in pinches:
+                for y in [6, 76, 230, 400, 755]:
+                    pinch(tab, 195, y)
+                    expect_whole(tab, f"{pinch.__name__} at (195, {y}) in {opener or 'the game'!r}")
+
+
+def check_scrolling():
+    with open_game() as tab:
+        for opener, part in [("Sketchbook", ".sketches"), ("How to search", ".help")]:
+            press(tab, opener)
+            touch(tab, "touchStart", [(195, 500)])
+            for y in range(480, 380, -20):
+                touch(tab, "touchMove", [(195, y)])
+            touch(tab, "touchEnd")
+            time.sleep(0.3)
+            if not tab.run(f"document.querySelector('{part}').scrollTop"):
+                sys.exit(f"A finger doesn't scroll {opener!r}.")
+            press(tab, "Close" if opener == "Sketchbook" else "Back to the thicket")
+
+
+def check_restored_zoom():
+    """A phone may give a page the magnification that it had before a reload."""
+    with open_game() as tab:
+        tab.call("Emulation.setPageScaleFactor", pageScaleFactor=2.2)
+        expect_whole(tab, "the browser restores its zoom")
+
+
 if __name__ == "__main__":
     check_dialogs()
+    check_everywhere(is_phone=True)
+    check_everywhere(is_phone=False)
+    check_scrolling()
+    check_restored_zoom()
