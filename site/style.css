@@ -12,6 +12,10 @@
   background: #0b1810;
 }
 
+/* The thicket takes every touch, so a page that the browser had magnified couldn't be pinched back.
+   Nothing lets it do so, though a finger still scrolls. */
+*, ::backdrop { touch-action: pan-x pan-y }
+
 /* The rows have fixed heights, so that the thicket never shifts when the words change. */
 main {
   position: fixed;

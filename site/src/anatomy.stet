@@ -11,7 +11,8 @@ pub data Anatomy { parts: List<Part>, eyes: List<Vector> }
 // No part reaches further than this from the middle.
 pub const body_radius = 0.66
 
-// The outline that comes loose is called a rim here. It's painted this wide, along each part's edges.
+// The outline that comes loose is called a rim here. It's painted this wide, along each part's
+// edges.
 pub const rim_width = 0.024
 
 // For pointing, an edge is cut into straight pieces, which stray from it by less than 0.001.
@@ -134,7 +135,9 @@ pub fn Anatomy.rim_near(self, point: Vector) -> List<Vector> {
       for i in 0..edge_pieces {
         on_edge = point.onto(corners[i], corners[i + 1])
         gap = (point - on_edge).length()
-        nearest.push(if gap <= rim_reach { point } else { on_edge + (point - on_edge) * (rim_reach / gap) })
+        nearest.push(
+          if gap <= rim_reach { point } else { on_edge + (point - on_edge) * (rim_reach / gap) }
+        )
       }
     }
   }

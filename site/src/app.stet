@@ -45,6 +45,8 @@ view Page() {
       commands.press(event)
     }
     on.keyup={input.release_key(event)}
+    // A trackpad's pinch comes as a wheel with Ctrl, and mustn't magnify the page either.
+    on.wheel={if event.ctrl { event.prevent_default() }}
   >
     <Stage/>
     <HintRing/>
