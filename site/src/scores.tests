@@ -462,16 +462,27 @@ test "the help explains scoring, and the first caption has a word on it that fit
   ]
 }
 
-test "the tap that makes the last find doesn't also press the button that comes up under it" {
-  set_time_limit(120s)
+// A tap at (232, 660) then finds the last insect, and "Walk deeper" comes up under the finger.
+fn open_on_last_insect() -> BrowserTab {
   plan = Plan { seed: 11, field: :tall, edition: :second }
   var journal = Journal(plan)
   for perch in [1, 2] { journal.record(plan, perch, Stance { across: 300 }) }
   tab = open(json.encode(journal))
   tab.resize(390, 800)
   press(tab, "h")
-  tab.finger_down(css(".thicket"), 232.0, 660.0)
+  tab
+}
+
+// This goes to whatever is there.
+fn tap_at(tab: BrowserTab, x: F64, y: F64) {
+  tab.finger_down(css("main"), x, y)
   tab.finger_up()
+}
+
+test "the tap that makes the last find doesn't also press the button that comes up under it" {
+  set_time_limit(120s)
+  tab = open_on_last_insect()
+  tap_at(tab, 232.0, 660.0)
   wait(1s)
   expect closing_score(tab) == "21 of 30 points · no misses"
   button = tab.bounding_box("Walk deeper")
@@ -479,4 +490,18 @@ test "the tap that makes the last find doesn't also press the button that comes 
   tab.tap("Walk deeper")
   wait(1s)
   expect text_of(tab, ".remaining") == "4 still hiding"
+}
+
+test "a double tap on the last insect doesn't skip the closing card" {
+  set_time_limit(120s)
+  tab = open_on_last_insect()
+  tap_at(tab, 232.0, 660.0)
+  wait(150ms)
+  tap_at(tab, 232.0, 660.0)
+  expect closing_score(tab) == "21 of 30 points · no misses"
+  wait(1s)
+  expect text_of(tab, ".place p").starts_with("Thicket 1 ")
+  tap_at(tab, 232.0, 660.0)
+  wait(1s)
+  expect text_of(tab, ".place p").starts_with("Thicket 2 ")
 }
