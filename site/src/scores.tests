@@ -1,5 +1,5 @@
 import json
-import test_tabs { BrowserTab, css, open_blank_tab, wait }
+import test_tabs { BrowserTab, becomes_true, css, open_blank_tab, wait }
 import ./color { Color }
 import ./helpers { click_at, color_on, drag, text_of, whereabouts }
 import ./journal { Journal }
@@ -504,4 +504,61 @@ test "a double tap on the last insect doesn't skip the closing card" {
   tap_at(tab, 232.0, 660.0)
   wait(1s)
   expect text_of(tab, ".place p").starts_with("Thicket 2 ")
+}
+
+fn hold(tab: BrowserTab, button: Str, time: Duration, is_finger: Bool) {
+  if is_finger {
+    tab.finger_down(button, 20.0, 10.0)
+    wait(time)
+    tab.finger_up()
+  } else {
+    tab.point_at(button, 20.0, 10.0)
+    tab.pointer_down()
+    wait(time)
+    tab.pointer_up()
+  }
+}
+
+// Another tab puts the last insect back, so that it can be found again.
+fn find_last_again(tab: BrowserTab) {
+  tab.store(:local, "journal", nearly_done())
+  find_by_hint(tab)
+}
+
+test "a press on the closing card counts just if it begins over half a second after the last find" {
+  set_time_limit(120s)
+  is_finger = each(true, false)
+  tab = open(nearly_done())
+  for button in ["Walk deeper", "Start a new walk"] {
+    for (delay, held) in [(0ms, 0ms), (490ms, 0ms), (490ms, 300ms)] {
+      find_last_again(tab)
+      wait(delay)
+      hold(tab, button, held, is_finger)
+      wait(1s)
+      expect text_of(tab, ".remaining") == "All found" and not tab.is_visible("Start over")
+    }
+  }
+
+  find_last_again(tab)
+  wait(510ms)
+  hold(tab, "Start a new walk", 0ms, is_finger)
+  tab.click("Cancel")
+  hold(tab, "Walk deeper", 0ms, is_finger)
+  expect text_of(tab, ".advice") == "Pushing on through the leaves…"
+}
+
+test "the closing card takes a key at once, and a tap as soon as the page opens on it" {
+  set_time_limit(120s)
+  tab = open_on_last_insect()
+  tap_at(tab, 232.0, 660.0)
+  tap_at(tab, 232.0, 660.0)
+  if each(true, false) {
+    tab.press_in("Walk deeper", "enter")
+  } else {
+    tab.reload()
+    expect becomes_true(400ms, () => tab.is_visible("Walk deeper"))
+    tab.tap("Walk deeper")
+  }
+
+  expect text_of(tab, ".advice") == "Pushing on through the leaves…"
 }
