@@ -138,7 +138,7 @@ test "the caption and the count tell of the insects that really came" {
   set_time_limit(120s)
   plan = Plan { seed: 309, number: 5, field: :tall }
   tab = open_walk(Journal(plan))
-  expect tab.is_visible("You are looking straight at 5 insects.")
+  expect tab.is_visible("5 insects are hiding here.")
   expect tab.is_visible("Each had 21 to 28 perches to choose from, and chose to blend in.")
   expect text_of(tab, ".remaining") == "5 still hiding"
     and tab.count(css(".tally .silhouette")) == 5
