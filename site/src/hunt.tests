@@ -29,6 +29,7 @@ test "a whole search counts down to none, and leads to the next thicket" {
   }
 
   expect text_of(tab, ".remaining") == "All found"
+  wait(1s)
   tab.double_click("Walk deeper")
   expect text_of(tab, ".advice") == "Pushing on through the leaves…"
   wait(2s)
@@ -96,6 +97,7 @@ test "two tabs share one search" {
   expect text_of(one, ".remaining") == "1 still hiding"
     and text_of(other, ".remaining") == "1 still hiding"
   find_insect(one, perches[2])
+  wait(1s)
   one.click("Walk deeper")
   other.click("Walk deeper")
   wait(2s)

@@ -62,6 +62,7 @@ fn closing_score(tab: BrowserTab) -> Text { text_of(tab, ".farewell .result") }
 fn miss(tab: BrowserTab) { click_at(tab, Vector { x: 640.0, y: 300.0 }) }
 
 fn walk_deeper(tab: BrowserTab) {
+  wait(750ms)
   tab.click("Walk deeper")
   wait(1s)
 }
@@ -102,6 +103,7 @@ test "each step lowers a find's worth, a miss costs 2, and the next thicket begi
   press(tab, "escape d")
   find(tab, :first, 3)
   expect card_points(tab) == "3 points" and closing_score(tab) == "17 of 30 points · 1 miss"
+  wait(750ms)
   tab.click("Walk deeper")
   expect score(tab) == ""
   wait(1s)
@@ -394,6 +396,7 @@ test "the last card asks before a new walk, and an arrow that was held doesn't l
   tab = open(nearly_done())
   expect book_score(tab) == "This walk: 34 so far"
   find_by_hint(tab)
+  wait(750ms)
   tab.click("Start a new walk")
   tab.click("Cancel")
   expect walk_total(tab).ends_with("A new best!")

@@ -88,6 +88,7 @@ test "walking on from an old thicket begins a new one, whose insects stay put af
   tab = open_saved(old_journal(7, 4))
   wait(1s)
   for _ in 0..5 { click_at(tab, ring_next(tab)) }
+  wait(1s)
   tab.click("Walk deeper")
   wait(1s)
   expect text_of(tab, ".place p") == "Thicket 5 · Moonlit ridge"
