@@ -427,3 +427,48 @@ test "a hint has no hold on turning once its place is left, or its insect is fou
   turn(tab, 390, 800)
   expect not is_spent(tab, "Zoom out")
 }
+
+data Stroke { from: Vector, by: Vector }
+
+// Puts the fingers down in order. A browser reports their moves one at a time, the last one's
+// first.
+fn slide(tab: BrowserTab, strokes: [Stroke], moves: Int) {
+  for i, it in strokes {
+    tab.finger_down(thicket_canvas, it.from.x, it.from.y, finger: i + 1)
+  }
+
+  for move in 1..=moves {
+    for i, it in reverse strokes {
+      to = it.from + it.by * F64(move) / F64(moves)
+      tab.finger_move(thicket_canvas, to.x, to.y, finger: i + 1)
+    }
+  }
+
+  for i in 0..strokes.size { tab.finger_up(finger: i + 1) }
+  wait(250ms)
+}
+
+fn rightward(x: F64, y: F64, by: F64) -> Stroke {
+  Stroke { from: Vector { x, y }, by: Vector { x: by } }
+}
+
+test "two fingers that stay apart look around without zooming, and two that spread zoom" {
+  set_time_limit(120s)
+  tab = open_walk(wide, width: 390, height: 800)
+  press(tab, "h h")
+  expect ring(tab).is_about(220.0, 423.0, 154.0)
+  slide(tab, [rightward(150.0, 400.0, 140.0), rightward(80.0, 400.0, 140.0)], 7)
+  expect ring(tab).is_about(360.0, 423.0, 154.0)
+  press(tab, "h")
+  slide(tab, [rightward(185.0, 423.0, -35.0), rightward(255.0, 423.0, 35.0)], 7)
+  expect ring(tab).is_about(220.0, 423.0, 308.0)
+}
+
+test "two fingers that stay apart don't zoom out of the closest view" {
+  set_time_limit(120s)
+  tab = open_walk(wide)
+  press(tab, "h h z z z")
+  expect ring(tab).is_about(802.0, 520.0, 979.0)
+  slide(tab, [rightward(530.0, 400.0, 140.0), rightward(600.0, 400.0, 140.0)], 7)
+  expect ring(tab).is_about(942.0, 520.0, 979.0)
+}
