@@ -472,3 +472,30 @@ test "two fingers that stay apart don't zoom out of the closest view" {
   slide(tab, [rightward(530.0, 400.0, 140.0), rightward(600.0, 400.0, 140.0)], 7)
   expect ring(tab).is_about(942.0, 520.0, 979.0)
 }
+
+fn Ring.is_like(self, other: Ring) -> Bool {
+  (@middle - other.middle).length() < 0.5 and (@across - other.across).abs() < 0.05
+}
+
+// A drag with Shift has one pointer, so it shows how far the field lets the picture go. In a move
+// of 70, one finger lands right on the other, and in a longer one it passes it.
+test "two fingers carry the picture just as a drag with Shift does, in any order, speed and zoom" {
+  set_time_limit(120s)
+  journal = each(wide, tall)
+  tab = open_walk(journal, width: 390, height: 800)
+  press(tab, "h")
+  for keys in ["h", "h z", "h z z z"] {
+    for (by, moves) in [(Vector { x: 140.0 }, 2), (Vector { x: -110.0, y: 190.0 }, 1)] {
+      press(tab, keys)
+      look_around(tab, by)
+      (carried, limits) = (ring(tab), ["Zoom in", "Zoom out"].map(it => is_spent(tab, it)))
+      strokes = [120.0, 190.0].map(x => Stroke { from: Vector { x, y: 400.0 }, by })
+      for order in [strokes, strokes.reversed()] {
+        for key in keys.split(' ') { tab.press(key) }
+        slide(tab, order, moves)
+        expect ring(tab).is_like(carried)
+        expect ["Zoom in", "Zoom out"].map(it => is_spent(tab, it)) == limits
+      }
+    }
+  }
+}
