@@ -71,6 +71,20 @@ pub fn Framing.zoomed(self, factor: F64, about: Vector, screen: Screen, field: F
   Framing { zoom, middle: about + (@middle - about) * (@zoom / zoom) }.kept_in(screen, field)
 }
 
+// Zooms, and brings what was at one pixel as near to another as the field allows.
+pub fn Framing.carried(
+  self,
+  from: Vector,
+  to: Vector,
+  factor: F64,
+  screen: Screen,
+  field: Field,
+) -> Framing {
+  zoom = (@zoom * factor).clamp(1.0, most_zoom)
+  middle = @lens(screen, field).point_at(from) - Framing { zoom }.lens(screen, field).point_at(to)
+  Framing { zoom, middle }.kept_in(screen, field)
+}
+
 pub fn Framing.panned(self, by: Vector, screen: Screen, field: Field) -> Framing {
   Framing { zoom: @zoom, middle: @middle + by }.kept_in(screen, field)
 }

@@ -2,6 +2,7 @@
 import page { Rect }
 import extra/gestures { Motion }
 import ./framing { is_turned }
+import ./grip { Grip }
 import ./hunt
 import ./searcher
 import ./vector { Vector }
@@ -16,6 +17,7 @@ const lean_speed = 520.0
 const aim_speed = 380.0
 
 var pointers = gestures.Pointers.new()
+var grip = Grip()
 var was_turned = false
 var card_at_press: Rect? = none
 var held_arrows = Set<Text>()
@@ -49,28 +51,40 @@ pub fn press(event: PointerEvent) {
   forget_pointers_on_turning()
   @aimed = none
   @card_at_press = hunt.card_box()
-  if event.button == 0 { @pointers.press(event) }
+  if event.button != 0 { return }
+  if @pointers.count() == 0 { @grip = Grip() }
+  @pointers.press(event)
+  @grip.press(event.id, Vector { x: event.x, y: event.y })
 }
 
 pub fn move(event: PointerEvent) {
   forget_pointers_on_turning()
+  (pixel, field) = (Vector { x: event.x, y: event.y }, walk.plan.field)
+  gripped =
+    @grip.move(event.id, pixel, event.time_stamp, searcher.goal_framing, searcher.screen, field)
   motion = @pointers.move(event) else return
-  if motion.pointer_count > 1 or event.shift {
+  if motion.pointer_count > 1 {
+    if gripped is some(framing) { searcher.take_view(framing) }
+  } else if event.shift {
     reframe(motion)
   } else {
-    scale = searcher.screen.least_scale(walk.plan.field)
+    scale = searcher.screen.least_scale(field)
     searcher.lean(Vector { x: motion.dx, y: motion.dy } * (drag_gain / scale))
   }
 }
 
 pub fn lift(event: PointerEvent) {
   forget_pointers_on_turning()
+  @grip.lift(event.id)
   if @pointers.lift(event) {
     hunt.point_at(Vector { x: event.x, y: event.y }, box_at_press: @card_at_press)
   }
 }
 
-pub fn cancel(event: PointerEvent) { @pointers.cancel(event) }
+pub fn cancel(event: PointerEvent) {
+  @pointers.cancel(event)
+  @grip.lift(event.id)
+}
 
 pub fn turn_wheel(event: PointerEvent) {
   event.prevent_default()

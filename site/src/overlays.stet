@@ -91,9 +91,13 @@ pub view Farewell() {
     </hgroup>
     if @ends_walk { <WalkTotal/> }
     <div class="ways-on" on.pointerdown={@pressed_at = event.time_stamp}>
-      <button class="primary" on.click={if is_meant(event) { walk.walk_on() }}>"Walk deeper"</button>
+      <button class="primary" on.click={if is_meant(event) { walk.walk_on() }}>
+        "Walk deeper"
+      </button>
       if @ends_walk {
-        <button on.click={if is_meant(event) { await commands.start_over() }}>"Start a new walk"</button>
+        <button on.click={if is_meant(event) { await commands.start_over() }}>
+          "Start a new walk"
+        </button>
       }
     </div>
   </section>

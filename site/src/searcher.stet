@@ -101,6 +101,8 @@ pub fn arrive() {
   @has_moved = false
 }
 
+pub fn take_view(framing: Framing) { @goal_framing = framing }
+
 pub fn zoom(factor: F64, pixel: Vector) {
   about = @goal_framing.lens(@screen, walk.plan.field).point_at(pixel)
   @goal_framing = @goal_framing.zoomed(factor, about, @screen, walk.plan.field)

@@ -1,0 +1,106 @@
+import ./framing { most_zoom }
+
+const phone = Screen {
+  size: Vector { x: 390.0, y: 800.0 },
+  clearing_middle: Vector { x: 195.0, y: 402.0 },
+  clearing_size: Vector { x: 390.0, y: 596.0 },
+}
+
+// Fingers on a phone, and the view that they've made.
+data Hand { field: Field, framing: Framing, grip: Grip = Grip(), time: F64 = 0.0 }
+
+fn Hand.move(edit self, id: Int, pixel: Vector) {
+  @framing = @grip.move(id, pixel, @time, @framing, phone, @field) else panic("it has no grip")
+}
+
+// Moves both fingers at one moment, along the middle of the clearing.
+fn Hand.move_both(edit self, first_x: F64, second_x: F64) {
+  @time += 16.0
+  for id, x in [first_x, second_x] { @move(id, Vector { x, y: 402.0 }) }
+}
+
+fn hand_at(first_x: F64, second_x: F64, field: Field) -> Hand {
+  var hand = Hand { field, framing: Framing {} }
+  for id, x in [first_x, second_x] { hand.grip.press(id, Vector { x, y: 402.0 }) }
+  hand
+}
+
+data Step { x: i8, y: i8, is_backward: Bool }
+
+test "fingers that keep their distance never change the zoom, wherever they wander" (
+  field: Field,
+  zoom_step: u8,
+  has_third: Bool,
+  gap: (i8, i8),
+  steps: List<Step>,
+) {
+  zoom = [1.0, 1.6, 3.9, most_zoom][Int(zoom_step % 4)]
+  var hand = Hand { field, framing: Framing { zoom } }
+  var pixels: List<Vector> = [Vector { x: 150.3, y: 400.7 }]
+  pixels.push(pixels[0] + Vector { x: F64(gap.0), y: F64(gap.1) })
+  if has_third { pixels.push(Vector { x: 60.0, y: 300.0 }) }
+  for id, pixel in pixels { hand.grip.press(id, pixel) }
+  for step in steps {
+    hand.time += 16.0
+    for turn in 0..pixels.size {
+      id = if step.is_backward { pixels.size - 1 - turn } else { turn }
+      pixels[id] += Vector { x: F64(step.x), y: F64(step.y) } * 1.1
+      hand.move(id, pixels[id])
+    }
+
+    expect hand.framing.zoom == zoom
+  }
+}
+
+test "a drag carries the picture as far as the field allows, however late one finger is heard" (
+  field: Field,
+  zoom_step: u8,
+  by: (i8, i8),
+  turns: List<Bool>,
+) {
+  before = Framing { zoom: [1.0, 1.6, 3.9, most_zoom][Int(zoom_step % 4)] }
+  var hand = Hand { ..hand_at(150.0, 80.0, field), framing: before }
+  whole = Vector { x: F64(by.0), y: F64(by.1) } * 6.0
+  var done = [0, 0]
+  for is_second in turns + List.filled_by(16, i => i % 2 == 0) {
+    id = if is_second { 1 } else { 0 }
+    done[id] = min(done[id] + 1, 8)
+    hand.time += 16.0
+    hand.move(id, Vector { x: [150.0, 80.0][id], y: 402.0 } + whole * F64(done[id]) / 8.0)
+  }
+
+  panned = before.panned(-whole / before.lens(phone, field).scale, phone, field)
+  expect hand.framing.zoom == before.zoom and (hand.framing.middle - panned.middle).length() < 0.001
+}
+
+test "a pinch stops at each limit, and turns back from it at once" {
+  var hand = hand_at(185.0, 205.0, :tall)
+  for (reach, zoom) in [(20.0, 2.0), (100.0, 4.0), (50.0, 2.0), (10.0, 1.0), (15.0, 1.5)] {
+    hand.move_both(195.0 - reach, 195.0 + reach)
+    expect hand.framing.zoom.is_near(zoom, 0.000001)
+  }
+}
+
+test "a drag that has gone past the field's end turns back at once" {
+  var hand = hand_at(0.0, 70.0, :wide)
+  hand.move_both(300.0, 370.0)
+  at_end = hand.framing.lens(phone, :wide)
+  expect at_end.pixel_of(-Field.wide.reach()).x.is_near(0.0, 0.001)
+  hand.move_both(280.0, 350.0)
+  expect hand.framing.lens(phone, :wide).origin.x.is_near(at_end.origin.x - 20.0, 0.001)
+}
+
+test "the picture doesn't jump when a finger comes or goes, or when a key has changed the view" {
+  var hand = hand_at(185.0, 205.0, :tall)
+  hand.move_both(175.0, 215.0)
+  hand.grip.press(2, Vector { x: 20.0, y: 200.0 })
+  hand.move_both(175.0, 215.0)
+  hand.grip.lift(2)
+  hand.move_both(175.0, 215.0)
+  expect hand.framing.zoom == 2.0 and hand.framing.middle.length() < 0.001
+  hand.framing = Framing {}
+  hand.move_both(165.0, 225.0)
+  expect hand.framing.zoom == 1.5
+  hand.grip.lift(1)
+  expect hand.grip.move(0, Vector {}, 99.0, hand.framing, phone, :tall) is none
+}
