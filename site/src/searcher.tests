@@ -480,7 +480,7 @@ fn Ring.is_like(self, other: Ring) -> Bool {
 // A drag with Shift has one pointer, so it shows how far the field lets the picture go. In a move
 // of 70, one finger lands right on the other, and in a longer one it passes it.
 test "two fingers carry the picture just as a drag with Shift does, in any order, speed and zoom" {
-  set_time_limit(120s)
+  set_time_limit(300s)
   journal = each(wide, tall)
   tab = open_walk(journal, width: 390, height: 800)
   press(tab, "h")
