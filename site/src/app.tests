@@ -1,5 +1,5 @@
-import test_tabs { BrowserTab, css, open_blank_tab, wait }
-import ./helpers { click_at, open_walk, pixel_of, text_of, thicket_canvas }
+import test_tabs { BrowserTab, css, wait }
+import ./helpers { click_at, open_saved, open_walk, pixel_of, text_of, thicket_canvas }
 import ./hideout { Hideout }
 import ./journal { Find, Journal, Page }
 import ./plan { Plan }
@@ -65,11 +65,7 @@ test "the cards that end a search keep to the screen, and off the controls" {
 }
 
 test "a phone gets a tall thicket, of the newest edition" {
-  tab = open_blank_tab()
-  tab.resize(390, 800)
-  tab.visit("/")
-  tab.set_frame_rate(4)
-  wait(500ms)
+  tab = open_saved(none, is_still: false, width: 390)
   expect (tab.stored(:local, "journal") else "").contains(`"field":"tall","edition":"second"`)
 }
 

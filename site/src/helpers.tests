@@ -4,15 +4,16 @@ import test_tabs { BrowserTab, css, open_blank_tab, wait }
 import ./color { Color }
 import ./journal { Journal }
 import ./perch { Perch }
-import ./plan { Field }
+import ./plan { Field, Plan }
 import ./stance { Stance }
 import ./vector { Vector }
 
 pub const thicket_canvas = css(".thicket")
 
-// Opens the page on a saved journal. In still air, a test knows just where everything is.
-pub fn open_walk(
-  journal: Journal,
+// Visits the page and lets no time pass, so it's still waiting for its thicket. With no text for
+// the journal, it has whatever is saved. In still air, a test knows just where everything is.
+pub fn begin_opening(
+  saved: Str?,
   is_still: Bool = true,
   width: Int = 1280,
   height: Int = 800,
@@ -20,14 +21,48 @@ pub fn open_walk(
   tab = open_blank_tab()
   tab.resize(width, height)
   tab.set_reduced_motion(is_still)
-  tab.store(:local, "journal", json.encode(journal))
+  if saved is not none { tab.store(:local, "journal", saved) }
   tab.visit("/")
+  tab
+}
+
+// The same, and then waits for the thicket, with few frames a second so that time passes quickly.
+pub fn open_saved(
+  saved: Str?,
+  is_still: Bool = true,
+  width: Int = 1280,
+  height: Int = 800,
+) -> BrowserTab {
+  tab = begin_opening(saved, is_still: is_still, width: width, height: height)
 
   // The worker takes this long in a test, and the breeze starts when it's done.
   wait(10ms)
   tab.set_frame_rate(4)
   wait(1s)
   tab
+}
+
+// The same, on a journal as today's page would save it.
+pub fn open_walk(
+  journal: Journal,
+  is_still: Bool = true,
+  width: Int = 1280,
+  height: Int = 800,
+) -> BrowserTab {
+  open_saved(json.encode(journal), is_still: is_still, width: width, height: height)
+}
+
+// A journal as the page saved it before there were scores. A plan of the first edition is older
+// still, and names no edition. This is written out by hand, so that it can't follow today's types.
+pub fn old_journal(plan: Plan, finds: Str = "") -> Text {
+  edition = if plan.edition == :first { "" } else { ",\"edition\":\"{plan.edition.name}\"" }
+  fields = "\"seed\":{plan.seed},\"number\":{plan.number},\"field\":\"{plan.field.name}\"{edition}"
+  `{"earlier":[],"current":{"plan":{` + fields + `},"finds":[` + finds + "]}}"
+}
+
+pub fn reload(tab: BrowserTab) {
+  tab.reload()
+  wait(1s)
 }
 
 // Where a point of the picture is on the screen when nothing is zoomed.

@@ -1,9 +1,9 @@
 import json
-import test_tabs { BoundingBox, BrowserTab, css, open_blank_tab, open_tab, wait }
+import test_tabs { BoundingBox, BrowserTab, css, wait }
 import ./color { Color }
 import ./helpers {
-  click_at, color_on, drag, find_insect, lean_to, open_walk, pixel_of, text_of, thicket_canvas,
-  whereabouts,
+  click_at, color_on, drag, find_insect, lean_to, open_saved, open_walk, pixel_of, reload, text_of,
+  thicket_canvas, whereabouts,
 }
 import ./hideout { Hideout }
 import ./journal { Find, Journal, Page }
@@ -119,8 +119,7 @@ test "a search goes on when nothing can be saved" {
 test "a damaged journal gives a fresh thicket" {
   tab = open_walk(Journal(Plan { seed: 1, number: 2 }))
   tab.store(:local, "journal", `{"current":{"plan":{"seed":1,"number":0}}}`, is_heard: false)
-  tab.reload()
-  wait(1s)
+  reload(tab)
   expect text_of(tab, ".place p") == "Thicket 1 · Guava grove at sunrise"
 }
 
@@ -189,8 +188,7 @@ test "turning the window on its side doesn't move an insect" {
   perch = Hideout.grow(first).perches[0]
   tab = open_walk(Journal(first))
   tab.resize(600, 900)
-  tab.reload()
-  wait(1s)
+  reload(tab)
   tab.press("h")
   wait(500ms)
   click_at(tab, pixel_of(tab, perch.insect.still_middle(perch.giveaway)))
@@ -231,11 +229,9 @@ test "the thicket that takes a damaged journal's place is still there after a re
   set_time_limit(120s)
   tab = open_walk(Journal(first))
   tab.store(:local, "journal", `{"current":`, is_heard: false)
-  tab.reload()
-  wait(1s)
+  reload(tab)
   ring = first_ring(tab)
-  tab.reload()
-  wait(1s)
+  reload(tab)
   expect first_ring(tab) == ring
 }
 
@@ -248,12 +244,7 @@ test "whatever was saved, opening the page leaves a journal that can be read, an
     some(`{"current":{"plan":{"seed":1,"field":"round"}}}`),
   )
 
-  tab = open_blank_tab()
-  tab.set_reduced_motion(true)
-  tab.store(:local, "journal", damage)
-  tab.visit("/")
-  tab.set_frame_rate(4)
-  wait(500ms)
+  tab = open_saved(damage)
   expect json.try_decode<Journal>(tab.stored(:local, "journal") else "") is not none
   expect tab.stored(:local, "journal.unread") == damage
 }

@@ -4,9 +4,9 @@
 // that one.
 import codec
 import sha256
-import test_tabs { open_blank_tab, wait }
+import test_tabs
 import ./color { Color }
-import ./helpers { click_at, lean_to, pixel_of, text_of }
+import ./helpers { click_at, lean_to, open_saved, pixel_of, text_of }
 import ./hideout { Hideout }
 import ./plan { Plan }
 import ./pose { Glance }
@@ -171,13 +171,7 @@ test "a crowded wide thicket of the second edition grows as it always has" {
 test "a search that an earlier version saved goes on with its insects in place" with test_tabs {
   saved = `{"earlier":[],"current":{"plan":{"seed":1,"number":1,"field":"wide"},"finds":[`
     + `{"perch":1,"seen_from":{"across":-900,"rise":300},"was_hinted":false}]}}`
-  tab = open_blank_tab()
-  tab.resize(1280, 800)
-  tab.set_reduced_motion(true)
-  tab.store(:local, "journal", saved)
-  tab.visit("/")
-  tab.set_frame_rate(4)
-  wait(1s)
+  tab = open_saved(saved)
   expect text_of(tab, ".remaining") == "2 still hiding"
 
   // From a small lean, each insect is still within a few units of where it is from the start.

@@ -1,7 +1,9 @@
 import json
-import test_tabs { BrowserTab, becomes_true, css, open_blank_tab, wait }
+import test_tabs { BrowserTab, becomes_true, css, wait }
 import ./color { Color }
-import ./helpers { click_at, color_on, drag, text_of, whereabouts }
+import ./helpers {
+  click_at, color_on, drag, old_journal, open_saved, open_walk, reload, text_of, whereabouts,
+}
 import ./journal { Journal }
 import ./plan { Plan }
 import ./stance { Stance }
@@ -9,40 +11,23 @@ import ./vector { Vector }
 
 with test_tabs
 
-const seventh_seed = Plan { seed: 7, edition: :second }
+const first_thicket = Plan { seed: 7, edition: :second }
 
-// A journal as the page wrote it before there were scores.
-fn old_journal(finds: Str = "") -> Text {
-  `{"earlier":[],"current":{"plan":{"seed":7,"number":1,"field":"wide","edition":"second"},`
-    + `"finds":[`
-    + finds
-    + "]}}"
-}
+// The first thicket, begun before there were scores, but with nothing found yet.
+const unsearched = old_journal(first_thicket)
 
-const old_find = `{"perch":1,"seen_from":{"across":300,"rise":0},"was_hinted":false}`
-
-// With no journal, this opens whatever is saved.
-fn open(journal: Str? = old_journal(), is_still: Bool = true) -> BrowserTab {
-  tab = open_blank_tab()
-  tab.set_reduced_motion(is_still)
-  if journal is not none { tab.store(:local, "journal", journal) }
-  tab.visit("/")
-  tab.set_frame_rate(4)
-  wait(1s)
-  tab
-}
-
-fn reload(tab: BrowserTab) {
-  tab.reload()
-  wait(1s)
-}
+// The same, with a find from then.
+const unscored = old_journal(
+  first_thicket,
+  finds: `{"perch":1,"seen_from":{"across":300,"rise":0},"was_hinted":false}`,
+)
 
 fn press(tab: BrowserTab, keys: Str) {
   for key in keys.split(' ') { tab.press(key) }
   wait(500ms)
 }
 
-// Where each insect of that thicket is, from one, two and three steps right.
+// Where each insect of the first thicket is, from one, two and three steps right.
 table Hider | xs: [F64; 3]             | y: F64 {
   first     | [1127.0, 1093.0, 1058.0] | 588.0
   second    | [430.0, 391.0, 351.0]    | 292.0
@@ -69,7 +54,7 @@ fn walk_deeper(tab: BrowserTab) {
 
 test "pointing from the start, at a find, at its card or after the last find costs nothing" {
   set_time_limit(120s)
-  tab = open()
+  tab = open_saved(unsearched)
   expect score(tab) == "Score 0 · finds worth 10"
   miss(tab)
   press(tab, "d")
@@ -89,7 +74,7 @@ test "pointing from the start, at a find, at its card or after the last find cos
 
 test "each step lowers a find's worth, a miss costs 2, and the next thicket begins afresh" {
   set_time_limit(120s)
-  tab = open()
+  tab = open_saved(unsearched)
   press(tab, "d")
   find(tab, :second, 1)
   expect card_points(tab) == "10 points"
@@ -117,7 +102,7 @@ test "each step lowers a find's worth, a miss costs 2, and the next thicket begi
 
 test "a lean counts to the nearest stone, and neither going back nor a reload undoes it" {
   set_time_limit(120s)
-  tab = open()
+  tab = open_saved(unsearched)
   press(tab, "d")
   drag(tab, 80.0, 0.0)
   expect whereabouts(tab) == "You are one step right" and score(tab) == "Score 0 · finds worth 10"
@@ -135,7 +120,7 @@ test "a lean counts to the nearest stone, and neither going back nor a reload un
 
 test "crouching, tiptoe and zoom are free, and a held arrow counts" {
   set_time_limit(120s)
-  tab = open()
+  tab = open_saved(unsearched)
   drag(tab, 0.0, 300.0)
   drag(tab, 0.0, -390.0)
   press(tab, "z z z")
@@ -147,7 +132,7 @@ test "crouching, tiptoe and zoom are free, and a held arrow counts" {
 
 test "misses that take the score to 0 still count against later finds, after a reload too" {
   set_time_limit(120s)
-  tab = open()
+  tab = open_saved(unsearched)
   press(tab, "d")
   for _ in 0..6 { miss(tab) }
   expect score(tab) == "Score 0 · finds worth 10"
@@ -163,7 +148,7 @@ test "misses that take the score to 0 still count against later finds, after a r
 
 test "two tabs share their misses, and how far either has been" {
   set_time_limit(120s)
-  (one, other) = (open(), open(none))
+  (one, other) = (open_saved(unsearched), open_saved(none))
   press(one, "d d")
   miss(one)
   press(other, "d")
@@ -177,10 +162,13 @@ test "two tabs share their misses, and how far either has been" {
 
 test "a tab that slept through the last find can't change the settled score" {
   set_time_limit(120s)
-  tab = open()
+  tab = open_saved(unsearched)
   press(tab, "d")
-  var finished = Journal(seventh_seed)
-  for perch in 0..3 { finished.record(seventh_seed, perch, Stance { across: 300 }) }
+  var finished = Journal(first_thicket)
+  for perch in 0..3 {
+    finished.record(first_thicket, perch, Stance { across: 300 })
+  }
+
   tab.store(:local, "journal", json.encode(finished), is_heard: false)
   miss(tab)
   expect text_of(tab, ".advice") == "Only leaves."
@@ -189,7 +177,7 @@ test "a tab that slept through the last find can't change the settled score" {
 
 test "a thicket that had a find before there were scores isn't scored, but the next is" {
   set_time_limit(120s)
-  tab = open(old_journal(old_find))
+  tab = open_saved(unscored)
   expect text_of(tab, ".remaining") == "2 still hiding" and score(tab) == "Not scored"
   expect tab.count(css(".drop, .drop-note")) == 0
   press(tab, "d")
@@ -216,8 +204,8 @@ fn sketch_colors(tab: BrowserTab) -> List<Color> {
 
 test "a find from before there were scores has the pictures of one that's made there now" {
   set_time_limit(120s)
-  old_colors = sketch_colors(open(old_journal(old_find)))
-  tab = open()
+  old_colors = sketch_colors(open_saved(unscored))
+  tab = open_saved(unsearched)
   press(tab, "d")
   find(tab, :second, 1)
   expect sketch_colors(tab) == old_colors
@@ -225,7 +213,7 @@ test "a find from before there were scores has the pictures of one that's made t
 
 test "a reload forgets neither a hint nor how far it led" {
   set_time_limit(120s)
-  tab = open()
+  tab = open_saved(unsearched)
   press(tab, "h")
   expect whereabouts(tab).starts_with("You are three steps right")
   reload(tab)
@@ -239,7 +227,7 @@ test "a reload forgets neither a hint nor how far it led" {
 
 test "a move counts as soon as it's asked for, though the view never gets there" {
   set_time_limit(120s)
-  tab = open(is_still: false)
+  tab = open_saved(unsearched, is_still: false)
   press(tab, "a a d d d")
   wait(2s)
   find(tab, :second, 1)
@@ -248,14 +236,14 @@ test "a move counts as soon as it's asked for, though the view never gets there"
 
 test "a tab that slept through a hint or a find shows the points that were saved" {
   set_time_limit(120s)
-  tab = open()
+  tab = open_saved(unsearched)
   press(tab, "d")
-  var unheard = Journal(seventh_seed)
-  unheard.note_move(seventh_seed, Stance { across: -600 })
-  unheard.record(seventh_seed, 1, Stance { across: 300 })
-  unheard.note_hint(seventh_seed, 2)
+  var unheard = Journal(first_thicket)
+  unheard.note_move(first_thicket, Stance { across: -600 })
+  unheard.record(first_thicket, 1, Stance { across: 300 })
+  unheard.note_hint(first_thicket, 2)
   for (hider, points) in [(Hider.second, "6 points"), (Hider.third, "1 point")] {
-    tab.store(:local, "journal", json.encode(Journal(seventh_seed)))
+    tab.store(:local, "journal", json.encode(Journal(first_thicket)))
     tab.store(:local, "journal", json.encode(unheard), is_heard: false)
     find(tab, hider, 1)
     expect card_points(tab) == points
@@ -264,9 +252,9 @@ test "a tab that slept through a hint or a find shows the points that were saved
 
 test "a move, a hint or a miss in a tab that slept through a walk costs nothing in the new thicket" {
   set_time_limit(120s)
-  tab = open()
+  tab = open_saved(unsearched)
   press(tab, "d")
-  moved_on = json.encode(Journal(Plan { ..seventh_seed, number: 2 }))
+  moved_on = json.encode(Journal(Plan { ..first_thicket, number: 2 }))
   tab.store(:local, "journal", moved_on, is_heard: false)
   if each(some("d"), some("h"), none) is some(key) { tab.press(key) } else { miss(tab) }
   wait(500ms)
@@ -282,7 +270,7 @@ test "the worth drops just where the map's post is, on either side, and the post
   set_time_limit(120s)
   (key, side, post) =
     each(("a", -1.0, ".drop:first-of-type line"), ("d", 1.0, ".drop:last-of-type line"))
-  tab = open()
+  tab = open_saved(unsearched)
   for (worth, next, steps) in [(10, 6, 2), (6, 3, 3)] {
     expect text_of(tab, ".drop text") == "{next}|{next}"
     expect text_of(tab, ".drop-note")
@@ -332,7 +320,7 @@ fn book_score(tab: BrowserTab) -> Text {
 
 test "a first walk's total is the best, after a reload, a later thicket and a new walk too" {
   set_time_limit(300s)
-  tab = open()
+  tab = open_saved(unsearched)
   expect book_score(tab) == "This walk: 0 so far"
   walk_by_hints(tab)
   expect walk_total(tab) == "3|4|5|5|6|6|6|This walk: 35 of 350|A new best!"
@@ -351,7 +339,7 @@ test "a first walk's total is the best, after a reload, a later thicket and a ne
 
 test "a walk with an unscored thicket gets no total, and sets no best" {
   set_time_limit(300s)
-  tab = open(old_journal(old_find))
+  tab = open_saved(unscored)
   walk_by_hints(tab)
   expect closing_score(tab) == "6 of 60 points · no misses"
   expect walk_total(tab) == "No total for this walk, since a thicket has no score."
@@ -360,8 +348,8 @@ test "a walk with an unscored thicket gets no total, and sets no best" {
 
 // The journal of that walk by hints, with one insect left in the seventh thicket.
 fn nearly_done(first_misses: Size = 0) -> Text {
-  var journal = Journal(seventh_seed)
-  for _ in 0..first_misses { _ = journal.note_miss(seventh_seed, 3) }
+  var journal = Journal(first_thicket)
+  for _ in 0..first_misses { _ = journal.note_miss(first_thicket, 3) }
   for found in [3, 4, 5, 5, 6, 6, 5] {
     plan = journal.current.plan
     for perch in 0..found {
@@ -383,7 +371,7 @@ test "only a higher total is a new best, even in a tab that slept through the la
     (34, 0, "3|4|5|5|6|6|6|This walk: 35 of 350|A new best!", 35),
   )
 
-  tab = open(nearly_done(first_misses: misses))
+  tab = open_saved(nearly_done(first_misses: misses))
   tab.store(:local, "best", "\{\"total\":{best}}", is_heard: false)
   find_by_hint(tab)
   expect walk_total(tab) == card
@@ -393,7 +381,7 @@ test "only a higher total is a new best, even in a tab that slept through the la
 
 test "the last card asks before a new walk, and an arrow that was held doesn't lean in that" {
   set_time_limit(120s)
-  tab = open(nearly_done())
+  tab = open_saved(nearly_done())
   expect book_score(tab) == "This walk: 34 so far"
   find_by_hint(tab)
   wait(750ms)
@@ -411,7 +399,7 @@ test "the last card asks before a new walk, and an arrow that was held doesn't l
 
 test "a best is saved at once, and outlasts a damaged journal" {
   set_time_limit(120s)
-  tab = open(nearly_done())
+  tab = open_saved(nearly_done())
   find_by_hint(tab)
   tab.store(:local, "journal", `{"current":`, is_heard: false)
   reload(tab)
@@ -420,7 +408,7 @@ test "a best is saved at once, and outlasts a damaged journal" {
 
 test "a best that couldn't be saved is shown, and is saved before its walk is abandoned" {
   set_time_limit(120s)
-  tab = open(nearly_done())
+  tab = open_saved(nearly_done())
   tab.set_storage_full(true)
   find_by_hint(tab)
   expect book_score(tab) == "This walk: 35 of 350 · Your best: 35"
@@ -433,7 +421,7 @@ test "a best that couldn't be saved is shown, and is saved before its walk is ab
 
 test "the last card fits the clearing of every screen" {
   set_time_limit(120s)
-  tab = open(nearly_done())
+  tab = open_saved(nearly_done())
   tab.store(:local, "best", each(none, some(`{"total":350}`)))
   find_by_hint(tab)
   for (width, height) in [(1280, 800), (390, 700), (320, 568), (844, 340), (640, 320), (568, 280)] {
@@ -447,7 +435,7 @@ test "the last card fits the clearing of every screen" {
 
 test "the help explains scoring, and the first caption has a word on it that fits every screen" {
   set_time_limit(120s)
-  tab = open()
+  tab = open_saved(unsearched)
   expect text_of(tab, ".caption p").ends_with("loose. The less you stray, the more you score.")
   for (width, height) in [(1280, 800), (320, 568), (844, 340), (667, 375), (640, 320), (568, 280)] {
     tab.resize(width, height)
@@ -470,7 +458,7 @@ fn open_on_last_insect() -> BrowserTab {
   plan = Plan { seed: 11, field: :tall, edition: :second }
   var journal = Journal(plan)
   for perch in [1, 2] { journal.record(plan, perch, Stance { across: 300 }) }
-  tab = open(json.encode(journal))
+  tab = open_walk(journal)
   tab.resize(390, 800)
   press(tab, "h")
   tab
@@ -531,7 +519,7 @@ fn find_last_again(tab: BrowserTab) {
 test "a press on the closing card counts just if it begins over half a second after the last find" {
   set_time_limit(120s)
   is_finger = each(true, false)
-  tab = open(nearly_done())
+  tab = open_saved(nearly_done())
   for button in ["Walk deeper", "Start a new walk"] {
     for (delay, held) in [(0ms, 0ms), (490ms, 0ms), (490ms, 300ms)] {
       find_last_again(tab)

@@ -1,6 +1,6 @@
-import test_tabs { BrowserTab, open_tab, wait }
+import test_tabs { BrowserTab, wait }
 import ./color { Color }
-import ./helpers { color_on, lean_to, open_walk, pixel_of, thicket_canvas }
+import ./helpers { color_on, lean_to, open_saved, open_walk, pixel_of, reload, thicket_canvas }
 import ./hideout { Hideout }
 import ./insect { Insect }
 import ./journal { Find, Journal, Page }
@@ -97,14 +97,9 @@ test "the thicket sways, unless motion is reduced" {
 }
 
 test "a first visit's thicket is still there after a reload" {
-  tab = open_tab("/")
-  tab.set_frame_rate(4)
-  tab.set_reduced_motion(true)
-  tab.reload()
-  wait(1s)
+  tab = open_saved(none)
   before = row_of_colors(tab)
-  tab.reload()
-  wait(1s)
+  reload(tab)
   expect tab.stored(:local, "journal") is not none and row_of_colors(tab) == before
 }
 

@@ -1,7 +1,11 @@
 import json
-import test_tabs { BrowserTab, css, open_blank_tab, wait }
+import test_tabs { BrowserTab, css, wait }
 import ./color { Color }
-import ./helpers { click_at, color_on, pixel_of, text_of, whereabouts }
+import ./helpers {
+  begin_opening, click_at, color_on, old_journal, open_saved, pixel_of, reload, text_of,
+  whereabouts,
+}
+import ./plan { Number }
 import ./stance { start }
 import ./vector { Vector }
 
@@ -9,25 +13,8 @@ with test_tabs
 
 const waiting_words = "Pushing on through the leaves…"
 
-// Opens the page on a phone, and lets no time pass.
-fn open_saved(text: Str?, width: Int = 390, height: Int = 800) -> BrowserTab {
-  tab = open_blank_tab()
-  tab.resize(width, height)
-  tab.set_reduced_motion(true)
-  tab.store(:local, "journal", text)
-  tab.visit("/")
-  tab.set_frame_rate(4)
-  tab
-}
-
 // A tall thicket, as the page saved it before there were editions.
-fn old_journal(seed: Int, number: Int) -> Text {
-  `{"earlier":[],"current":{"plan":{"seed":`
-    + "{seed}"
-    + `,"number":`
-    + "{number}"
-    + `,"field":"tall"},"finds":[]}}`
-}
+fn old_tall(seed: u32, number: Number) -> Text { old_journal(Plan { seed, number, field: :tall }) }
 
 // Asks for two hints, and returns the middle of the ring.
 fn ring_next(tab: BrowserTab) -> Vector {
@@ -40,8 +27,7 @@ fn ring_next(tab: BrowserTab) -> Vector {
 
 test "an old ridge keeps its insects" {
   set_time_limit(120s)
-  tab = open_saved(old_journal(7, 5))
-  wait(1s)
+  tab = open_saved(old_tall(7, 5), width: 390)
   expect (ring_next(tab) - Vector { x: 105.0, y: 212.0 }).length() < 1.5
   expect whereabouts(tab) == "You are one step left, on tiptoe"
   expect text_of(tab, ".advice") == "The hooded mantis is inside the ring."
@@ -66,8 +52,7 @@ fn sketch_colors(tab: BrowserTab) -> List<Color> {
 
 test "an old ridge keeps its sketches once the searcher has walked on" {
   set_time_limit(120s)
-  tab = open_saved(old_journal(17, 10))
-  wait(1s)
+  tab = open_saved(old_tall(17, 10), width: 390)
   expect (ring_next(tab) - Vector { x: 78.0, y: 294.0 }).length() < 1.5
   expect whereabouts(tab) == "You are two steps right, crouching"
   expect text_of(tab, ".advice") == "The hooded mantis is inside the ring."
@@ -85,8 +70,7 @@ test "an old ridge keeps its sketches once the searcher has walked on" {
 
 test "walking on from an old thicket begins a new one, whose insects stay put after a reload" {
   set_time_limit(120s)
-  tab = open_saved(old_journal(7, 4))
-  wait(1s)
+  tab = open_saved(old_tall(7, 4), width: 390)
   for _ in 0..5 { click_at(tab, ring_next(tab)) }
   wait(1s)
   tab.click("Walk deeper")
@@ -97,16 +81,14 @@ test "walking on from an old thicket begins a new one, whose insects stay put af
     ring = ring_next(tab)
     expect (ring - pixel_of(tab, it.insect.still_middle(it.giveaway), field: :tall)).length() < 1.0
     click_at(tab, ring)
-    if i == 0 {
-      tab.reload()
-      wait(1s)
-    }
+    if i == 0 { reload(tab) }
   }
 }
 
 test "the page says that it's pushing on as it opens, and a key then uses no hint" {
   set_time_limit(120s)
-  tab = open_saved(old_journal(7, 5))
+  tab = begin_opening(old_tall(7, 5), width: 390)
+  tab.set_frame_rate(4)
   expect tab.is_visible(waiting_words)
   tab.press("h")
   wait(1s)
@@ -123,7 +105,8 @@ fn begin_wait(kind: Wait) -> BrowserTab {
   finds = List.filled_by(3, perch => journal.Find { perch, seen_from: start })
   fresh = json.encode(Journal(Plan { seed: 2 }))
   finished = json.encode(Journal { current: journal.Page { plan: Plan { seed: 1 }, finds } })
-  tab = open_saved(if kind is :opening | :reloading { fresh } else { finished })
+  tab = begin_opening(if kind is :opening | :reloading { fresh } else { finished }, width: 390)
+  tab.set_frame_rate(4)
   if kind != :opening { wait(1s) }
   match kind {
     :opening => {}
@@ -174,8 +157,7 @@ const damaged = `{"earlier":[{"plan"`
 
 test "a walk that can't be read is replaced with a word, which goes at the first step" {
   set_time_limit(120s)
-  tab = open_saved(damaged)
-  wait(1s)
+  tab = open_saved(damaged, width: 390)
   expect text_of(tab, ".place p") == "Thicket 1 · Guava grove at sunrise"
   expect text_of(tab, ".remaining") == "3 still hiding" and tab.is_visible(lost_words)
   expect tab.stored(:local, "journal.unread") == some(damaged)
@@ -191,8 +173,7 @@ test "a walk that can't be read is replaced with a word, which goes at the first
   tab.press("s")
   wait(250ms)
   expect not tab.is_visible(lost_words)
-  tab.reload()
-  wait(1s)
+  reload(tab)
   expect tab.stored(:local, "journal") == replacement and not tab.is_visible(lost_words)
 }
 
@@ -200,14 +181,16 @@ test "the page says that a walk was lost just when it has replaced one on openin
   set_time_limit(120s)
   (text, is_lost) = each<(Text?, Bool)>(
     (none, false),
-    (some(old_journal(1, 1)), false),
+    (some(old_tall(1, 1)), false),
     (some(""), true),
-    (some(old_journal(1, 0)), true),
+    (
+      some(`{"earlier":[],"current":{"plan":{"seed":1,"number":0,"field":"tall"},"finds":[]}}`),
+      true,
+    ),
     (some(`{"current":{"plan":{"seed":1,"edition":"next"}}}`), true),
   )
 
-  tab = open_saved(text)
-  wait(1s)
+  tab = open_saved(text, width: 390)
   expect tab.is_visible(lost_words) == is_lost
   tab.press("b")
   tab.click("Start a new walk")
@@ -220,8 +203,7 @@ test "the page says that a walk was lost just when it has replaced one on openin
 
 test "the word of a lost walk is whole, and clear of all else, on every screen" {
   set_time_limit(120s)
-  tab = open_saved(damaged)
-  wait(1s)
+  tab = open_saved(damaged, width: 390)
   sizes = [
     (1280, 800), (390, 800), (320, 568), (320, 500), (320, 400), (844, 340), (667, 375), (568, 280),
   ]
