@@ -1,5 +1,5 @@
 import test_tabs { BrowserTab, css, wait }
-import ./helpers { click_at, open_saved, open_walk, pixel_of, text_of, thicket_canvas }
+import ./helpers { click_at, open_saved, open_walk, pixel_of, press, text_of, thicket_canvas }
 import ./hideout { Hideout }
 import ./journal { Find, Journal, Page }
 import ./plan { Plan }
@@ -33,8 +33,7 @@ fn finish_search(width: Int, height: Int) -> BrowserTab {
   perch = Hideout.grow(plan).perches[2]
   finds = List.filled_by(2, i => Find { perch: i, seen_from: perch.giveaway })
   tab = open_walk(Journal { current: Page { plan, finds } }, width: width, height: height)
-  tab.press("h")
-  wait(500ms)
+  press(tab, "h")
   click_at(tab, pixel_of(tab, perch.insect.still_middle(perch.giveaway)))
   wait(1s)
   expect tab.count(css(".fresh-sketch")) == 1

@@ -1,6 +1,6 @@
 // What the page tests share.
 import json
-import test_tabs { BrowserTab, css, open_blank_tab, wait }
+import test_tabs { BoundingBox, BrowserTab, css, open_blank_tab, wait }
 import ./color { Color }
 import ./journal { Journal }
 import ./perch { Perch }
@@ -9,6 +9,10 @@ import ./stance { Stance }
 import ./vector { Vector }
 
 pub const thicket_canvas = css(".thicket")
+
+// A first thicket of each shape. Many tests know at which pixels their insects are.
+pub const wide_plan = Plan { seed: 128, field: :wide, edition: :second }
+pub const tall_plan = Plan { seed: 187, field: :tall, edition: :second }
 
 // Visits the page and lets no time pass, so it's still waiting for its thicket. With no text for
 // the journal, it has whatever is saved. In still air, a test knows just where everything is.
@@ -102,6 +106,12 @@ pub fn lean_to(tab: BrowserTab, stance: Stance) {
   drag(tab, offset.x, offset.y)
 }
 
+// Presses keys such as "h h z", and waits for the view to follow.
+pub fn press(tab: BrowserTab, keys: Str) {
+  for key in keys.split(' ') { tab.press(key) }
+  wait(500ms)
+}
+
 pub fn click_at(tab: BrowserTab, pixel: Vector) {
   tab.point_at(thicket_canvas, pixel.x, pixel.y)
   tab.pointer_down()
@@ -130,3 +140,39 @@ pub fn find_insect(tab: BrowserTab, perch: Perch) {
 }
 
 pub fn text_of(tab: BrowserTab, selector: Str) -> Text { tab.texts(css(selector)).join("|") }
+
+// The ring that a second hint draws round an insect, in pixels.
+pub data Ring { middle: Vector, across: F64 }
+
+pub fn ring(tab: BrowserTab) -> Ring {
+  box = tab.bounding_box(css(".hint-ring"))
+  Ring {
+    middle: Vector { x: box.x + box.width / 2.0, y: box.y + box.height / 2.0 },
+    across: box.width,
+  }
+}
+
+// Rings the first insect that's still hiding.
+pub fn ring_next(tab: BrowserTab) -> Ring {
+  press(tab, "h h")
+  ring(tab)
+}
+
+pub fn find_by_hint(tab: BrowserTab) { click_at(tab, ring_next(tab).middle) }
+
+pub fn Ring.is_about(self, x: F64, y: F64, across: F64) -> Bool {
+  [@middle.x - x, @middle.y - y, @across - across].all(gap => gap.abs() <= 2.0)
+}
+
+// The square that just holds the insect. The ring is half as wide again.
+pub fn Ring.insect_box(self) -> BoundingBox {
+  side = @across / 1.5
+  BoundingBox { x: @middle.x - side / 2.0, y: @middle.y - side / 2.0, width: side, height: side }
+}
+
+pub fn is_inside(inner: BoundingBox, outer: BoundingBox) -> Bool {
+  outer.x <= inner.x
+    and outer.y <= inner.y
+    and inner.x + inner.width <= outer.x + outer.width
+    and inner.y + inner.height <= outer.y + outer.height
+}

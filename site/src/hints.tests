@@ -1,22 +1,13 @@
-import test_tabs { BoundingBox, BrowserTab, css, wait }
-import ./helpers { click_at, drag, find_insect, open_walk, text_of, whereabouts }
+import test_tabs { BoundingBox, css }
+import ./helpers {
+  click_at, drag, find_by_hint, find_insect, is_inside, open_walk, press, ring, ring_next, text_of,
+  whereabouts,
+}
 import ./hideout { Hideout }
 import ./journal { Journal }
 import ./plan { Field, Plan }
-import ./vector { Vector }
 
 with test_tabs
-
-fn ring_an_insect(tab: BrowserTab) -> BoundingBox {
-  tab.press("h")
-  tab.press("h")
-  wait(500ms)
-  tab.bounding_box(css(".hint-ring"))
-}
-
-fn click_middle(tab: BrowserTab, box: BoundingBox) {
-  click_at(tab, Vector { x: box.x + box.width / 2.0, y: box.y + box.height / 2.0 })
-}
 
 // This knows nothing about the thicket, so it shows that the page's own words and rings are true.
 test "hints alone lead to every insect that's said to remain" {
@@ -27,9 +18,8 @@ test "hints alone lead to every insect that's said to remain" {
     tab.click("Hint")
     expect text_of(tab, ".advice").ends_with(" is in clear view from here.")
     expect tab.count(css(".hint-ring")) == 0
-    tab.press("h")
-    wait(500ms)
-    click_middle(tab, tab.bounding_box(css(".hint-ring")))
+    press(tab, "h")
+    click_at(tab, ring(tab).middle)
   }
 
   tab.press("h")
@@ -56,10 +46,10 @@ test "a hint goes quiet when the searcher leaves, and is noted only beside its o
 test "a second click on a found insect doesn't reach the one behind it" {
   set_time_limit(120s)
   tab = open_walk(Journal(Plan { seed: 3639700191, number: 500 }), width: 1024, height: 600)
-  ring = ring_an_insect(tab)
-  click_middle(tab, ring)
+  middle = ring_next(tab).middle
+  click_at(tab, middle)
   expect text_of(tab, ".advice") == "Hooded mantis! It's in your sketchbook."
-  click_middle(tab, ring)
+  click_at(tab, middle)
   expect text_of(tab, ".advice") == "You've already found that hooded mantis."
   expect text_of(tab, ".remaining") == "5 still hiding"
 }
@@ -67,11 +57,11 @@ test "a second click on a found insect doesn't reach the one behind it" {
 test "the last find's sketch doesn't hide the next hint" {
   set_time_limit(120s)
   tab = open_walk(Journal(Plan { seed: 1, number: 2 }))
-  click_middle(tab, ring_an_insect(tab))
+  find_by_hint(tab)
   expect tab.count(css(".fresh-sketch")) == 1
-  ring = ring_an_insect(tab)
+  middle = ring_next(tab).middle
   expect tab.count(css(".fresh-sketch")) == 0
-  click_middle(tab, ring)
+  click_at(tab, middle)
   expect text_of(tab, ".fresh-sketch h3") == "Walking leaf"
 }
 
@@ -81,24 +71,13 @@ test "no card or control is ever over the insect that a hint has just ringed" {
   field: Field = each(:tall, :wide)
   tab = open_walk(Journal(Plan { seed: 1, number: 2, field }), width: width, height: height)
   for _ in 0..4 {
-    ring = ring_an_insect(tab)
-
-    // The ring is half as wide again as the insect.
-    inset = ring.width / 6.0
-    insect = BoundingBox {
-      x: ring.x + inset,
-      y: ring.y + inset,
-      width: 4.0 * inset,
-      height: 4.0 * inset,
-    }
-
-    expect insect.x >= 0.0 and insect.x + insect.width <= F64(width)
-    expect insect.y >= 0.0 and insect.y + insect.height <= F64(height)
+    insect = ring_next(tab).insect_box()
+    expect is_inside(insect, BoundingBox { x: 0.0, y: 0.0, width: F64(width), height: F64(height) })
     for cover in tab.bounding_boxes(css("#clearing > *, header > *, footer > *")) {
       expect not cover.overlaps(insect)
     }
 
-    click_middle(tab, ring)
+    click_at(tab, ring(tab).middle)
   }
 
   expect text_of(tab, ".remaining") == "All found"

@@ -1,9 +1,9 @@
 import json
-import test_tabs { BoundingBox, BrowserTab, css, wait }
+import test_tabs { BrowserTab, css, wait }
 import ./color { Color }
 import ./helpers {
-  click_at, color_on, drag, find_insect, lean_to, open_saved, open_walk, pixel_of, reload, text_of,
-  thicket_canvas, whereabouts,
+  click_at, color_on, drag, find_insect, lean_to, open_saved, open_walk, pixel_of, press, reload,
+  ring_next, text_of, thicket_canvas, whereabouts, wide_plan,
 }
 import ./hideout { Hideout }
 import ./journal { Find, Journal, Page }
@@ -189,8 +189,7 @@ test "turning the window on its side doesn't move an insect" {
   tab = open_walk(Journal(first))
   tab.resize(600, 900)
   reload(tab)
-  tab.press("h")
-  wait(500ms)
+  press(tab, "h")
   click_at(tab, pixel_of(tab, perch.insect.still_middle(perch.giveaway)))
   expect text_of(tab, ".remaining") == "2 still hiding"
 }
@@ -198,8 +197,7 @@ test "turning the window on its side doesn't move an insect" {
 test "the advice to lean first goes once the searcher has moved" {
   tab = open_walk(Journal(first))
   click_at(tab, Vector { x: 640.0, y: 400.0 })
-  tab.press("d")
-  wait(500ms)
+  press(tab, "d")
   expect text_of(tab, ".advice") == "Point at any outline that comes loose."
 }
 
@@ -208,8 +206,7 @@ test "however the searcher leaves the start, the page stops saying that nothing 
   too_soon = "From here they can't be seen at all. Lean first."
   tab = open_walk(Journal(first))
   for key in [none, some("a"), some("d"), some("left"), some("up"), some("h")] {
-    tab.press("s")
-    wait(500ms)
+    press(tab, "s")
     click_at(tab, Vector { x: 640.0, y: 400.0 })
     expect text_of(tab, ".advice") == too_soon
     if key is some(name) { tab.press(name) } else { drag(tab, 100.0, 0.0) }
@@ -217,22 +214,14 @@ test "however the searcher leaves the start, the page stops saying that nothing 
   }
 }
 
-// Where a second hint shows the first insect to be.
-fn first_ring(tab: BrowserTab) -> BoundingBox {
-  tab.press("h")
-  tab.press("h")
-  wait(500ms)
-  tab.bounding_box(css(".hint-ring"))
-}
-
 test "the thicket that takes a damaged journal's place is still there after a reload" {
   set_time_limit(120s)
   tab = open_walk(Journal(first))
   tab.store(:local, "journal", `{"current":`, is_heard: false)
   reload(tab)
-  ring = first_ring(tab)
+  before = ring_next(tab)
   reload(tab)
-  expect first_ring(tab) == ring
+  expect ring_next(tab) == before
 }
 
 test "whatever was saved, opening the page leaves a journal that can be read, and loses nothing" {
@@ -249,21 +238,12 @@ test "whatever was saved, opening the page leaves a journal that can be read, an
   expect tab.stored(:local, "journal.unread") == damage
 }
 
-const ringed_plan = Plan { seed: 128, edition: :second }
-
-// Rings the first insect, and then zooms in so many times.
-fn open_ringed(width: Int, height: Int, zooms: Int) -> BrowserTab {
-  tab = open_walk(Journal(ringed_plan), width: width, height: height)
-  for _ in 0..2 { tab.press("h") }
-  for _ in 0..zooms { tab.press("z") }
-  wait(500ms)
-  tab
-}
-
 test "a click on the outline of a body up close, or of a leg in a large window, finds the insect" {
   set_time_limit(120s)
-  (width, height, zooms, x, y) = each((1280, 800, 3, 668.0, 590.0), (1920, 1080, 0, 989.0, 523.0))
-  tab = open_ringed(width, height, zooms)
+  (width, height, keys, x, y) =
+    each((1280, 800, "h h z z z", 668.0, 590.0), (1920, 1080, "h h", 989.0, 523.0))
+  tab = open_walk(Journal(wide_plan), width: width, height: height)
+  press(tab, keys)
   click_at(tab, Vector { x, y })
   expect text_of(tab, ".advice") == "Walking leaf! It's in your sketchbook."
   expect text_of(tab, ".remaining") == "2 still hiding"
@@ -272,7 +252,8 @@ test "a click on the outline of a body up close, or of a leg in a large window, 
 
 test "a click that's inside the ring, but well clear of its insect, is a miss" {
   set_time_limit(120s)
-  tab = open_ringed(1280, 800, 3)
+  tab = open_walk(Journal(wide_plan))
+  press(tab, "h h z z z")
   click_at(tab, Vector { x: 560.0, y: 380.0 })
   expect text_of(tab, ".advice") == "Only leaves. That costs 2."
   expect text_of(tab, ".remaining") == "3 still hiding"

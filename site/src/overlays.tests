@@ -1,5 +1,8 @@
 import test_tabs { BrowserTab, css, wait }
-import ./helpers { aim_at, click_at, open_walk, text_of, thicket_canvas, whereabouts }
+import ./helpers {
+  aim_at, click_at, is_inside, open_walk, press, tall_plan, text_of, thicket_canvas, whereabouts,
+  wide_plan,
+}
 import ./journal { Journal }
 import ./plan { Plan }
 import ./vector { Vector }
@@ -13,9 +16,7 @@ const behind_card = Vector { x: 213.0, y: 189.0 }
 
 fn find_katydid() -> BrowserTab {
   tab = open_walk(Journal(Plan { seed: 1, number: 3, field: :tall }), width: 390)
-  tab.press("h")
-  tab.press("h")
-  wait(500ms)
+  press(tab, "h h")
   click_at(tab, Vector { x: 117.0, y: 376.0 })
   wait(1s)
   expect text_of(tab, ".fresh-sketch h3") == "Leaf katydid"
@@ -104,24 +105,19 @@ const upright: List<(Int, Int)> = [
   (768, 1024), (390, 800), (320, 568), (320, 480), (320, 420), (320, 380), (320, 321),
 ]
 
-fn is_inside(tab: BrowserTab, inner: Str, outer: Str) -> Bool {
+fn are_inside(tab: BrowserTab, inner: Str, outer: Str) -> Bool {
   around = tab.bounding_box(css(outer))
-  tab.bounding_boxes(css(inner)).all(box => {
-    around.x <= box.x
-      and around.y <= box.y
-      and box.x + box.width <= around.x + around.width
-      and box.y + box.height <= around.y + around.height
-  })
+  tab.bounding_boxes(css(inner)).all(box => is_inside(box, around))
 }
 
-// Every insect of seed 187 is in view at 800 by 390, and the thicket of seed 309 is one short.
+// Every insect of tall_plan is in view at 800 by 390, and the thicket of seed 309 is one short.
 test "in every turned window, any thicket's caption and advice say to look around, and fit" {
   set_time_limit(120s)
   (plan, count) = each(
-    (Plan { seed: 187, field: :tall, edition: :second }, 3),
+    (tall_plan, 3),
     (Plan { seed: 309, number: 5, field: :tall }, 5),
-    (Plan { seed: 128, edition: :second }, 3),
-    (Plan { seed: 128, number: 2, edition: :second }, 4),
+    (wide_plan, 3),
+    (Plan { ..wide_plan, number: 2 }, 4),
   )
 
   sizes = if plan.field == :tall { on_side } else { upright }
@@ -132,7 +128,7 @@ test "in every turned window, any thicket's caption and advice say to look aroun
     tab.resize(width, height)
     wait(250ms)
     expect text_of(tab, ".caption h2") == "{count} insects are hiding here."
-    expect is_inside(tab, ".caption", "#clearing") and is_inside(tab, ".caption > *", ".caption")
+    expect are_inside(tab, ".caption", "#clearing") and are_inside(tab, ".caption > *", ".caption")
 
     // Only a window that's both narrow and low goes without the usual words.
     words = tab.texts(css(".caption p"))
@@ -145,6 +141,6 @@ test "in every turned window, any thicket's caption and advice say to look aroun
     tab.resize(width, height)
     wait(250ms)
     expect text_of(tab, ".advice") == "Point at any loose outline, or look around."
-    expect is_inside(tab, ".advice, .controls", "main > footer")
+    expect are_inside(tab, ".advice, .controls", "main > footer")
   }
 }

@@ -2,7 +2,8 @@
 import test_tabs { BrowserTab, css, wait }
 import ./cast { FullCast }
 import ./helpers {
-  click_at, color_on, drag, lean_to, open_walk, pixel_of, text_of, thicket_canvas, whereabouts,
+  click_at, color_on, drag, lean_to, open_walk, pixel_of, press, ring, tall_plan, text_of,
+  thicket_canvas, whereabouts, wide_plan,
 }
 import ./journal { Find, Journal, Page }
 import ./perch { most_swing }
@@ -89,7 +90,7 @@ test "nor on a phone's dense screen" {
 
 test "nor in a turned window's larger picture" {
   set_time_limit(120s)
-  plan = Plan { seed: 187, field: :tall, edition: :second }
+  plan = tall_plan
   tab = open_walk(Journal(plan), width: 800, height: 390)
   pixels = Hideout.grow(plan).perches
     .flat_map(it => cross_on(tab, it.insect, start, field: :tall))
@@ -119,8 +120,7 @@ test "nor in a find's hidden sketch" {
   for has_insects in [true, false] {
     // The hidden plate is the first to be painted.
     Cast.has_insects.answer_next(has_insects)
-    tab.press("b")
-    wait(500ms)
+    press(tab, "b")
     half = tab.bounding_box(plate).width / 2.0
     pixels = cross_through(Vector { x: half, y: half }, half - 1.0)
     pictures.push(pixels.map(pixel => color_on(tab, plate, pixel)))
@@ -180,16 +180,10 @@ test "a hair's breadth from the start, there's still no edge, shadow or tint" {
 // An insect's shadow darkens the leaves, so the last pixel that it makes paler is its outline's.
 test "the outermost pixels of a painted outline find its insect, in any window and at any zoom" {
   set_time_limit(120s)
-  (width, height, zooms) = each((390, 800, 0), (1280, 800, 2), (2560, 1440, 2))
-  tab = open_walk(Journal(Plan { seed: 128, edition: :second }), width: width, height: height)
-  for _ in 0..2 { tab.press("h") }
-  for _ in 0..zooms { tab.press("z") }
-  wait(500ms)
-  ring = tab.bounding_box(css(".hint-ring"))
-  middle = Vector { x: ring.x + ring.width / 2.0, y: ring.y + ring.height / 2.0 }
-
-  // The ring is half as wide again as the insect.
-  step = ring.width / 3.0 / 80.0
+  (width, height, keys) = each((390, 800, "h h"), (1280, 800, "h h z z"), (2560, 1440, "h h z z"))
+  tab = open_walk(Journal(wide_plan), width: width, height: height)
+  press(tab, keys)
+  (middle, step) = (ring(tab).middle, ring(tab).insect_box().width / 2.0 / 80.0)
   rays =
     List.filled_by(6, i => List.filled_by(80, n => middle + Vector.polar(F64(i), F64(n) * step)))
   pixels = rays.flat_map(ray => ray).map(it => Vector { x: it.x.floor(), y: it.y.floor() })

@@ -1,9 +1,7 @@
 import json
 import test_tabs { BrowserTab, becomes_true, css, wait }
 import ./color { Color }
-import ./helpers {
-  click_at, color_on, drag, old_journal, open_saved, open_walk, reload, text_of, whereabouts,
-}
+import ./helpers { click_at, color_on, drag, find_by_hint, old_journal, open_saved, open_walk, press, reload, text_of, whereabouts }
 import ./journal { Journal }
 import ./plan { Plan }
 import ./stance { Stance }
@@ -21,11 +19,6 @@ const unscored = old_journal(
   first_thicket,
   finds: `{"perch":1,"seen_from":{"across":300,"rise":0},"was_hinted":false}`,
 )
-
-fn press(tab: BrowserTab, keys: Str) {
-  for key in keys.split(' ') { tab.press(key) }
-  wait(500ms)
-}
 
 // Where each insect of the first thicket is, from one, two and three steps right.
 table Hider | xs: [F64; 3]             | y: F64 {
@@ -288,12 +281,6 @@ test "the worth drops just where the map's post is, on either side, and the post
   }
 
   expect tab.count(css(".drop, .drop-note")) == 0
-}
-
-fn find_by_hint(tab: BrowserTab) {
-  press(tab, "h h")
-  ring = tab.bounding_box(css(".hint-ring"))
-  click_at(tab, Vector { x: ring.x + ring.width / 2.0, y: ring.y + ring.height / 2.0 })
 }
 
 fn finish_by_hints(tab: BrowserTab) {

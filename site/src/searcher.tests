@@ -1,20 +1,18 @@
 // What the searcher sees in a turned window.
 import test_tabs { BrowserTab, css, wait }
 import ./color { Color }
-import ./helpers { click_at, color_on, open_walk, pixel_of, text_of, thicket_canvas, whereabouts }
+import ./helpers {
+  Ring, click_at, color_on, is_inside, open_walk, pixel_of, press, ring, ring_next, tall_plan,
+  text_of, thicket_canvas, whereabouts, wide_plan,
+}
 import ./hideout { Hideout }
 import ./journal { Journal }
 import ./plan { Plan }
 
 with test_tabs
 
-const tall = Journal(Plan { seed: 187, field: :tall, edition: :second })
-const wide = Journal(Plan { seed: 128, field: :wide, edition: :second })
-
-fn press(tab: BrowserTab, keys: Str) {
-  for key in keys.split(' ') { tab.press(key) }
-  wait(500ms)
-}
+const tall = Journal(tall_plan)
+const wide = Journal(wide_plan)
 
 fn turn(tab: BrowserTab, width: Int, height: Int) {
   tab.resize(width, height)
@@ -37,20 +35,6 @@ fn look_around(tab: BrowserTab, pixels: Vector) {
 
 fn is_spent(tab: BrowserTab, button: Str) -> Bool {
   tab.attribute(button, "aria-disabled") == some("true")
-}
-
-data Ring { middle: Vector, across: F64 }
-
-fn ring(tab: BrowserTab) -> Ring {
-  box = tab.bounding_box(css(".hint-ring"))
-  Ring {
-    middle: Vector { x: box.x + box.width / 2.0, y: box.y + box.height / 2.0 },
-    across: box.width,
-  }
-}
-
-fn Ring.is_about(self, x: F64, y: F64, across: F64) -> Bool {
-  [@middle.x - x, @middle.y - y, @across - across].all(gap => gap.abs() <= 2.0)
 }
 
 // Forty colors along a line of the canvas.
@@ -79,8 +63,7 @@ fn has_leaves_at_top_and_bottom(tab: BrowserTab) -> Bool {
 
 fn expect_rings(tab: BrowserTab, rings: [(F64, F64, F64)]) {
   for (x, y, across) in rings {
-    press(tab, "h h")
-    expect ring(tab).is_about(x, y, across)
+    expect ring_next(tab).is_about(x, y, across)
     click_at(tab, ring(tab).middle)
   }
 
@@ -137,8 +120,7 @@ test "zooming runs from the larger picture to four times as close" {
   expect is_spent(tab, "Zoom out")
   press(tab, "x")
   expect picture(tab) == opening
-  press(tab, "h h")
-  expect (ring(tab).across - 110.0).abs() <= 2.0
+  expect (ring_next(tab).across - 110.0).abs() <= 2.0
   press(tab, "z z z")
   expect (ring(tab).across - 440.0).abs() <= 2.0 and is_spent(tab, "Zoom in")
   press(tab, "s")
@@ -154,8 +136,7 @@ test "a tall thicket is larger only in a window that's wider than high" {
   )
 
   tab = open_walk(tall, width: width, height: height)
-  press(tab, "h h")
-  expect ring(tab).is_about(x, y, across)
+  expect ring_next(tab).is_about(x, y, across)
 }
 
 test "a wide thicket is larger only in a window that's higher than wide" {
@@ -163,8 +144,7 @@ test "a wide thicket is larger only in a window that's higher than wide" {
   (width, height, x, y, across) =
     each((768, 1024, 417.0, 525.0, 197.0), (800, 390, 418.0, 208.0, 110.0))
   tab = open_walk(wide, width: width, height: height)
-  press(tab, "h h")
-  expect ring(tab).is_about(x, y, across)
+  expect ring_next(tab).is_about(x, y, across)
 }
 
 test "becoming turned gives the opening view, and other changes of size keep the zoom" {
@@ -187,6 +167,9 @@ test "becoming turned gives the opening view, and other changes of size keep the
 
 // From where it's given away, each of these insects is beyond a window of 800 by 390.
 const outlying = Plan { seed: 6, field: :tall, edition: :second }
+
+// A wide thicket with insects beyond a window of 390 by 800.
+const outlying_wide = Plan { seed: 3, field: :wide, edition: :second }
 
 type Looking = shift_and_drag | two_fingers | aim
 
@@ -265,23 +248,21 @@ test "a window that isn't turned can't look around unzoomed, and keeps nothing o
   expect picture(tab) == opening and is_spent(tab, "Back to the start")
 }
 
+fn is_ringed_insect_in_view(tab: BrowserTab) -> Bool {
+  is_inside(ring(tab).insect_box(), tab.bounding_box(css("#clearing")))
+}
+
 test "hints alone lead to insects beyond either end of a turned window" {
   set_time_limit(120s)
-  (plan, width, height) =
-    each((outlying, 800, 390), (Plan { seed: 3, field: :wide, edition: :second }, 390, 800))
+  (plan, width, height) = each((outlying, 800, 390), (outlying_wide, 390, 800))
   tab = open_walk(Journal(plan), width: width, height: height)
   for _ in 0..3 {
     press(tab, "h")
     at_first_hint = picture(tab)
     press(tab, "h")
     expect picture(tab) == at_first_hint and is_spent(tab, "Zoom out")
-    Ring { middle, across } = ring(tab)
-
-    // The ring is half as wide again as the insect.
-    (clearing, radius) = (tab.bounding_box(css("#clearing")), across / 3.0)
-    expect radius <= middle.x <= clearing.width - radius
-    expect radius <= middle.y - clearing.y <= clearing.height - radius
-    click_at(tab, middle)
+    expect is_ringed_insect_in_view(tab)
+    click_at(tab, ring(tab).middle)
     wait(1s)
   }
 
@@ -361,15 +342,6 @@ test "turning after a hint keeps its insect in view, and adds no ring" {
   expect text_of(tab, ".remaining") == "2 still hiding"
   expect text_of(tab, ".score") == "Score 1 · finds worth 3"
 }
-
-// The ring is half as wide again as its insect.
-fn is_ringed_insect_in_view(tab: BrowserTab) -> Bool {
-  (Ring { middle, across }, clearing) = (ring(tab), tab.bounding_box(css("#clearing")))
-  across / 3.0 <= middle.x <= clearing.width - across / 3.0
-    and across / 3.0 <= middle.y - clearing.y <= clearing.height - across / 3.0
-}
-
-const outlying_wide = Plan { seed: 3, field: :wide, edition: :second }
 
 type Meanwhile = nothing | zooming | looking_away | stepping_off_and_back | opening_help
 
@@ -455,8 +427,7 @@ fn rightward(x: F64, y: F64, by: F64) -> Stroke {
 test "two fingers that stay apart look around without zooming, and two that spread zoom" {
   set_time_limit(120s)
   tab = open_walk(wide, width: 390, height: 800)
-  press(tab, "h h")
-  expect ring(tab).is_about(220.0, 423.0, 154.0)
+  expect ring_next(tab).is_about(220.0, 423.0, 154.0)
   slide(tab, [rightward(150.0, 400.0, 140.0), rightward(80.0, 400.0, 140.0)], 7)
   expect ring(tab).is_about(360.0, 423.0, 154.0)
   press(tab, "h")

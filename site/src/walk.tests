@@ -2,8 +2,8 @@ import json
 import test_tabs { BrowserTab, css, wait }
 import ./color { Color }
 import ./helpers {
-  begin_opening, click_at, color_on, old_journal, open_saved, pixel_of, reload, text_of,
-  whereabouts,
+  begin_opening, click_at, color_on, find_by_hint, old_journal, open_saved, pixel_of, reload,
+  ring_next, text_of, whereabouts,
 }
 import ./plan { Number }
 import ./stance { start }
@@ -16,19 +16,10 @@ const waiting_words = "Pushing on through the leaves…"
 // A tall thicket, as the page saved it before there were editions.
 fn old_tall(seed: u32, number: Number) -> Text { old_journal(Plan { seed, number, field: :tall }) }
 
-// Asks for two hints, and returns the middle of the ring.
-fn ring_next(tab: BrowserTab) -> Vector {
-  tab.press("h")
-  tab.press("h")
-  wait(500ms)
-  ring = tab.bounding_box(css(".hint-ring"))
-  Vector { x: ring.x + ring.width / 2.0, y: ring.y + ring.height / 2.0 }
-}
-
 test "an old ridge keeps its insects" {
   set_time_limit(120s)
   tab = open_saved(old_tall(7, 5), width: 390)
-  expect (ring_next(tab) - Vector { x: 105.0, y: 212.0 }).length() < 1.5
+  expect (ring_next(tab).middle - Vector { x: 105.0, y: 212.0 }).length() < 1.5
   expect whereabouts(tab) == "You are one step left, on tiptoe"
   expect text_of(tab, ".advice") == "The hooded mantis is inside the ring."
 }
@@ -53,10 +44,10 @@ fn sketch_colors(tab: BrowserTab) -> List<Color> {
 test "an old ridge keeps its sketches once the searcher has walked on" {
   set_time_limit(120s)
   tab = open_saved(old_tall(17, 10), width: 390)
-  expect (ring_next(tab) - Vector { x: 78.0, y: 294.0 }).length() < 1.5
+  expect (ring_next(tab).middle - Vector { x: 78.0, y: 294.0 }).length() < 1.5
   expect whereabouts(tab) == "You are two steps right, crouching"
   expect text_of(tab, ".advice") == "The hooded mantis is inside the ring."
-  for _ in 0..6 { click_at(tab, ring_next(tab)) }
+  for _ in 0..6 { find_by_hint(tab) }
   tab.press("b")
   before = sketch_colors(tab)
   tab.press("escape")
@@ -71,16 +62,17 @@ test "an old ridge keeps its sketches once the searcher has walked on" {
 test "walking on from an old thicket begins a new one, whose insects stay put after a reload" {
   set_time_limit(120s)
   tab = open_saved(old_tall(7, 4), width: 390)
-  for _ in 0..5 { click_at(tab, ring_next(tab)) }
+  for _ in 0..5 { find_by_hint(tab) }
   wait(1s)
   tab.click("Walk deeper")
   wait(1s)
   expect text_of(tab, ".place p") == "Thicket 5 · Moonlit ridge"
   for i, it in Hideout.grow(Plan { seed: 7, number: 5, field: :tall, edition: :second }).perches {
     expect text_of(tab, ".remaining") == "{6 - i} still hiding"
-    ring = ring_next(tab)
-    expect (ring - pixel_of(tab, it.insect.still_middle(it.giveaway), field: :tall)).length() < 1.0
-    click_at(tab, ring)
+    middle = ring_next(tab).middle
+    expect (middle - pixel_of(tab, it.insect.still_middle(it.giveaway), field: :tall)).length()
+      < 1.0
+    click_at(tab, middle)
     if i == 0 { reload(tab) }
   }
 }
