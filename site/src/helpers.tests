@@ -86,13 +86,53 @@ pub fn color_on(tab: BrowserTab, canvas: Str, pixel: Vector) -> Color {
   Color { red: F64(color.r), green: F64(color.g), blue: F64(color.b) }
 }
 
-// Drags from the middle of the window by so many pixels.
-pub fn drag(tab: BrowserTab, x: F64, y: F64) {
-  tab.point_at(thicket_canvas, 640.0, 400.0)
+// The colors at so many even steps along a line of a canvas, from one end to the other.
+pub fn colors_along(tab: BrowserTab, canvas: Str, from: Vector, to: Vector, count: Size) -> List<Color> {
+  List.filled_by(count, i => color_on(tab, canvas, from + (to - from) * (F64(i) / F64(count - 1))))
+}
+
+fn size_of(tab: BrowserTab, target: Str) -> Vector {
+  box = tab.bounding_box(target)
+  Vector { x: box.width, y: box.height }
+}
+
+fn diagonal(tab: BrowserTab, canvas: Str, count: Size) -> List<Color> {
+  size = size_of(tab, canvas)
+  colors_along(tab, canvas, size * 0.05, size * 0.95, count)
+}
+
+// Enough of the thicket's picture to tell it from another.
+pub fn picture(tab: BrowserTab) -> List<Color> { diagonal(tab, thicket_canvas, 40) }
+
+// The same for both pictures of each find on the sketchbook's open page, which has just these.
+pub fn sketch_colors(tab: BrowserTab, perches: [Int]) -> List<Color> {
+  wait(1s)
+  expect tab.count(css(".sketch canvas")) == 2 * perches.size
+  perches.flat_map(perch => {
+    ["hidden", "exposed"].flat_map(plate => {
+      diagonal(tab, css(".sketch:nth-child({perch + 1}) .{plate}-plate canvas"), 12)
+    })
+  })
+}
+
+// Drags the mouse by so many pixels, from the middle of the window unless it's told where.
+pub fn drag(tab: BrowserTab, x: F64, y: F64, from: Vector? = none) {
+  begin = from else size_of(tab, thicket_canvas) / 2.0
+  tab.point_at(thicket_canvas, begin.x, begin.y)
   tab.pointer_down()
-  tab.point_at(thicket_canvas, 640.0 + x, 400.0 + y)
+  tab.point_at(thicket_canvas, begin.x + x, begin.y + y)
   tab.pointer_up()
   wait(500ms)
+}
+
+pub fn look_around(tab: BrowserTab, x: F64, y: F64, from: Vector? = none) {
+  tab.key_down("shift")
+  drag(tab, x, y, from: from)
+  tab.key_up("shift")
+}
+
+pub fn is_spent(tab: BrowserTab, button: Str) -> Bool {
+  tab.attribute(button, "aria-disabled") == some("true")
 }
 
 pub fn whereabouts(tab: BrowserTab) -> Text {

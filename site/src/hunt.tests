@@ -2,8 +2,8 @@ import json
 import test_tabs { BrowserTab, css, wait }
 import ./color { Color }
 import ./helpers {
-  click_at, color_on, drag, find_insect, lean_to, open_saved, open_walk, pixel_of, press, reload,
-  ring_next, text_of, thicket_canvas, whereabouts, wide_plan,
+  click_at, color_on, drag, find_insect, is_spent, lean_to, open_saved, open_walk, pixel_of, press,
+  reload, ring_next, text_of, thicket_canvas, whereabouts, wide_plan,
 }
 import ./hideout { Hideout }
 import ./journal { Find, Journal, Page }
@@ -48,11 +48,8 @@ test "a lucky click from the start, a miss and a drag find nothing" {
   click_at(tab, Vector { x: 3.0, y: 790.0 })
   expect text_of(tab, ".advice") == "Only leaves. That costs 2."
   pixel = pixel_of(tab, perch.insect.still_middle(perch.giveaway))
-  tab.point_at(thicket_canvas, pixel.x - 12.0, pixel.y)
-  tab.pointer_down()
-  tab.point_at(thicket_canvas, pixel.x, pixel.y)
-  tab.pointer_up()
-  wait(5s)
+  drag(tab, 12.0, 0.0, from: pixel - Vector { x: 12.0 })
+  wait(4500ms)
   expect text_of(tab, ".remaining") == "3 still hiding"
   expect text_of(tab, ".advice") == "Point at any outline that comes loose."
 }
@@ -81,7 +78,7 @@ test "an insect is found where it's drawn in a close view, in the breeze" {
   tab.point_at(thicket_canvas, pixel.x, pixel.y)
   tab.scroll_by(thicket_canvas, 0.0, -300.0)
   wait(1s)
-  expect tab.attribute("Zoom out", "aria-disabled") != some("true")
+  expect not is_spent(tab, "Zoom out")
   click_at(tab, pixel)
   expect text_of(tab, ".remaining") == "2 still hiding"
 }

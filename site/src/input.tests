@@ -1,8 +1,7 @@
 import json
 import test_tabs { BrowserTab, css, wait }
-import ./color { Color }
 import ./helpers {
-  aim_at, color_on, drag, open_walk, pixel_of, text_of, thicket_canvas, whereabouts,
+  aim_at, drag, is_spent, open_walk, picture, pixel_of, text_of, thicket_canvas, whereabouts,
 }
 import ./hideout { Hideout }
 import ./journal { Find, Journal, Page }
@@ -13,29 +12,25 @@ with test_tabs
 
 const first = Journal(Plan { seed: 1 })
 
-fn row_of_colors(tab: BrowserTab) -> List<Color> {
-  wait(500ms)
-  List.filled_by(20, i => color_on(tab, thicket_canvas, Vector { x: F64(i) * 60.0, y: 300.0 }))
-}
-
 test "dragging leans, and going back to the start restores the very same picture" {
   tab = open_walk(first)
-  before = row_of_colors(tab)
+  before = picture(tab)
   drag(tab, 330.0, 120.0)
-  expect whereabouts(tab) == "You are two steps right, crouching" and row_of_colors(tab) != before
+  expect whereabouts(tab) == "You are two steps right, crouching" and picture(tab) != before
   tab.click("Back to the start")
-  expect whereabouts(tab) == "You are at the start" and row_of_colors(tab) == before
+  wait(500ms)
+  expect whereabouts(tab) == "You are at the start" and picture(tab) == before
 }
 
 test "steps go by button or key, and stop at the last stone" {
   tab = open_walk(first)
   tab.press("d")
   expect whereabouts(tab) == "You are one step right"
-  expect tab.attribute("Step left", "aria-disabled") != some("true")
+  expect not is_spent(tab, "Step left")
   for _ in 0..4 { tab.click("Step left") }
   tab.press("a")
   expect whereabouts(tab) == "You are three steps left"
-  expect tab.attribute("Step left", "aria-disabled") == some("true")
+  expect is_spent(tab, "Step left")
 }
 
 test "an arrow leans for as long as it's held" {
@@ -52,11 +47,13 @@ test "an arrow leans for as long as it's held" {
 
 test "the wheel zooms without moving the searcher, and zooming out undoes it" {
   tab = open_walk(first)
-  before = row_of_colors(tab)
+  before = picture(tab)
   tab.scroll_by(thicket_canvas, 0.0, -100.0)
-  expect row_of_colors(tab) != before and whereabouts(tab) == "You are at the start"
+  wait(500ms)
+  expect picture(tab) != before and whereabouts(tab) == "You are at the start"
   for _ in 0..3 { tab.press("x") }
-  expect row_of_colors(tab) == before
+  wait(500ms)
+  expect picture(tab) == before
 }
 
 test "a pinch zooms, and a touch that's interrupted leaves one finger free to lean" {
@@ -64,7 +61,7 @@ test "a pinch zooms, and a touch that's interrupted leaves one finger free to le
   tab.finger_down(thicket_canvas, 600.0, 400.0)
   tab.finger_down(thicket_canvas, 680.0, 400.0, finger: 2)
   tab.finger_move(thicket_canvas, 1100.0, 400.0, finger: 2)
-  expect tab.attribute("Zoom in", "aria-disabled") == some("true")
+  expect is_spent(tab, "Zoom in")
   tab.cancel_touch()
   expect whereabouts(tab) == "You are at the start"
   tab.finger_down(thicket_canvas, 600.0, 400.0)
@@ -159,7 +156,7 @@ fn head_on_map(tab: BrowserTab) -> Vector {
 }
 
 // Begins a drag, and then goes on by this many pixels in so many moves.
-fn head_after_drag(tab: BrowserTab, by: Vector, moves: Int) -> Vector {
+fn head_after_moves(tab: BrowserTab, by: Vector, moves: Int) -> Vector {
   tab.press("s")
   tab.point_at(thicket_canvas, 100.0, 200.0)
   tab.pointer_down()
@@ -176,7 +173,7 @@ fn head_after_drag(tab: BrowserTab, by: Vector, moves: Int) -> Vector {
 test "a slow drag leans on a large screen" {
   set_time_limit(120s)
   tab = open_walk(first, width: 2560, height: 1440)
-  expect head_after_drag(tab, Vector { x: 10.0 }, 20).x > head_after_drag(tab, Vector {}, 1).x
+  expect head_after_moves(tab, Vector { x: 10.0 }, 20).x > head_after_moves(tab, Vector {}, 1).x
 }
 
 test "a drag leans just as far, however many moves it's made in" {
@@ -186,7 +183,7 @@ test "a drag leans just as far, however many moves it's made in" {
   by = Vector { x: 10.0, y: 10.0 }
 
   // A lean of one unit moves the head on the map by less than a tenth of a pixel.
-  expect (head_after_drag(tab, by, 20) - head_after_drag(tab, by, 1)).length() < 0.1
+  expect (head_after_moves(tab, by, 20) - head_after_moves(tab, by, 1)).length() < 0.1
 }
 
 test "letting go of Shift just before the arrow doesn't lean, though the arrow repeats" {

@@ -1,7 +1,7 @@
 import test_tabs { BrowserTab, css, wait }
 import ./helpers {
-  aim_at, click_at, is_inside, open_walk, press, tall_plan, text_of, thicket_canvas, whereabouts,
-  wide_plan,
+  aim_at, click_at, drag, is_inside, open_walk, press, tall_plan, text_of, thicket_canvas,
+  whereabouts, wide_plan,
 }
 import ./journal { Journal }
 import ./plan { Plan }
@@ -36,11 +36,7 @@ test "a click on a new sketch puts it away, and only the next finds the insect b
 
 // Drags sideways, and returns where the map then draws the searcher's head.
 fn head_after_drag(tab: BrowserTab, from: Vector, by: F64) -> Text? {
-  tab.point_at(thicket_canvas, from.x, from.y)
-  tab.pointer_down()
-  tab.point_at(thicket_canvas, from.x + by, from.y)
-  tab.pointer_up()
-  wait(500ms)
+  drag(tab, by, 0.0, from: from)
   tab.attribute(css("circle.searcher"), "cx")
 }
 

@@ -1,10 +1,7 @@
 // These compare the canvas, pixel for pixel, with the same picture painted with no insects.
 import test_tabs { BrowserTab, css, wait }
 import ./cast { FullCast }
-import ./helpers {
-  click_at, color_on, drag, lean_to, open_walk, pixel_of, press, ring, tall_plan, text_of,
-  thicket_canvas, whereabouts, wide_plan,
-}
+import ./helpers { click_at, color_on, drag, is_spent, lean_to, open_walk, pixel_of, press, ring, tall_plan, text_of, thicket_canvas, whereabouts, wide_plan }
 import ./journal { Find, Journal, Page }
 import ./perch { most_swing }
 import ./plan { Field, Plan }
@@ -72,7 +69,7 @@ test "nor does one in the closest view" {
   tab.point_at(thicket_canvas, middle.x, middle.y)
   for _ in 0..6 { tab.scroll_by(thicket_canvas, 0.0, -300.0) }
   wait(1s)
-  expect tab.attribute("Zoom in", "aria-disabled") == some("true")
+  expect is_spent(tab, "Zoom in")
   pixels =
     line_through(middle, Vector { x: 1.0 }, 380.0) + line_through(middle, Vector { y: 1.0 }, 260.0)
   expect with_and_without(tab, pixels).count_unlike() == 0

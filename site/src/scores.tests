@@ -1,7 +1,9 @@
 import json
 import test_tabs { BrowserTab, becomes_true, css, wait }
-import ./color { Color }
-import ./helpers { click_at, color_on, drag, find_by_hint, old_journal, open_saved, open_walk, press, reload, text_of, whereabouts }
+import ./helpers {
+  click_at, drag, find_by_hint, old_journal, open_saved, open_walk, press, reload, sketch_colors,
+  text_of, whereabouts,
+}
 import ./journal { Journal }
 import ./plan { Plan }
 import ./stance { Stance }
@@ -186,22 +188,16 @@ test "a thicket that had a find before there were scores isn't scored, but the n
   expect score(tab) == "Score 0 · finds worth 10"
 }
 
-// A diagonal of pixels across both pictures of the only sketch.
-fn sketch_colors(tab: BrowserTab) -> List<Color> {
-  press(tab, "b")
-  ["hidden", "exposed"].flat_map(plate => {
-    canvas = css(".sketch .{plate}-plate canvas")
-    List.filled_by(12, i => color_on(tab, canvas, Vector { x: 12.0, y: 12.0 } * F64(i + 1)))
-  })
-}
-
 test "a find from before there were scores has the pictures of one that's made there now" {
   set_time_limit(120s)
-  old_colors = sketch_colors(open_saved(unscored))
+  old_tab = open_saved(unscored)
+  press(old_tab, "b")
+  old_colors = sketch_colors(old_tab, [1])
   tab = open_saved(unsearched)
   press(tab, "d")
   find(tab, :second, 1)
-  expect sketch_colors(tab) == old_colors
+  press(tab, "b")
+  expect sketch_colors(tab, [1]) == old_colors
 }
 
 test "a reload forgets neither a hint nor how far it led" {

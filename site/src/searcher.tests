@@ -1,9 +1,8 @@
 // What the searcher sees in a turned window.
 import test_tabs { BrowserTab, css, wait }
-import ./color { Color }
 import ./helpers {
-  Ring, click_at, color_on, is_inside, open_walk, pixel_of, press, ring, ring_next, tall_plan,
-  text_of, thicket_canvas, whereabouts, wide_plan,
+  Ring, click_at, colors_along, drag, is_inside, is_spent, look_around, open_walk, picture,
+  pixel_of, press, ring, ring_next, tall_plan, text_of, thicket_canvas, whereabouts, wide_plan,
 }
 import ./hideout { Hideout }
 import ./journal { Journal }
@@ -19,37 +18,9 @@ fn turn(tab: BrowserTab, width: Int, height: Int) {
   wait(500ms)
 }
 
-fn drag_by(tab: BrowserTab, pixels: Vector) {
-  tab.point_at(thicket_canvas, 190.0, 200.0)
-  tab.pointer_down()
-  tab.point_at(thicket_canvas, 190.0 + pixels.x, 200.0 + pixels.y)
-  tab.pointer_up()
-  wait(500ms)
-}
-
-fn look_around(tab: BrowserTab, pixels: Vector) {
-  tab.key_down("shift")
-  drag_by(tab, pixels)
-  tab.key_up("shift")
-}
-
-fn is_spent(tab: BrowserTab, button: Str) -> Bool {
-  tab.attribute(button, "aria-disabled") == some("true")
-}
-
-// Forty colors along a line of the canvas.
-fn colors_along(tab: BrowserTab, from: Vector, to: Vector) -> List<Color> {
-  List.filled_by(40, i => color_on(tab, thicket_canvas, from + (to - from) * (F64(i) / 39.0)))
-}
-
-// Enough of the picture to tell it from another.
-fn picture(tab: BrowserTab) -> List<Color> {
-  colors_along(tab, Vector { x: 5.0, y: 5.0 }, Vector { x: 385.0, y: 385.0 })
-}
-
 // The bare sky changes smoothly, and leaves don't.
 fn has_leaves(tab: BrowserTab, from: Vector, to: Vector) -> Bool {
-  colors = colors_along(tab, from, to)
+  colors = colors_along(tab, thicket_canvas, from, to, 40)
   List.filled_by(39, i => colors[i].contrast(colors[i + 1])).count(it => it > 0.03) >= 4
 }
 
@@ -86,10 +57,10 @@ test "a wide thicket fills an upright window" {
 
 test "a drag leans in step with the larger picture" {
   tab = open_walk(tall, width: 800, height: 390)
-  drag_by(tab, Vector { x: 80.0 })
+  drag(tab, 80.0, 0.0)
   expect whereabouts(tab) == "You are one step right"
   expect text_of(tab, ".score") == "Score 0 · finds worth 10"
-  drag_by(tab, Vector { x: 80.0 })
+  drag(tab, 80.0, 0.0)
   expect whereabouts(tab) == "You are two steps right"
   expect text_of(tab, ".score") == "Score 0 · finds worth 6"
 }
@@ -176,7 +147,7 @@ type Looking = shift_and_drag | two_fingers | aim
 // Goes as far down the field as the view will go.
 fn look_down(tab: BrowserTab, how: Looking) {
   match how {
-    :shift_and_drag => look_around(tab, Vector { y: -190.0 })
+    :shift_and_drag => look_around(tab, 0.0, -190.0)
     :two_fingers => {
       for move in 0..=10 {
         for finger in [1, 2] {
@@ -206,7 +177,7 @@ test "an insect beyond a turned window is found by looking around, which costs n
   perch = Hideout.grow(outlying).perches[0]
   tab = open_walk(Journal(outlying), width: 800, height: 390)
   press(tab, "d d")
-  drag_by(tab, Vector { y: -100.0 })
+  drag(tab, 0.0, -100.0)
   beyond = pixel_of(tab, perch.insect.still_middle(perch.giveaway), field: :tall)
   expect beyond.y > 390.0
   look_down(tab, each(:shift_and_drag, :two_fingers, :aim))
@@ -223,10 +194,11 @@ test "looking around brings back no bare edge, and going back to the start undoe
   set_time_limit(120s)
   tab = open_walk(wide, width: 390, height: 800)
   opening = picture(tab)
-  look_around(tab, Vector { y: 500.0 })
+  near_top = Vector { x: 190.0, y: 200.0 }
+  look_around(tab, 0.0, 500.0, from: near_top)
   expect picture(tab) == opening and is_spent(tab, "Back to the start")
   expect tab.count(css(".caption")) == 1
-  look_around(tab, Vector { x: -180.0, y: 500.0 })
+  look_around(tab, -180.0, 500.0, from: near_top)
   expect picture(tab) != opening and has_leaves_at_top_and_bottom(tab)
   expect tab.count(css(".caption")) == 0 and whereabouts(tab) == "You are at the start"
   expect is_spent(tab, "Zoom out") and not is_spent(tab, "Back to the start")
@@ -239,10 +211,10 @@ test "a window that isn't turned can't look around unzoomed, and keeps nothing o
   set_time_limit(120s)
   tab = open_walk(tall, width: 390, height: 800)
   opening = picture(tab)
-  look_around(tab, Vector { x: 150.0, y: 150.0 })
+  look_around(tab, 150.0, 150.0)
   expect picture(tab) == opening
   turn(tab, 800, 390)
-  look_around(tab, Vector { y: 150.0 })
+  look_around(tab, 0.0, 150.0)
   expect not is_spent(tab, "Back to the start")
   turn(tab, 390, 800)
   expect picture(tab) == opening and is_spent(tab, "Back to the start")
@@ -275,7 +247,7 @@ test "a ring that looking around has left out of view comes back with another hi
   press(tab, "h h")
   saved = tab.stored(:local, "journal")
   turn(tab, 800, 390)
-  look_around(tab, Vector { y: 180.0 })
+  look_around(tab, 0.0, 180.0)
   expect ring(tab).middle.y > 390.0
   press(tab, "h")
   expect 54.0 < ring(tab).middle.y < 332.0 and tab.stored(:local, "journal") == saved
@@ -356,7 +328,7 @@ test "whatever was done at a hint's place, turning either way gives the hint's o
       :zooming => press(tab, "z z z")
       :looking_away => {
         press(tab, "z")
-        look_around(tab, Vector { x: 150.0, y: 150.0 })
+        look_around(tab, 150.0, 150.0)
       }
       :stepping_off_and_back =>
         press(tab, if whereabouts(tab).contains("left") { "d a" } else { "a d" })
@@ -458,7 +430,7 @@ test "two fingers carry the picture just as a drag with Shift does, in any order
   for keys in ["h", "h z", "h z z z"] {
     for (by, moves) in [(Vector { x: 140.0 }, 2), (Vector { x: -110.0, y: 190.0 }, 1)] {
       press(tab, keys)
-      look_around(tab, by)
+      look_around(tab, by.x, by.y)
       (carried, limits) = (ring(tab), ["Zoom in", "Zoom out"].map(it => is_spent(tab, it)))
       strokes = [120.0, 190.0].map(x => Stroke { from: Vector { x, y: 400.0 }, by })
       for order in [strokes, strokes.reversed()] {

@@ -1,6 +1,8 @@
 import test_tabs { BrowserTab, wait }
 import ./color { Color }
-import ./helpers { color_on, lean_to, open_saved, open_walk, pixel_of, reload, thicket_canvas }
+import ./helpers {
+  color_on, lean_to, open_saved, open_walk, picture, pixel_of, reload, thicket_canvas,
+}
 import ./hideout { Hideout }
 import ./insect { Insect }
 import ./journal { Find, Journal, Page }
@@ -84,23 +86,19 @@ test "two steps away, each insect's skin has slid out of place" {
   }
 }
 
-fn row_of_colors(tab: BrowserTab) -> List<Color> {
-  List.filled_by(30, i => color_on(tab, thicket_canvas, Vector { x: F64(i) * 40.0, y: 400.0 }))
-}
-
 test "the thicket sways, unless motion is reduced" {
   is_still = each(false, true)
   tab = open_walk(Journal(first), is_still: is_still)
-  before = row_of_colors(tab)
+  before = picture(tab)
   wait(1500ms)
-  expect (row_of_colors(tab) == before) == is_still
+  expect (picture(tab) == before) == is_still
 }
 
 test "a first visit's thicket is still there after a reload" {
   tab = open_saved(none)
-  before = row_of_colors(tab)
+  before = picture(tab)
   reload(tab)
-  expect tab.stored(:local, "journal") is not none and row_of_colors(tab) == before
+  expect tab.stored(:local, "journal") is not none and picture(tab) == before
 }
 
 // Every insect with every lookout from which it's on the screen.

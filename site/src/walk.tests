@@ -1,9 +1,8 @@
 import json
 import test_tabs { BrowserTab, css, wait }
-import ./color { Color }
 import ./helpers {
-  begin_opening, click_at, color_on, find_by_hint, old_journal, open_saved, pixel_of, reload,
-  ring_next, text_of, whereabouts,
+  begin_opening, click_at, find_by_hint, old_journal, open_saved, pixel_of, reload, ring_next,
+  sketch_colors, text_of, whereabouts,
 }
 import ./plan { Number }
 import ./stance { start }
@@ -24,23 +23,6 @@ test "an old ridge keeps its insects" {
   expect text_of(tab, ".advice") == "The hooded mantis is inside the ring."
 }
 
-// A diagonal of pixels across each of the open page's twelve pictures.
-fn sketch_colors(tab: BrowserTab) -> List<Color> {
-  wait(1s)
-  expect tab.count(css(".sketch canvas")) == 12
-  var colors = List<Color>()
-  for sketch in 1..=6 {
-    for plate in ["hidden", "exposed"] {
-      canvas = css(".sketch:nth-child({sketch}) .{plate}-plate canvas")
-      for i in 1..=12 {
-        colors.push(color_on(tab, canvas, Vector { x: 10.0, y: 10.0 } * F64(i)))
-      }
-    }
-  }
-
-  colors
-}
-
 test "an old ridge keeps its sketches once the searcher has walked on" {
   set_time_limit(120s)
   tab = open_saved(old_tall(17, 10), width: 390)
@@ -49,14 +31,14 @@ test "an old ridge keeps its sketches once the searcher has walked on" {
   expect text_of(tab, ".advice") == "The hooded mantis is inside the ring."
   for _ in 0..6 { find_by_hint(tab) }
   tab.press("b")
-  before = sketch_colors(tab)
+  before = sketch_colors(tab, [0, 1, 2, 3, 4, 5])
   tab.press("escape")
   tab.click("Walk deeper")
   wait(1s)
   tab.press("b")
   tab.click("Earlier page")
   expect text_of(tab, ".place p") == "Thicket 11 · Guava grove at sunrise"
-  expect sketch_colors(tab) == before
+  expect sketch_colors(tab, [0, 1, 2, 3, 4, 5]) == before
 }
 
 test "walking on from an old thicket begins a new one, whose insects stay put after a reload" {
