@@ -1,4 +1,10 @@
+import test_tabs { BrowserTab, wait }
 import ./framing { most_zoom }
+import ./helpers {
+  Ring, is_spent, look_around, open_walk, press, ring, ring_next, tall_plan, thicket_canvas,
+  wide_plan,
+}
+import ./journal { Journal }
 
 const phone = Screen {
   size: Vector { x: 390.0, y: 800.0 },
@@ -103,4 +109,77 @@ test "the picture doesn't jump when a finger comes or goes, or when a key has ch
   expect hand.framing.zoom == 1.5
   hand.grip.lift(1)
   expect hand.grip.move(0, Vector {}, 99.0, hand.framing, phone, :tall) is none
+}
+
+// The rest of these put fingers on the page itself, in windows that are turned and that aren't.
+data Stroke { from: Vector, by: Vector }
+
+// Puts the fingers down in order. A browser reports their moves one at a time, the last one's
+// first.
+fn slide(tab: BrowserTab, strokes: [Stroke], moves: Int) {
+  for i, it in strokes {
+    tab.finger_down(thicket_canvas, it.from.x, it.from.y, finger: i + 1)
+  }
+
+  for move in 1..=moves {
+    for i, it in reverse strokes {
+      to = it.from + it.by * F64(move) / F64(moves)
+      tab.finger_move(thicket_canvas, to.x, to.y, finger: i + 1)
+    }
+  }
+
+  for i in 0..strokes.size { tab.finger_up(finger: i + 1) }
+  wait(250ms)
+}
+
+fn rightward(x: F64, y: F64, by: F64) -> Stroke {
+  Stroke { from: Vector { x, y }, by: Vector { x: by } }
+}
+
+test "two fingers that stay apart look around without zooming, and two that spread zoom"
+    with test_tabs {
+  set_time_limit(120s)
+  tab = open_walk(Journal(wide_plan), width: 390, height: 800)
+  expect ring_next(tab).is_about(220.0, 423.0, 154.0)
+  slide(tab, [rightward(150.0, 400.0, 140.0), rightward(80.0, 400.0, 140.0)], 7)
+  expect ring(tab).is_about(360.0, 423.0, 154.0)
+  press(tab, "h")
+  slide(tab, [rightward(185.0, 423.0, -35.0), rightward(255.0, 423.0, 35.0)], 7)
+  expect ring(tab).is_about(220.0, 423.0, 308.0)
+}
+
+test "two fingers that stay apart don't zoom out of the closest view" with test_tabs {
+  set_time_limit(120s)
+  tab = open_walk(Journal(wide_plan))
+  press(tab, "h h z z z")
+  expect ring(tab).is_about(802.0, 520.0, 979.0)
+  slide(tab, [rightward(530.0, 400.0, 140.0), rightward(600.0, 400.0, 140.0)], 7)
+  expect ring(tab).is_about(942.0, 520.0, 979.0)
+}
+
+fn Ring.is_like(self, other: Ring) -> Bool {
+  (@middle - other.middle).length() < 0.5 and (@across - other.across).abs() < 0.05
+}
+
+// A drag with Shift has one pointer, so it shows how far the field lets the picture go. In a move
+// of 70, one finger lands right on the other, and in a longer one it passes it.
+test "two fingers carry the picture just as a drag with Shift does, in any order, speed and zoom"
+    with test_tabs {
+  set_time_limit(300s)
+  tab = open_walk(Journal(each(wide_plan, tall_plan)), width: 390, height: 800)
+  press(tab, "h")
+  for keys in ["h", "h z", "h z z z"] {
+    for (by, moves) in [(Vector { x: 140.0 }, 2), (Vector { x: -110.0, y: 190.0 }, 1)] {
+      press(tab, keys)
+      look_around(tab, by.x, by.y)
+      (carried, limits) = (ring(tab), ["Zoom in", "Zoom out"].map(it => is_spent(tab, it)))
+      strokes = [120.0, 190.0].map(x => Stroke { from: Vector { x, y: 400.0 }, by })
+      for order in [strokes, strokes.reversed()] {
+        for key in keys.split(' ') { tab.press(key) }
+        slide(tab, order, moves)
+        expect ring(tab).is_like(carried)
+        expect ["Zoom in", "Zoom out"].map(it => is_spent(tab, it)) == limits
+      }
+    }
+  }
 }

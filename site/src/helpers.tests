@@ -64,6 +64,23 @@ pub fn old_journal(plan: Plan, finds: Str = "") -> Text {
   `{"earlier":[],"current":{"plan":{` + fields + `},"finds":[` + finds + "]}}"
 }
 
+// The journal of a walk by hints, with one insect left in the seventh thicket.
+pub fn nearly_done(first_misses: Size = 0) -> Text {
+  var journal = Journal(Plan { seed: 7, edition: :second })
+  for _ in 0..first_misses { _ = journal.note_miss(journal.current.plan, 3) }
+  for found in [3, 4, 5, 5, 6, 6, 5] {
+    plan = journal.current.plan
+    for perch in 0..found {
+      journal.note_hint(plan, perch)
+      journal.record(plan, perch, Stance { across: 300 })
+    }
+
+    if plan.number < 7 { journal.walk_on(plan, found, :wide) }
+  }
+
+  json.encode(journal)
+}
+
 pub fn reload(tab: BrowserTab) {
   tab.reload()
   wait(1s)
@@ -87,7 +104,13 @@ pub fn color_on(tab: BrowserTab, canvas: Str, pixel: Vector) -> Color {
 }
 
 // The colors at so many even steps along a line of a canvas, from one end to the other.
-pub fn colors_along(tab: BrowserTab, canvas: Str, from: Vector, to: Vector, count: Size) -> List<Color> {
+pub fn colors_along(
+  tab: BrowserTab,
+  canvas: Str,
+  from: Vector,
+  to: Vector,
+  count: Size,
+) -> List<Color> {
   List.filled_by(count, i => color_on(tab, canvas, from + (to - from) * (F64(i) / F64(count - 1))))
 }
 
@@ -180,6 +203,8 @@ pub fn find_insect(tab: BrowserTab, perch: Perch) {
 }
 
 pub fn text_of(tab: BrowserTab, selector: Str) -> Text { tab.texts(css(selector)).join("|") }
+
+pub fn closing_score(tab: BrowserTab) -> Text { text_of(tab, ".farewell .result") }
 
 // The ring that a second hint draws round an insect, in pixels.
 pub data Ring { middle: Vector, across: F64 }

@@ -180,17 +180,6 @@ test "a tab that slept through the start of a new walk catches up at its next fi
   expect text_of(tab, ".remaining") == "3 still hiding"
 }
 
-test "turning the window on its side doesn't move an insect" {
-  set_time_limit(120s)
-  perch = Hideout.grow(first).perches[0]
-  tab = open_walk(Journal(first))
-  tab.resize(600, 900)
-  reload(tab)
-  press(tab, "h")
-  click_at(tab, pixel_of(tab, perch.insect.still_middle(perch.giveaway)))
-  expect text_of(tab, ".remaining") == "2 still hiding"
-}
-
 test "the advice to lean first goes once the searcher has moved" {
   tab = open_walk(Journal(first))
   click_at(tab, Vector { x: 640.0, y: 400.0 })

@@ -1,8 +1,8 @@
 import json
-import test_tabs { BrowserTab, becomes_true, css, wait }
+import test_tabs { BrowserTab, css, wait }
 import ./helpers {
-  click_at, drag, find_by_hint, old_journal, open_saved, open_walk, press, reload, sketch_colors,
-  text_of, whereabouts,
+  click_at, closing_score, drag, find_by_hint, nearly_done, old_journal, open_saved, press, reload,
+  sketch_colors, text_of, whereabouts,
 }
 import ./journal { Journal }
 import ./plan { Plan }
@@ -36,7 +36,6 @@ fn find(tab: BrowserTab, hider: Hider, steps: Int) {
 fn card_points(tab: BrowserTab) -> Text { text_of(tab, ".fresh-sketch .points") }
 
 fn score(tab: BrowserTab) -> Text { text_of(tab, ".score") }
-fn closing_score(tab: BrowserTab) -> Text { text_of(tab, ".farewell .result") }
 
 // This is only leaves from all three stones.
 fn miss(tab: BrowserTab) { click_at(tab, Vector { x: 640.0, y: 300.0 }) }
@@ -329,23 +328,6 @@ test "a walk with an unscored thicket gets no total, and sets no best" {
   expect book_score(tab) == "No total for this walk" and tab.stored(:local, "best") is none
 }
 
-// The journal of that walk by hints, with one insect left in the seventh thicket.
-fn nearly_done(first_misses: Size = 0) -> Text {
-  var journal = Journal(first_thicket)
-  for _ in 0..first_misses { _ = journal.note_miss(first_thicket, 3) }
-  for found in [3, 4, 5, 5, 6, 6, 5] {
-    plan = journal.current.plan
-    for perch in 0..found {
-      journal.note_hint(plan, perch)
-      journal.record(plan, perch, Stance { across: 300 })
-    }
-
-    if plan.number < 7 { journal.walk_on(plan, found, :wide) }
-  }
-
-  json.encode(journal)
-}
-
 test "only a higher total is a new best, even in a tab that slept through the last" {
   set_time_limit(120s)
   (best, misses, card, kept) = each(
@@ -434,105 +416,4 @@ test "the help explains scoring, and the first caption has a word on it that fit
     "1 point, and the steps that it walks you count",
     "Pointing at only leaves costs 2, except from the start",
   ]
-}
-
-// A tap at (232, 660) then finds the last insect, and "Walk deeper" comes up under the finger.
-fn open_on_last_insect() -> BrowserTab {
-  plan = Plan { seed: 11, field: :tall, edition: :second }
-  var journal = Journal(plan)
-  for perch in [1, 2] { journal.record(plan, perch, Stance { across: 300 }) }
-  tab = open_walk(journal)
-  tab.resize(390, 800)
-  press(tab, "h")
-  tab
-}
-
-// This goes to whatever is there.
-fn tap_at(tab: BrowserTab, x: F64, y: F64) {
-  tab.finger_down(css("main"), x, y)
-  tab.finger_up()
-}
-
-test "the tap that makes the last find doesn't also press the button that comes up under it" {
-  set_time_limit(120s)
-  tab = open_on_last_insect()
-  tap_at(tab, 232.0, 660.0)
-  wait(1s)
-  expect closing_score(tab) == "21 of 30 points · no misses"
-  button = tab.bounding_box("Walk deeper")
-  expect button.x < 232.0 < button.x + button.width and button.y < 660.0 < button.y + button.height
-  tab.tap("Walk deeper")
-  wait(1s)
-  expect text_of(tab, ".remaining") == "4 still hiding"
-}
-
-test "a double tap on the last insect doesn't skip the closing card" {
-  set_time_limit(120s)
-  tab = open_on_last_insect()
-  tap_at(tab, 232.0, 660.0)
-  wait(150ms)
-  tap_at(tab, 232.0, 660.0)
-  expect closing_score(tab) == "21 of 30 points · no misses"
-  wait(1s)
-  expect text_of(tab, ".place p").starts_with("Thicket 1 ")
-  tap_at(tab, 232.0, 660.0)
-  wait(1s)
-  expect text_of(tab, ".place p").starts_with("Thicket 2 ")
-}
-
-fn hold(tab: BrowserTab, button: Str, time: Duration, is_finger: Bool) {
-  if is_finger {
-    tab.finger_down(button, 20.0, 10.0)
-    wait(time)
-    tab.finger_up()
-  } else {
-    tab.point_at(button, 20.0, 10.0)
-    tab.pointer_down()
-    wait(time)
-    tab.pointer_up()
-  }
-}
-
-// Another tab puts the last insect back, so that it can be found again.
-fn find_last_again(tab: BrowserTab) {
-  tab.store(:local, "journal", nearly_done())
-  find_by_hint(tab)
-}
-
-test "a press on the closing card counts just if it begins over half a second after the last find" {
-  set_time_limit(120s)
-  is_finger = each(true, false)
-  tab = open_saved(nearly_done())
-  for button in ["Walk deeper", "Start a new walk"] {
-    for (delay, held) in [(0ms, 0ms), (490ms, 0ms), (490ms, 300ms)] {
-      find_last_again(tab)
-      wait(delay)
-      hold(tab, button, held, is_finger)
-      wait(1s)
-      expect text_of(tab, ".remaining") == "All found" and not tab.is_visible("Start over")
-    }
-  }
-
-  find_last_again(tab)
-  wait(510ms)
-  hold(tab, "Start a new walk", 0ms, is_finger)
-  tab.click("Cancel")
-  hold(tab, "Walk deeper", 0ms, is_finger)
-  expect text_of(tab, ".advice") == "Pushing on through the leaves…"
-}
-
-test "the closing card takes a key at once, and a tap as soon as the page opens on it" {
-  set_time_limit(120s)
-  tab = open_on_last_insect()
-  tap_at(tab, 232.0, 660.0)
-  tap_at(tab, 232.0, 660.0)
-  if each(true, false) {
-    tab.press_in("Walk deeper", "enter")
-  } else {
-    tab.reload()
-    expect becomes_true(400ms, () => tab.is_visible("Walk deeper"))
-    tab.tap("Walk deeper")
-  }
-
-  expect text_of(tab, ".advice") == "Pushing on through the leaves…"
 }

@@ -1,8 +1,9 @@
 // What the searcher sees in a turned window.
 import test_tabs { BrowserTab, css, wait }
 import ./helpers {
-  Ring, click_at, colors_along, drag, is_inside, is_spent, look_around, open_walk, picture,
-  pixel_of, press, ring, ring_next, tall_plan, text_of, thicket_canvas, whereabouts, wide_plan,
+  click_at, closing_score, colors_along, drag, is_inside, is_spent, look_around, open_walk, picture,
+  pixel_of, press, reload, ring, ring_next, tall_plan, text_of, thicket_canvas, whereabouts,
+  wide_plan,
 }
 import ./hideout { Hideout }
 import ./journal { Journal }
@@ -38,7 +39,7 @@ fn expect_rings(tab: BrowserTab, rings: [(F64, F64, F64)]) {
     click_at(tab, ring(tab).middle)
   }
 
-  expect text_of(tab, ".farewell .result") == "3 of 30 points · no misses"
+  expect closing_score(tab) == "3 of 30 points · no misses"
 }
 
 test "a tall thicket fills a window on its side" {
@@ -82,6 +83,18 @@ test "turning there and back keeps the stance, the finds and the score" {
   expect text_of(tab, ".score") == "Score 10 · finds worth 10"
   click_at(tab, Vector { x: 93.0, y: 405.0 })
   expect text_of(tab, ".advice").starts_with("You've already found that ")
+}
+
+test "turning the window on its side doesn't move an insect" {
+  set_time_limit(120s)
+  plan = Plan { seed: 1 }
+  perch = Hideout.grow(plan).perches[0]
+  tab = open_walk(Journal(plan))
+  tab.resize(600, 900)
+  reload(tab)
+  press(tab, "h")
+  click_at(tab, pixel_of(tab, perch.insect.still_middle(perch.giveaway)))
+  expect text_of(tab, ".remaining") == "2 still hiding"
 }
 
 test "zooming runs from the larger picture to four times as close" {
@@ -238,7 +251,7 @@ test "hints alone lead to insects beyond either end of a turned window" {
     wait(1s)
   }
 
-  expect text_of(tab, ".farewell .result") == "3 of 30 points · no misses"
+  expect closing_score(tab) == "3 of 30 points · no misses"
 }
 
 test "a ring that looking around has left out of view comes back with another hint, at no cost" {
@@ -370,75 +383,4 @@ test "a hint has no hold on turning once its place is left, or its insect is fou
   press(tab, "z")
   turn(tab, 390, 800)
   expect not is_spent(tab, "Zoom out")
-}
-
-data Stroke { from: Vector, by: Vector }
-
-// Puts the fingers down in order. A browser reports their moves one at a time, the last one's
-// first.
-fn slide(tab: BrowserTab, strokes: [Stroke], moves: Int) {
-  for i, it in strokes {
-    tab.finger_down(thicket_canvas, it.from.x, it.from.y, finger: i + 1)
-  }
-
-  for move in 1..=moves {
-    for i, it in reverse strokes {
-      to = it.from + it.by * F64(move) / F64(moves)
-      tab.finger_move(thicket_canvas, to.x, to.y, finger: i + 1)
-    }
-  }
-
-  for i in 0..strokes.size { tab.finger_up(finger: i + 1) }
-  wait(250ms)
-}
-
-fn rightward(x: F64, y: F64, by: F64) -> Stroke {
-  Stroke { from: Vector { x, y }, by: Vector { x: by } }
-}
-
-test "two fingers that stay apart look around without zooming, and two that spread zoom" {
-  set_time_limit(120s)
-  tab = open_walk(wide, width: 390, height: 800)
-  expect ring_next(tab).is_about(220.0, 423.0, 154.0)
-  slide(tab, [rightward(150.0, 400.0, 140.0), rightward(80.0, 400.0, 140.0)], 7)
-  expect ring(tab).is_about(360.0, 423.0, 154.0)
-  press(tab, "h")
-  slide(tab, [rightward(185.0, 423.0, -35.0), rightward(255.0, 423.0, 35.0)], 7)
-  expect ring(tab).is_about(220.0, 423.0, 308.0)
-}
-
-test "two fingers that stay apart don't zoom out of the closest view" {
-  set_time_limit(120s)
-  tab = open_walk(wide)
-  press(tab, "h h z z z")
-  expect ring(tab).is_about(802.0, 520.0, 979.0)
-  slide(tab, [rightward(530.0, 400.0, 140.0), rightward(600.0, 400.0, 140.0)], 7)
-  expect ring(tab).is_about(942.0, 520.0, 979.0)
-}
-
-fn Ring.is_like(self, other: Ring) -> Bool {
-  (@middle - other.middle).length() < 0.5 and (@across - other.across).abs() < 0.05
-}
-
-// A drag with Shift has one pointer, so it shows how far the field lets the picture go. In a move
-// of 70, one finger lands right on the other, and in a longer one it passes it.
-test "two fingers carry the picture just as a drag with Shift does, in any order, speed and zoom" {
-  set_time_limit(300s)
-  journal = each(wide, tall)
-  tab = open_walk(journal, width: 390, height: 800)
-  press(tab, "h")
-  for keys in ["h", "h z", "h z z z"] {
-    for (by, moves) in [(Vector { x: 140.0 }, 2), (Vector { x: -110.0, y: 190.0 }, 1)] {
-      press(tab, keys)
-      look_around(tab, by.x, by.y)
-      (carried, limits) = (ring(tab), ["Zoom in", "Zoom out"].map(it => is_spent(tab, it)))
-      strokes = [120.0, 190.0].map(x => Stroke { from: Vector { x, y: 400.0 }, by })
-      for order in [strokes, strokes.reversed()] {
-        for key in keys.split(' ') { tab.press(key) }
-        slide(tab, order, moves)
-        expect ring(tab).is_like(carried)
-        expect ["Zoom in", "Zoom out"].map(it => is_spent(tab, it)) == limits
-      }
-    }
-  }
 }
