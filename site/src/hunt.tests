@@ -1,13 +1,8 @@
-import json
-import test_tabs { BrowserTab, css, wait }
+import test_tabs { css, wait }
 import ./color { Color }
-import ./helpers {
-  click_at, color_on, drag, find_insect, is_spent, lean_to, open_saved, open_walk, pixel_of, press,
-  reload, ring_next, text_of, thicket_canvas, whereabouts, wide_plan,
-}
+import ./helpers { click_at, color_on, drag, find_insect, is_spent, lean_to, open_walk, pixel_of, press, text_of, thicket_canvas, whereabouts, wide_plan }
 import ./hideout { Hideout }
-import ./journal { Find, Journal, Page }
-import ./perch { Perch }
+import ./journal { Journal }
 import ./plan { Plan }
 import ./pose { Glance }
 
@@ -83,43 +78,6 @@ test "an insect is found where it's drawn in a close view, in the breeze" {
   expect text_of(tab, ".remaining") == "2 still hiding"
 }
 
-test "two tabs share one search" {
-  set_time_limit(120s)
-  perches = Hideout.grow(first).perches
-  one = open_walk(Journal(first))
-  other = open_walk(Journal(first))
-  find_insect(one, perches[0])
-  find_insect(other, perches[0])
-  find_insect(other, perches[1])
-  expect text_of(one, ".remaining") == "1 still hiding"
-    and text_of(other, ".remaining") == "1 still hiding"
-  find_insect(one, perches[2])
-  wait(1s)
-  one.click("Walk deeper")
-  other.click("Walk deeper")
-  wait(2s)
-  for tab in [one, other] {
-    expect text_of(tab, ".place p") == "Thicket 2 · Bamboo brake in the mist"
-    expect text_of(tab, ".remaining") == "4 still hiding"
-  }
-}
-
-test "a search goes on when nothing can be saved" {
-  perches = Hideout.grow(first).perches
-  tab = open_walk(Journal(first))
-  tab.set_storage_full(true)
-  find_insect(tab, perches[0])
-  find_insect(tab, perches[1])
-  expect text_of(tab, ".remaining") == "1 still hiding"
-}
-
-test "a damaged journal gives a fresh thicket" {
-  tab = open_walk(Journal(Plan { seed: 1, number: 2 }))
-  tab.store(:local, "journal", `{"current":{"plan":{"seed":1,"number":0}}}`, is_heard: false)
-  reload(tab)
-  expect text_of(tab, ".place p") == "Thicket 1 · Guava grove at sunrise"
-}
-
 test "a glide back to the start ends exactly there" {
   tab = open_walk(Journal(first), is_still: false)
   tab.click("Step right")
@@ -128,56 +86,6 @@ test "a glide back to the start ends exactly there" {
   wait(2s)
   click_at(tab, Vector { x: 640.0, y: 400.0 })
   expect text_of(tab, ".advice") == "From here they can't be seen at all. Lean first."
-}
-
-// This thicket asks six insects to compare 28 perches. One finds only 21, and another finds none
-// that's fair.
-test "the caption and the count tell of the insects that really came" {
-  set_time_limit(120s)
-  plan = Plan { seed: 309, number: 5, field: :tall }
-  tab = open_walk(Journal(plan))
-  expect tab.is_visible("5 insects are hiding here.")
-  expect tab.is_visible("Each had 21 to 28 perches to choose from, and chose to blend in.")
-  expect text_of(tab, ".remaining") == "5 still hiding"
-    and tab.count(css(".tally .silhouette")) == 5
-
-  // Another tab finds those five, and the walk doesn't wait for a sixth.
-  finds = List.filled_by(5, perch => Find { perch, seen_from: start })
-  tab.store(:local, "journal", json.encode(Journal { current: Page { plan, finds } }))
-  tab.click("Walk deeper")
-  wait(1s)
-  expect text_of(tab, ".place p") == "Thicket 6 · Guava grove at sunrise"
-}
-
-// A lean may save, and so catch up. The unheard journal comes after it, so that the find meets it.
-fn find_unaware_of(tab: BrowserTab, perch: Perch, unheard: Journal) {
-  lean_to(tab, perch.giveaway)
-  tab.store(:local, "journal", json.encode(unheard), is_heard: false)
-  click_at(tab, pixel_of(tab, perch.insect.still_middle(perch.giveaway)))
-}
-
-test "a tab that slept through another's walk doesn't count its find in the new thicket" {
-  set_time_limit(120s)
-  tab = open_walk(Journal(first))
-  moved_on = Journal {
-    earlier: [Page { plan: first }],
-    current: Page { plan: Plan { seed: 1, number: 2 } },
-  }
-
-  find_unaware_of(tab, Hideout.grow(first).perches[0], moved_on)
-  wait(1s)
-  expect text_of(tab, ".place p") == "Thicket 2 · Bamboo brake in the mist"
-  expect text_of(tab, ".remaining") == "4 still hiding"
-}
-
-test "a tab that slept through the start of a new walk catches up at its next find" {
-  set_time_limit(120s)
-  plan = Plan { seed: 1, number: 2 }
-  tab = open_walk(Journal(plan))
-  find_unaware_of(tab, Hideout.grow(plan).perches[3], Journal(Plan { seed: 9 }))
-  wait(1s)
-  expect text_of(tab, ".place p") == "Thicket 1 · Guava grove at sunrise"
-  expect text_of(tab, ".remaining") == "3 still hiding"
 }
 
 test "the advice to lean first goes once the searcher has moved" {
@@ -198,30 +106,6 @@ test "however the searcher leaves the start, the page stops saying that nothing 
     if key is some(name) { tab.press(name) } else { drag(tab, 100.0, 0.0) }
     expect text_of(tab, ".advice") != too_soon
   }
-}
-
-test "the thicket that takes a damaged journal's place is still there after a reload" {
-  set_time_limit(120s)
-  tab = open_walk(Journal(first))
-  tab.store(:local, "journal", `{"current":`, is_heard: false)
-  reload(tab)
-  before = ring_next(tab)
-  reload(tab)
-  expect ring_next(tab) == before
-}
-
-test "whatever was saved, opening the page leaves a journal that can be read, and loses nothing" {
-  set_time_limit(120s)
-  damage = each(
-    none,
-    some(""),
-    some(`{"current":{"plan":{"seed":1,"number":0}}}`),
-    some(`{"current":{"plan":{"seed":1,"field":"round"}}}`),
-  )
-
-  tab = open_saved(damage)
-  expect json.try_decode<Journal>(tab.stored(:local, "journal") else "") is not none
-  expect tab.stored(:local, "journal.unread") == damage
 }
 
 test "a click on the outline of a body up close, or of a leg in a large window, finds the insect" {

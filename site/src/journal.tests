@@ -32,7 +32,8 @@ test "a journal reads back as it was saved" (journal: Journal) {
 
 type Deed = move(Stance) | hint(u8) | miss | find(u8) | reload
 
-// A search's score and its finds' points, worked out from the ticket's words and all that was done.
+// A search's score and its finds' points, worked out from all that was done, by the rules under
+// "Scoring" in README.md. It's a plain model, so it uses none of the code that scores.
 fn modeled(deeds: [Deed], insects: Int) -> (Int, List<Int>) {
   var found = Set<Int>(), points = List<Int>(), misses = 0
   for at, deed in deeds {

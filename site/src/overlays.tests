@@ -1,9 +1,10 @@
+import json
 import test_tabs { BrowserTab, css, wait }
 import ./helpers {
   aim_at, click_at, drag, is_inside, open_walk, press, tall_plan, text_of, thicket_canvas,
   whereabouts, wide_plan,
 }
-import ./journal { Journal }
+import ./journal { Find, Journal, Page }
 import ./plan { Plan }
 import ./vector { Vector }
 
@@ -86,6 +87,25 @@ test "however a card is pointed at, it's put away and nothing else happens" {
   expect tab.count(card) == 0 and tab.count(css(".ripple.find")) == 1
   expect tab.stored(:local, "journal") == saved and whereabouts(tab) == place
   expect not text_of(tab, ".advice").starts_with("Only leaves.")
+}
+
+// This thicket asks six insects to compare 28 perches. One finds only 21, and another finds none
+// that's fair.
+test "the caption and the count tell of the insects that really came" {
+  set_time_limit(120s)
+  plan = Plan { seed: 309, number: 5, field: :tall }
+  tab = open_walk(Journal(plan))
+  expect tab.is_visible("5 insects are hiding here.")
+  expect tab.is_visible("Each had 21 to 28 perches to choose from, and chose to blend in.")
+  expect text_of(tab, ".remaining") == "5 still hiding"
+    and tab.count(css(".tally .silhouette")) == 5
+
+  // Another tab finds those five, and the walk doesn't wait for a sixth.
+  finds = List.filled_by(5, perch => Find { perch, seen_from: start })
+  tab.store(:local, "journal", json.encode(Journal { current: Page { plan, finds } }))
+  tab.click("Walk deeper")
+  wait(1s)
+  expect text_of(tab, ".place p") == "Thicket 6 · Guava grove at sunrise"
 }
 
 const looking_words =

@@ -1,15 +1,19 @@
+// The saved walk: old journals, waiting for a thicket, other tabs, and journals that are damaged.
 import json
 import test_tabs { BrowserTab, css, wait }
 import ./helpers {
-  begin_opening, click_at, find_by_hint, old_journal, open_saved, pixel_of, reload, ring_next,
-  sketch_colors, text_of, whereabouts,
+  begin_opening, click_at, find_by_hint, find_insect, lean_to, old_journal, open_saved, open_walk,
+  pixel_of, reload, ring_next, sketch_colors, text_of, whereabouts,
 }
+import ./journal { Find, Page }
+import ./perch { Perch }
 import ./plan { Number }
 import ./stance { start }
 import ./vector { Vector }
 
 with test_tabs
 
+const first = Plan { seed: 1 }
 const waiting_words = "Pushing on through the leaves…"
 
 // A tall thicket, as the page saved it before there were editions.
@@ -76,9 +80,9 @@ type Wait = opening | reloading | walking_on | new_walk | other_tabs_walk
 
 // Leaves the page waiting for a thicket that has all of its insects still to find.
 fn begin_wait(kind: Wait) -> BrowserTab {
-  finds = List.filled_by(3, perch => journal.Find { perch, seen_from: start })
+  finds = List.filled_by(3, perch => Find { perch, seen_from: start })
   fresh = json.encode(Journal(Plan { seed: 2 }))
-  finished = json.encode(Journal { current: journal.Page { plan: Plan { seed: 1 }, finds } })
+  finished = json.encode(Journal { current: Page { plan: first, finds } })
   tab = begin_opening(if kind is :opening | :reloading { fresh } else { finished }, width: 390)
   tab.set_frame_rate(4)
   if kind != :opening { wait(1s) }
@@ -124,6 +128,98 @@ test "in any wait the page says so, and nothing that's pressed counts, then or a
   expect tab.count(css(".caption")) == 1 and tab.count(css(".found, .ripple, .aim")) == 0
   tab.press("h")
   expect text_of(tab, ".advice").ends_with(" is in clear view from here.")
+}
+
+test "two tabs share one search" {
+  set_time_limit(120s)
+  perches = Hideout.grow(first).perches
+  one = open_walk(Journal(first))
+  other = open_walk(Journal(first))
+  find_insect(one, perches[0])
+  find_insect(other, perches[0])
+  find_insect(other, perches[1])
+  expect text_of(one, ".remaining") == "1 still hiding"
+    and text_of(other, ".remaining") == "1 still hiding"
+  find_insect(one, perches[2])
+  wait(1s)
+  one.click("Walk deeper")
+  other.click("Walk deeper")
+  wait(2s)
+  for tab in [one, other] {
+    expect text_of(tab, ".place p") == "Thicket 2 · Bamboo brake in the mist"
+    expect text_of(tab, ".remaining") == "4 still hiding"
+  }
+}
+
+test "a search goes on when nothing can be saved" {
+  perches = Hideout.grow(first).perches
+  tab = open_walk(Journal(first))
+  tab.set_storage_full(true)
+  find_insect(tab, perches[0])
+  find_insect(tab, perches[1])
+  expect text_of(tab, ".remaining") == "1 still hiding"
+}
+
+// A lean may save, and so catch up. The unheard journal comes after it, so that the find meets it.
+fn find_unaware_of(tab: BrowserTab, perch: Perch, unheard: Journal) {
+  lean_to(tab, perch.giveaway)
+  tab.store(:local, "journal", json.encode(unheard), is_heard: false)
+  click_at(tab, pixel_of(tab, perch.insect.still_middle(perch.giveaway)))
+}
+
+test "a tab that slept through another's walk doesn't count its find in the new thicket" {
+  set_time_limit(120s)
+  tab = open_walk(Journal(first))
+  moved_on = Journal {
+    earlier: [Page { plan: first }],
+    current: Page { plan: Plan { seed: 1, number: 2 } },
+  }
+
+  find_unaware_of(tab, Hideout.grow(first).perches[0], moved_on)
+  wait(1s)
+  expect text_of(tab, ".place p") == "Thicket 2 · Bamboo brake in the mist"
+  expect text_of(tab, ".remaining") == "4 still hiding"
+}
+
+test "a tab that slept through the start of a new walk catches up at its next find" {
+  set_time_limit(120s)
+  second = Plan { seed: 1, number: 2 }
+  tab = open_walk(Journal(second))
+  find_unaware_of(tab, Hideout.grow(second).perches[3], Journal(Plan { seed: 9 }))
+  wait(1s)
+  expect text_of(tab, ".place p") == "Thicket 1 · Guava grove at sunrise"
+  expect text_of(tab, ".remaining") == "3 still hiding"
+}
+
+test "a damaged journal gives a fresh thicket" {
+  tab = open_walk(Journal(Plan { seed: 1, number: 2 }))
+  tab.store(:local, "journal", `{"current":{"plan":{"seed":1,"number":0}}}`, is_heard: false)
+  reload(tab)
+  expect text_of(tab, ".place p") == "Thicket 1 · Guava grove at sunrise"
+}
+
+test "the thicket that takes a damaged journal's place is still there after a reload" {
+  set_time_limit(120s)
+  tab = open_walk(Journal(first))
+  tab.store(:local, "journal", `{"current":`, is_heard: false)
+  reload(tab)
+  before = ring_next(tab)
+  reload(tab)
+  expect ring_next(tab) == before
+}
+
+test "whatever was saved, opening the page leaves a journal that can be read, and loses nothing" {
+  set_time_limit(120s)
+  damage = each(
+    none,
+    some(""),
+    some(`{"current":{"plan":{"seed":1,"number":0}}}`),
+    some(`{"current":{"plan":{"seed":1,"field":"round"}}}`),
+  )
+
+  tab = open_saved(damage)
+  expect json.try_decode<Journal>(tab.stored(:local, "journal") else "") is not none
+  expect tab.stored(:local, "journal.unread") == damage
 }
 
 const lost_words = "Your saved walk couldn't be read, so this is a new one."
