@@ -86,6 +86,10 @@ pub fn reload(tab: BrowserTab) {
   wait(1s)
 }
 
+pub fn box_middle(box: BoundingBox) -> Vector {
+  Vector { x: box.x + box.width / 2.0, y: box.y + box.height / 2.0 }
+}
+
 // Where a point of the picture is on the screen when nothing is zoomed.
 pub fn pixel_of(tab: BrowserTab, point: Vector, field: Field = :wide) -> Vector {
   box = tab.bounding_box(css("#clearing"))
@@ -94,14 +98,15 @@ pub fn pixel_of(tab: BrowserTab, point: Vector, field: Field = :wide) -> Vector 
   // The picture is larger in a turned window.
   window = tab.bounding_box(css("main"))
   ratio = if field == :tall { window.width / window.height } else { window.height / window.width }
-  Vector { x: box.x + box.width / 2.0, y: box.y + box.height / 2.0 }
-    + point * scale * max(ratio, 1.0)
+  box_middle(box) + point * scale * max(ratio, 1.0)
 }
 
 pub fn color_on(tab: BrowserTab, canvas: Str, pixel: Vector) -> Color {
   color = tab.color_at(canvas, pixel.x, pixel.y)
   Color { red: F64(color.r), green: F64(color.g), blue: F64(color.b) }
 }
+
+pub fn is_found_walking_leaf(color: Color) -> Bool { color.contrast(Color.hex(0xd7f25c)) < 0.12 }
 
 // The colors at so many even steps along a line of a canvas, from one end to the other.
 pub fn colors_along(
@@ -211,10 +216,7 @@ pub data Ring { middle: Vector, across: F64 }
 
 pub fn ring(tab: BrowserTab) -> Ring {
   box = tab.bounding_box(css(".hint-ring"))
-  Ring {
-    middle: Vector { x: box.x + box.width / 2.0, y: box.y + box.height / 2.0 },
-    across: box.width,
-  }
+  Ring { middle: box_middle(box), across: box.width }
 }
 
 // Rings the first insect that's still hiding.

@@ -1,6 +1,8 @@
 import test_tabs { css, wait }
-import ./color { Color }
-import ./helpers { click_at, color_on, drag, find_insect, is_spent, lean_to, open_walk, pixel_of, press, text_of, thicket_canvas, whereabouts, wide_plan }
+import ./helpers {
+  click_at, color_on, drag, find_insect, is_found_walking_leaf, is_spent, lean_to, open_walk,
+  pixel_of, press, ring, ring_next, text_of, thicket_canvas, whereabouts, wide_plan,
+}
 import ./hideout { Hideout }
 import ./journal { Journal }
 import ./plan { Plan }
@@ -62,20 +64,35 @@ test "a find counts once, and is on the same perch in its true color after a rel
     == some("Walking leaf, found")
   colors =
     perch.insect.spots(Glance {}).map(spot => color_on(tab, thicket_canvas, pixel_of(tab, spot)))
-  expect colors.count(color => color.contrast(Color.hex(0xd7f25c)) < 0.12) * 2 > colors.size
+  expect colors.count(is_found_walking_leaf) * 2 > colors.size
 }
 
 test "an insect is found where it's drawn in a close view, in the breeze" {
+  set_time_limit(120s)
   perch = Hideout.grow(first).perches[0]
   tab = open_walk(Journal(first), is_still: false)
   lean_to(tab, perch.giveaway)
-  pixel = pixel_of(tab, perch.insect.still_middle(perch.giveaway))
-  tab.point_at(thicket_canvas, pixel.x, pixel.y)
+  before = pixel_of(tab, perch.insect.still_middle(perch.giveaway))
+  across_before = ring_next(tab).across
+
+  // A test's wheel turns at the window's middle, so zooming carries the insect away from there.
+  tab.scroll_by(thicket_canvas, 0.0, -300.0)
   tab.scroll_by(thicket_canvas, 0.0, -300.0)
   wait(1s)
-  expect not is_spent(tab, "Zoom out")
+  (wheel, zoom) = (Vector { x: 640.0, y: 400.0 }, ring(tab).across / across_before)
+  pixel = wheel + (before - wheel) * zoom
+  expect not is_spent(tab, "Zoom out") and (ring(tab).middle - pixel).length() < 2.0
+  expect (pixel - before).length() > ring(tab).across / 2.0
   click_at(tab, pixel)
   expect text_of(tab, ".remaining") == "2 still hiding"
+
+  // Its true color shows that it's painted there too.
+  wait(1s)
+  colors = perch.insect.spots(Glance { eye: perch.giveaway.eye() })
+    .map(spot => wheel + (pixel_of(tab, spot) - wheel) * zoom)
+    .filter(it => it.x < 1280.0)
+    .map(it => color_on(tab, thicket_canvas, it))
+  expect colors.count(is_found_walking_leaf) * 2 > colors.size
 }
 
 test "a glide back to the start ends exactly there" {

@@ -1,10 +1,7 @@
 // These compare the canvas, pixel for pixel, with the same picture painted with no insects.
 import test_tabs { BrowserTab, css, wait }
 import ./cast { FullCast }
-import ./helpers {
-  click_at, color_on, drag, is_spent, lean_to, open_walk, pixel_of, press, ring, tall_plan, text_of,
-  thicket_canvas, whereabouts, wide_plan,
-}
+import ./helpers { aim_at, box_middle, click_at, color_on, drag, is_spent, lean_to, open_walk, pixel_of, press, ring, tall_plan, text_of, thicket_canvas, whereabouts, wide_plan }
 import ./journal { Find, Journal, Page }
 import ./perch { most_swing }
 import ./plan { Field, Plan }
@@ -69,10 +66,13 @@ test "nor does one in the closest view" {
   insect = Hideout.grow(plan).perches[2].insect
   tab = open_walk(Journal(plan), is_still: false)
   middle = pixel_of(tab, insect.still_middle(start))
-  tab.point_at(thicket_canvas, middle.x, middle.y)
-  for _ in 0..6 { tab.scroll_by(thicket_canvas, 0.0, -300.0) }
-  wait(1s)
-  expect is_spent(tab, "Zoom in")
+
+  // The keys zoom about the aim, so the insect stays close to where it was.
+  aim_at(tab, middle)
+  press(tab, "z z z")
+  wait(500ms)
+  aim = tab.bounding_box(css(".aim"))
+  expect is_spent(tab, "Zoom in") and (box_middle(aim) - middle).length() < 11.0
   pixels =
     line_through(middle, Vector { x: 1.0 }, 380.0) + line_through(middle, Vector { y: 1.0 }, 260.0)
   expect with_and_without(tab, pixels).count_unlike() == 0

@@ -1,7 +1,8 @@
 import test_tabs { BrowserTab, wait }
 import ./color { Color }
 import ./helpers {
-  color_on, lean_to, open_saved, open_walk, picture, pixel_of, reload, thicket_canvas,
+  color_on, is_found_walking_leaf, lean_to, open_saved, open_walk, picture, pixel_of, reload,
+  thicket_canvas,
 }
 import ./hideout { Hideout }
 import ./insect { Insect }
@@ -141,8 +142,7 @@ test "the leaves in front of an insect are painted over it" {
   lean_to(tab, stance)
   glance = Glance { eye: stance.eye() }
   colors = painted(tab, insect, glance)
-  showing =
-    F64(colors.count(color => color.contrast(Color.hex(0xd7f25c)) < 0.12)) / F64(colors.size)
+  showing = F64(colors.count(is_found_walking_leaf)) / F64(colors.size)
   expect insect.openness(hideout.thicket, glance) < 0.5
   expect showing <= insect.openness(hideout.thicket, glance) + 0.1
 }
