@@ -2,7 +2,7 @@
 import json
 import test_tabs { BoundingBox, BrowserTab, css, open_blank_tab, wait }
 import ./color { Color }
-import ./journal { Journal }
+import ./journal { Find, Journal, Page }
 import ./perch { Perch }
 import ./plan { Field, Plan }
 import ./stance { Stance }
@@ -62,6 +62,12 @@ pub fn old_journal(plan: Plan, finds: Str = "") -> Text {
   edition = if plan.edition == :first { "" } else { ",\"edition\":\"{plan.edition.name}\"" }
   fields = "\"seed\":{plan.seed},\"number\":{plan.number},\"field\":\"{plan.field.name}\"{edition}"
   `{"earlier":[],"current":{"plan":{` + fields + `},"finds":[` + finds + "]}}"
+}
+
+// A search with these perches found, from one step right, for 10 points each.
+pub fn with_finds(plan: Plan, perches: [Int]) -> Journal {
+  finds = perches.map(perch => Find { perch, seen_from: Stance { across: 300 }, points: 10 })
+  Journal { current: Page { plan, finds } }
 }
 
 // The journal of a walk by hints, with one insect left in the seventh thicket.

@@ -1,7 +1,7 @@
 import test_tabs { css, wait }
 import ./helpers {
   click_at, color_on, drag, find_insect, is_found_walking_leaf, is_spent, lean_to, open_walk,
-  pixel_of, press, ring, ring_next, text_of, thicket_canvas, whereabouts, wide_plan,
+  pixel_of, press, ring, ring_next, text_of, thicket_canvas, whereabouts, wide_plan, with_finds,
 }
 import ./hideout { Hideout }
 import ./journal { Journal }
@@ -103,6 +103,16 @@ test "a glide back to the start ends exactly there" {
   wait(2s)
   click_at(tab, Vector { x: 640.0, y: 400.0 })
   expect text_of(tab, ".advice") == "From here they can't be seen at all. Lean first."
+}
+
+test "once all are found, the advice is to see them from the start" {
+  tab = open_walk(with_finds(wide_plan, [0, 1, 2]))
+  expect text_of(tab, ".remaining") == "All found" and text_of(tab, ".score") == "Score 30"
+  expect text_of(tab, ".advice") == "They were in plain sight all along."
+  press(tab, "d")
+  expect text_of(tab, ".advice") == "Go back to the start to see where they all were."
+  press(tab, "s")
+  expect text_of(tab, ".advice") == "They were in plain sight all along."
 }
 
 test "the advice to lean first goes once the searcher has moved" {

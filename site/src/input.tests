@@ -1,7 +1,8 @@
 import json
 import test_tabs { BrowserTab, css, wait }
 import ./helpers {
-  aim_at, drag, is_spent, open_walk, picture, pixel_of, text_of, thicket_canvas, whereabouts,
+  aim_at, box_middle, drag, is_spent, open_walk, picture, pixel_of, ring_next, text_of,
+  thicket_canvas, whereabouts, wide_plan,
 }
 import ./hideout { Hideout }
 import ./journal { Find, Journal, Page }
@@ -45,6 +46,16 @@ test "an arrow leans for as long as it's held" {
   expect whereabouts(tab) == "You are two steps left, on tiptoe"
 }
 
+test "an arrow with Ctrl doesn't lean" {
+  tab = open_walk(Journal(wide_plan))
+  tab.press("ctrl+right")
+  wait(500ms)
+  expect whereabouts(tab) == "You are at the start" and tab.count(css(".caption")) == 1
+  tab.press("right")
+  wait(500ms)
+  expect whereabouts(tab) == "You are leaning right" and tab.count(css(".caption")) == 0
+}
+
 test "the wheel zooms without moving the searcher, and zooming out undoes it" {
   tab = open_walk(first)
   before = picture(tab)
@@ -80,6 +91,30 @@ test "an insect can be found with the keyboard alone, even after pressing a butt
   expect whereabouts(tab) == "You are {perch.giveaway.description()}"
   tab.press("enter")
   expect text_of(tab, ".remaining") == "2 still hiding"
+}
+
+test "the first Enter only shows the aim, and the second points there" {
+  tab = open_walk(Journal(wide_plan))
+  tab.press("d")
+  wait(500ms)
+  expect tab.count(css(".aim")) == 0
+  tab.press_in(thicket_canvas, "enter")
+  expect (box_middle(tab.bounding_box(css(".aim"))) - Vector { x: 640.0, y: 386.0 }).length() <= 2.0
+  expect text_of(tab, ".advice") == "Point at any outline that comes loose."
+  tab.press("enter")
+  expect text_of(tab, ".advice") == "Only leaves. That costs 2."
+}
+
+test "the mouse's right button neither finds nor misses" {
+  tab = open_walk(Journal(wide_plan))
+  on_insect = Vector { x: 680.0, y: 419.0 }
+  expect (ring_next(tab).middle - on_insect).length() <= 2.0
+  for pixel in [on_insect, Vector { x: 200.0, y: 200.0 }] {
+    tab.point_at(thicket_canvas, pixel.x, pixel.y)
+    tab.right_click(thicket_canvas)
+    expect text_of(tab, ".advice") == "The walking leaf is inside the ring."
+    expect text_of(tab, ".remaining") == "3 still hiding"
+  }
 }
 
 test "opening the help lets go of a held arrow, and keys in it don't move the searcher" {

@@ -25,6 +25,17 @@ fn find_katydid() -> BrowserTab {
   tab
 }
 
+test "a new sketch's card goes in the corner that's further from its insect" {
+  set_time_limit(120s)
+  tab = open_walk(Journal(wide_plan))
+  for (x, y, left) in [(680.0, 419.0, 20.0), (499.0, 274.0, 920.0)] {
+    press(tab, "h h")
+    click_at(tab, Vector { x, y })
+    box = tab.bounding_box(card)
+    expect (box.x - left).abs() <= 2.0 and (box.y - 76.0).abs() <= 2.0
+  }
+}
+
 test "a click on a new sketch puts it away, and only the next finds the insect behind it" {
   set_time_limit(120s)
   tab = find_katydid()

@@ -1,7 +1,10 @@
 // These compare the canvas, pixel for pixel, with the same picture painted with no insects.
 import test_tabs { BrowserTab, css, wait }
 import ./cast { FullCast }
-import ./helpers { aim_at, box_middle, click_at, color_on, drag, is_spent, lean_to, open_walk, pixel_of, press, ring, tall_plan, text_of, thicket_canvas, whereabouts, wide_plan }
+import ./helpers {
+  aim_at, box_middle, click_at, color_on, drag, is_spent, lean_to, open_walk, pixel_of, press, ring,
+  tall_plan, text_of, thicket_canvas, whereabouts, wide_plan,
+}
 import ./journal { Find, Journal, Page }
 import ./perch { most_swing }
 import ./plan { Field, Plan }

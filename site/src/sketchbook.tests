@@ -1,5 +1,5 @@
 import test_tabs { BrowserTab, css, wait }
-import ./helpers { color_on, find_insect, open_walk, text_of }
+import ./helpers { color_on, find_insect, open_walk, press, text_of, wide_plan, with_finds }
 import ./insect { Insect }
 import ./journal { Journal }
 import ./plan { Plan }
@@ -66,6 +66,14 @@ test "a find joins the sketchbook, both hidden and exposed" {
   exposed = css(".exposed-plate canvas")
   expect percent_like_backdrop(tab, exposed, hideout, perch.insect, perch.giveaway) <= 15
   expect percent_like_backdrop(tab, exposed, hideout, perch.insect, start) <= 15
+}
+
+test "a find has its Latin name and its lore, and an insect that's hiding has only its name" {
+  tab = open_walk(with_finds(wide_plan, [0]))
+  press(tab, "b")
+  expect text_of(tab, ".sketch:first-child h3") == "Walking leaf Phyllium philippinicum"
+  expect text_of(tab, ".lore") == "Rocks as it walks, so that even its steps pass for wind."
+  expect tab.texts(css(".sketch:not(:first-child)")) == List.filled(2, "Walking leaf Still hiding")
 }
 
 test "earlier pages keep their finds" {

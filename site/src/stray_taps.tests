@@ -1,18 +1,15 @@
 // Which presses the closing card takes, just after the last find.
 import test_tabs { BrowserTab, becomes_true, css, wait }
-import ./helpers { closing_score, find_by_hint, nearly_done, open_saved, open_walk, press, text_of }
-import ./journal { Journal }
+import ./helpers {
+  closing_score, find_by_hint, nearly_done, open_saved, open_walk, press, text_of, with_finds,
+}
 import ./plan { Plan }
-import ./stance { Stance }
 
 with test_tabs
 
 // A tap at (232, 660) then finds the last insect, and "Walk deeper" comes up under the finger.
 fn open_on_last_insect() -> BrowserTab {
-  plan = Plan { seed: 11, field: :tall, edition: :second }
-  var journal = Journal(plan)
-  for perch in [1, 2] { journal.record(plan, perch, Stance { across: 300 }) }
-  tab = open_walk(journal)
+  tab = open_walk(with_finds(Plan { seed: 11, field: :tall, edition: :second }, [1, 2]))
   tab.resize(390, 800)
   press(tab, "h")
   tab
