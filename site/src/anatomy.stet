@@ -1,34 +1,33 @@
-// The insects' shapes. Each is put together from leaf outlines, in a space where the body is about
+// The insects' bodies. Each is put together from leaf shapes, in a space where the body is about
 // one unit long, with its middle at (0, 0) and its head toward +x.
-import ./outline { Outline }
+import ./shape { Shape }
 import ./vector { Frame, Vector }
 
 // A `blade` is broad enough to have veins, and a `limb` isn't.
 pub type Kind = blade | limb
-pub data Part { kind: Kind, outline: Outline, frame: Frame }
+pub data Part { kind: Kind, shape: Shape, frame: Frame }
 pub data Anatomy { parts: List<Part>, eyes: List<Vector> }
 
 // No part reaches further than this from the middle.
 pub const body_radius = 0.66
 
-// The outline that comes loose is called a rim here. It's painted this wide, along each part's
-// edges.
-pub const rim_width = 0.024
+// An insect's outline is the pale line that comes loose. It's this wide, along each part's edges.
+pub const outline_width = 0.024
 
 // For pointing, an edge is cut into straight pieces, which stray from it by less than 0.001.
 const edge_pieces = 32
-const rim_reach = rim_width / 2.0 + 0.001
+const outline_reach = outline_width / 2.0 + 0.001
 
 fn at(x: F64, y: F64) -> Vector { Vector { x, y } }
 
-fn part(kind: Kind, outline: Outline, from: Vector, to: Vector, half_width: F64) -> Part {
+fn part(kind: Kind, shape: Shape, from: Vector, to: Vector, half_width: F64) -> Part {
   along = to - from
   across = along.turned() * (half_width / along.length())
-  Part { kind, outline, frame: Frame { origin: from, along, across } }
+  Part { kind, shape, frame: Frame { origin: from, along, across } }
 }
 
-fn blade(outline: Outline, from: Vector, to: Vector, half_width: F64) -> Part {
-  part(:blade, outline, from, to, half_width)
+fn blade(shape: Shape, from: Vector, to: Vector, half_width: F64) -> Part {
+  part(:blade, shape, from, to, half_width)
 }
 
 // A limb runs a little past its far joint, so that its point overlaps the next one.
@@ -120,32 +119,39 @@ pub fn mantis() -> Anatomy {
 }
 
 pub fn Anatomy.has(self, point: Vector) -> Bool {
-  @parts.any(it => it.outline.half_at(it.frame.locate(point)) is not none)
+  @parts.any(it => it.shape.half_at(it.frame.locate(point)) is not none)
 }
 
-// For each piece of each edge, the point of its rim that's nearest to this one.
-pub fn Anatomy.rim_near(self, point: Vector) -> List<Vector> {
+// For each piece of each edge, its point that's nearest to this one.
+fn Anatomy.edges_near(self, point: Vector) -> List<Vector> {
   var nearest = List<Vector>()
   for it in @parts {
-    for edge in [it.outline.low, it.outline.high] {
+    for edge in [it.shape.low, it.shape.high] {
       corners = List.filled_by(edge_pieces + 1, i => {
         it.frame.place(edge.point_at((F64(i) / F64(edge_pieces)).powi(2)))
       })
 
-      for i in 0..edge_pieces {
-        on_edge = point.onto(corners[i], corners[i + 1])
-        gap = (point - on_edge).length()
-        nearest.push(
-          if gap <= rim_reach { point } else { on_edge + (point - on_edge) * (rim_reach / gap) }
-        )
-      }
+      for i in 0..edge_pieces { nearest.push(point.onto(corners[i], corners[i + 1])) }
     }
   }
 
   nearest
 }
 
-pub fn Anatomy.rim_has(self, point: Vector) -> Bool { @rim_near(point).has(point) }
+pub fn Anatomy.outline_has(self, point: Vector) -> Bool {
+  @edges_near(point).any(on_edge => (point - on_edge).length() <= outline_reach)
+}
+
+// For each piece of the outline, its point that's nearest to this one.
+pub fn Anatomy.outline_near(self, point: Vector) -> List<Vector> {
+  var nearest = @edges_near(point)
+  for edit it in nearest {
+    gap = (point - it).length()
+    it = if gap <= outline_reach { point } else { it + (point - it) * (outline_reach / gap) }
+  }
+
+  nearest
+}
 
 // Points that are spread evenly over the body, at which it's compared with the thicket.
 pub fn Anatomy.spots(self) -> List<Vector> {

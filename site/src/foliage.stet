@@ -3,8 +3,8 @@ import browser
 import ./color { Color }
 import ./habitat { Habitat, haze_share, sky_radius, sun_seen_by }
 import ./lens { Lens }
-import ./outline { Outline }
 import ./paths
+import ./shape { Shape }
 import ./thicket { Blade, Seen, Thicket }
 import ./vector { Frame, Vector }
 
@@ -20,10 +20,10 @@ pub type Palette { habitat: Habitat, stencils: List<Stencil>, inks: List<Ink> }
 const deepest_veins = 0.22
 
 pub fn Palette.new(thicket: Thicket) -> Palette {
-  stencils = Outline.all.map(outline => Stencil {
-    whole: Path2D(paths.whole(outline)),
-    low_half: Path2D(paths.low_half(outline)),
-    veins: Path2D(paths.veins(outline)),
+  stencils = Shape.all.map(shape => Stencil {
+    whole: Path2D(paths.whole(shape)),
+    low_half: Path2D(paths.low_half(shape)),
+    veins: Path2D(paths.veins(shape)),
   })
 
   inks = thicket.blades.map(blade => Ink {
@@ -36,7 +36,7 @@ pub fn Palette.new(thicket: Thicket) -> Palette {
 }
 
 fn shows_veins(blade: Blade) -> Bool {
-  blade.outline is :oval | :heart and blade.pose.depth < deepest_veins
+  blade.shape is :oval | :heart and blade.pose.depth < deepest_veins
 }
 
 // Makes the pen draw in a shape's own space.
@@ -51,7 +51,7 @@ pub fn fill(pen: CanvasRenderingContext2D, path: Path2D, color: Str) {
 }
 
 pub fn Palette.paint(self, pen: CanvasRenderingContext2D, blade: Seen, lens: Lens) {
-  (stencil, ink) = (@stencils[Int(blade.outline)], @inks[blade.layer])
+  (stencil, ink) = (@stencils[Int(blade.shape)], @inks[blade.layer])
   hold(pen, lens.project(blade.frame))
   fill(pen, stencil.whole, ink.shaded)
   if ink.lit is some(lit) { fill(pen, stencil.low_half, lit) }
@@ -60,7 +60,7 @@ pub fn Palette.paint(self, pen: CanvasRenderingContext2D, blade: Seen, lens: Len
 
 // The same coats in the other order, for a pen that paints beneath what's already there.
 pub fn Palette.paint_underneath(self, pen: CanvasRenderingContext2D, blade: Seen, lens: Lens) {
-  (stencil, ink) = (@stencils[Int(blade.outline)], @inks[blade.layer])
+  (stencil, ink) = (@stencils[Int(blade.shape)], @inks[blade.layer])
   hold(pen, lens.project(blade.frame))
   if ink.vein is some(vein) { fill(pen, stencil.veins, vein) }
   if ink.lit is some(lit) { fill(pen, stencil.low_half, lit) }

@@ -4,8 +4,8 @@ import math { pi, tau }
 import random { Rng }
 import ./color { Color }
 import ./habitat { Habitat, Plant }
-import ./outline { Outline }
 import ./pose { Pose, Sway }
+import ./shape { Shape }
 import ./thicket { Blade, Thicket }
 import ./vector { Frame, Vector }
 
@@ -71,7 +71,7 @@ fn sprig_on(cane: Pose, share: F64, side: F64, edit rng: Rng) -> Pose {
   along = Vector.polar(-pi / 2.0 + side * (0.45 + 0.9 * rng.float()), length)
   droop = along.turned() * side * (0.2 + 0.12 * rng.float())
   Pose {
-    ..cane.carrying(Outline.stem.rib.point_at(share), along, droop),
+    ..cane.carrying(Shape.stem.rib.point_at(share), along, droop),
     tip_tilt: spread(edit rng, 0.05),
     sway: Sway {
       // Gusts travel across the thicket, so neighbors swing nearly together.
@@ -111,7 +111,7 @@ fn leaf_on(sprig: Pose, plant: Plant, share: F64, side: F64, edit rng: Rng) -> P
 
   // A leaf's low half is the lit one, so it's turned to face up.
   across = along.turned() * (plant.width * (1.0 + spread(edit rng, 0.15))).copysign(along.x)
-  pose = sprig.carrying(Outline.stem.rib.point_at(share), along, across)
+  pose = sprig.carrying(Shape.stem.rib.point_at(share), along, across)
   Pose {
     ..pose,
     tip_tilt: spread(edit rng, length * 0.00022),
@@ -127,7 +127,7 @@ fn leaf(habitat: Habitat, plant: Plant, pose: Pose, age: F64, shade: F64) -> Bla
   color = Color.hex(plant.young).mixed(Color.hex(plant.old), age).mixed(gloom, shade)
   gloss = if pose.depth < deepest_gloss { 1.0 } else { 0.0 }
   Blade {
-    outline: plant.outline,
+    shape: plant.shape,
     pose,
     lit: habitat.through_air(color.mixed(glow, 0.08 * gloss), pose),
     shaded: habitat.through_air(color.mixed(gloom, 0.18 * gloss), pose),
@@ -137,5 +137,5 @@ fn leaf(habitat: Habitat, plant: Plant, pose: Pose, age: F64, shade: F64) -> Bla
 
 fn stem(habitat: Habitat, plant: Plant, pose: Pose) -> Blade {
   color = habitat.through_air(bark.mixed(Color.hex(plant.old), 0.35), pose)
-  Blade { outline: :stem, pose, lit: color, shaded: color, vein: color }
+  Blade { shape: :stem, pose, lit: color, shaded: color, vein: color }
 }

@@ -1,24 +1,23 @@
 // The places that a searcher walks through, with their light and their plants.
 import ./color { Color }
-import ./outline { Outline }
 import ./pose { Pose }
+import ./shape { Shape }
 import ./vector { Vector }
 
 // `width` is a leaf's half width as a share of its length, and `spacing` is the gap between leaves
 // as another. Leaves range in color from `young` to `old`.
-pub table Plant | outline: Outline | length: F64 | width: F64 | spacing: F64 | young: Int
-    | old: Int {
-  guava    | :oval   | 124.0 | 0.27 | 0.42 | 0x9cc63f | 0x3f8f35
-  pepper   | :heart  | 122.0 | 0.40 | 0.62 | 0x3fa862 | 0x16694a
-  fern     | :sickle | 78.0  | 0.17 | 0.24 | 0xb9d65a | 0x6aa83c
-  bamboo   | :sickle | 165.0 | 0.11 | 0.24 | 0xc4d463 | 0x5d9c4a
-  taro     | :heart  | 170.0 | 0.42 | 0.66 | 0x3d9c7d | 0x1d6159
-  almond   | :oval   | 124.0 | 0.31 | 0.46 | 0xe5a030 | 0xb8432a
-  bracken  | :sickle | 80.0  | 0.18 | 0.25 | 0xe3bd55 | 0xa8702f
-  laurel   | :oval   | 116.0 | 0.25 | 0.40 | 0x8e9c38 | 0x4e6b2e
-  caladium | :heart  | 118.0 | 0.39 | 0.62 | 0xd9698a | 0x7c3563
-  eucalypt | :sickle | 136.0 | 0.17 | 0.32 | 0x8fc7c0 | 0x43849a
-  moonvine | :heart  | 108.0 | 0.41 | 0.62 | 0x4f8fb8 | 0x2b4f8a
+pub table Plant | shape: Shape | length: F64 | width: F64 | spacing: F64 | young: Int | old: Int {
+  guava         | :oval        | 124.0       | 0.27       | 0.42         | 0x9cc63f   | 0x3f8f35
+  pepper        | :heart       | 122.0       | 0.40       | 0.62         | 0x3fa862   | 0x16694a
+  fern          | :sickle      | 78.0        | 0.17       | 0.24         | 0xb9d65a   | 0x6aa83c
+  bamboo        | :sickle      | 165.0       | 0.11       | 0.24         | 0xc4d463   | 0x5d9c4a
+  taro          | :heart       | 170.0       | 0.42       | 0.66         | 0x3d9c7d   | 0x1d6159
+  almond        | :oval        | 124.0       | 0.31       | 0.46         | 0xe5a030   | 0xb8432a
+  bracken       | :sickle      | 80.0        | 0.18       | 0.25         | 0xe3bd55   | 0xa8702f
+  laurel        | :oval        | 116.0       | 0.25       | 0.40         | 0x8e9c38   | 0x4e6b2e
+  caladium      | :heart       | 118.0       | 0.39       | 0.62         | 0xd9698a   | 0x7c3563
+  eucalypt      | :sickle      | 136.0       | 0.17       | 0.32         | 0x8fc7c0   | 0x43849a
+  moonvine      | :heart       | 108.0       | 0.41       | 0.62         | 0x4f8fb8   | 0x2b4f8a
 }
 
 // Behind everything is a `glow` that fades through `haze` to `gloom`. Far leaves take on its color,

@@ -4,10 +4,10 @@ import math { pi }
 import random { Rng }
 import ./growth
 import ./insect { Insect, clear_openness }
-import ./outline { Outline }
 import ./perch { Perch, blocks, is_best, is_in_view }
 import ./plan { Field, Plan, arrivals, perches_compared }
 import ./pose { Glance, Pose, Sway }
+import ./shape { Shape }
 import ./species { Species }
 import ./stance { Stance, start }
 import ./thicket { Thicket, is_covered }
@@ -159,7 +159,7 @@ fn arriving_species(plan: Plan) -> List<Species> {
 fn Hideout.scout(self, plan: Plan, species: Species, edit rng: Rng) -> List<Insect> {
   claim every it in result { is_in_plain_sight(it, @thicket, @field) }
 
-  twigs = @thicket.blades.filter(it => it.outline == :stem and -0.16 < it.pose.depth < 0.2)
+  twigs = @thicket.blades.filter(it => it.shape == :stem and -0.16 < it.pose.depth < 0.2)
   wanted = perches_compared(plan.number)
   var options = List<Insect>()
   for _ in 0..wanted * 200 {
@@ -193,7 +193,7 @@ fn pose_on(twig: Pose, species: Species, scale: F64, edit rng: Rng) -> Pose {
 
   // Its legs are toward the ground, whichever way it faces.
   across = along.turned() * 1.0.copysign(along.x)
-  grip = Outline.stem.rib.point_at(0.2 + 0.75 * rng.float())
+  grip = Shape.stem.rib.point_at(0.2 + 0.75 * rng.float())
   pose = twig.carrying(grip, along, across)
   Pose {
     ..pose,

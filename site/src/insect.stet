@@ -34,15 +34,15 @@ pub fn Insect.has(self, point: Vector, glance: Glance) -> Bool {
   @species.anatomy().has(@pose.frame(glance).locate(point))
 }
 
-// The same for its rim, which is where its outline is painted once that comes loose.
-pub fn Insect.rim_has(self, point: Vector, glance: Glance) -> Bool {
-  @species.anatomy().rim_has(@pose.frame(glance).locate(point))
+// The same for its outline, whether or not that has come loose yet.
+pub fn Insect.outline_has(self, point: Vector, glance: Glance) -> Bool {
+  @species.anatomy().outline_has(@pose.frame(glance).locate(point))
 }
 
-// Points all round its rim, each as near to this one as its own piece of the rim comes.
-pub fn Insect.rim_near(self, point: Vector, glance: Glance) -> List<Vector> {
+// Points all round its outline, each as near to this one as its own piece of the outline comes.
+pub fn Insect.outline_near(self, point: Vector, glance: Glance) -> List<Vector> {
   frame = @pose.frame(glance)
-  @species.anatomy().rim_near(frame.locate(point)).map(it => frame.place(it))
+  @species.anatomy().outline_near(frame.locate(point)).map(it => frame.place(it))
 }
 
 // Where each of its spots appears.
@@ -95,6 +95,7 @@ pub const clear_openness = 0.9
 pub const clear_contrast = 0.13
 
 pub fn Insect.is_clear(self, thicket: Thicket, glance: Glance) -> Bool {
+  // README.md's numbers are written out, so that a slip in a constant breaks the proof.
   claim result == (@openness(thicket, glance) >= 0.9 and @contrast(thicket, glance) >= 0.13)
 
   @openness(thicket, glance) >= clear_openness and @contrast(thicket, glance) >= clear_contrast

@@ -14,7 +14,7 @@ fn leaf(size: F64, depth: F64, color: Color) -> Blade {
     across: Vector { y: size / 2.0 },
   }
 
-  Blade { outline: :lobe, pose: Pose { rest, depth }, lit: color, shaded: color, vein: color }
+  Blade { shape: :lobe, pose: Pose { rest, depth }, lit: color, shaded: color, vein: color }
 }
 
 fn insect_in(thicket: Thicket) -> Insect {
@@ -82,7 +82,7 @@ test "an insect isn't exposed if a leaf swings over it in just one gust" {
 
 // A plain model of the measure. It looks at every blade, and goes by depths and not by layers.
 fn blades_at(point: Vector, thicket: Thicket, glance: Glance) -> List<Blade> {
-  thicket.blades.filter(it => it.outline.half_at(it.pose.frame(glance).locate(point)) is not none)
+  thicket.blades.filter(it => it.shape.half_at(it.pose.frame(glance).locate(point)) is not none)
 }
 
 fn color_under(spot: Vector, insect: Insect, thicket: Thicket, glance: Glance) -> Color {
@@ -90,7 +90,7 @@ fn color_under(spot: Vector, insect: Insect, thicket: Thicket, glance: Glance) -
   behind = blades_at(point, thicket, glance).filter(it => it.pose.depth > insect.pose.depth)
   blade = behind.reversed().min_by(it => it.pose.depth)
     else return thicket.habitat.sky_at(point, glance.eye)
-  half = blade.outline.half_at(blade.pose.frame(glance).locate(point))
+  half = blade.shape.half_at(blade.pose.frame(glance).locate(point))
   if half == some(:low) { blade.lit } else { blade.shaded }
 }
 

@@ -24,7 +24,7 @@ fn fingerprint(hideout: Hideout) -> Text {
   glance = Glance { eye: Vector { x: 700.0, y: -200.0 }, time: 1.3 }
   blades = hideout.thicket.blades.map(it => {
     colors: List<Color> = [it.lit, it.shaded, it.vein]
-    it.outline.name + frame_text(it.pose.frame(glance)) + colors.map(color => color.css()).join("")
+    it.shape.name + frame_text(it.pose.frame(glance)) + colors.map(color => color.css()).join("")
   })
 
   insects = hideout.perches.map(it => {

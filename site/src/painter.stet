@@ -1,6 +1,6 @@
 // Paints a hideout: the thicket from back to front, with each insect at its own depth.
 import browser
-import ./anatomy { rim_width }
+import ./anatomy { outline_width }
 import ./cast { Cast }
 import ./color { Color }
 import ./foliage { Palette, fill, hold }
@@ -57,7 +57,7 @@ pub fn Painter.paint(self, pen: CanvasRenderingContext2D, hideout: Hideout, shot
     // again would only smooth the leaves' edges a little differently, and give it away.
     showing = shot.showings[perch]
     if glance.eye == (Vector {}) and showing.blush == 0.0 { continue }
-    @paint_rim(pen, insect, shot, showing)
+    @paint_outline(pen, insect, shot, showing)
     @paint_skin(pen, hideout, insect, shot)
     @paint_features(pen, insect, shot, showing)
   }
@@ -65,8 +65,8 @@ pub fn Painter.paint(self, pen: CanvasRenderingContext2D, hideout: Hideout, shot
   for blade in blades[next..] { @palette.paint(pen, blade, lens) }
 }
 
-// The skin goes on top of this, and leaves only what sticks out: a shadow and a pale edge.
-fn Painter.paint_rim(
+// The skin goes on top of this, and leaves only what sticks out: a shadow and the outline.
+fn Painter.paint_outline(
   self,
   pen: CanvasRenderingContext2D,
   insect: Insect,
@@ -82,7 +82,7 @@ fn Painter.paint_rim(
   fill(pen, silhouette, "rgb(8 16 10 / {0.6 * strength})")
   hold(pen, shot.lens.project(frame))
   pen.line_join = :round
-  pen.line_width = rim_width
+  pen.line_width = outline_width
   pen.stroke_style = showing.blush_or("rgb(255 252 220 / {0.85 * strength})")
   pen.stroke(silhouette)
 }

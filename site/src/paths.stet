@@ -1,6 +1,6 @@
-// Outlines and insects as SVG path data, which a canvas can draw too.
+// Shapes and insects as SVG path data, which a canvas can draw too.
 import ./anatomy { Anatomy }
-import ./outline { Curve, Outline }
+import ./shape { Curve, Shape }
 import ./vector { Frame, Vector }
 
 const unit = Frame { origin: Vector {}, along: Vector { x: 1.0 }, across: Vector { y: 1.0 } }
@@ -23,23 +23,21 @@ fn between(out: Curve, back: Curve, frame: Frame) -> Text {
     + "{point(frame, 0.0, back.second)} {point(frame, 0.0, back.first)} Z "
 }
 
-pub fn whole(outline: Outline, frame: Frame = unit) -> Text {
-  between(outline.low, outline.high, frame)
-}
+pub fn whole(shape: Shape, frame: Frame = unit) -> Text { between(shape.low, shape.high, frame) }
 
-pub fn low_half(outline: Outline) -> Text { between(outline.low, outline.rib, unit) }
+pub fn low_half(shape: Shape) -> Text { between(shape.low, shape.rib, unit) }
 
 // The rib and the side veins, as slivers to fill. That's quicker than stroking them, and they
 // taper.
-pub fn veins(outline: Outline, frame: Frame = unit) -> Text {
-  rib = outline.rib
+pub fn veins(shape: Shape, frame: Frame = unit) -> Text {
+  rib = shape.rib
   var path = between(
     Curve { ..rib, first: rib.first - 0.05, second: rib.second - 0.05 },
     Curve { ..rib, first: rib.first + 0.05, second: rib.second + 0.05 },
     frame,
   )
   for x in [0.06, 0.22, 0.39, 0.56] {
-    path += side_vein(rib, outline.low, x, frame) + side_vein(rib, outline.high, x + 0.04, frame)
+    path += side_vein(rib, shape.low, x, frame) + side_vein(rib, shape.high, x + 0.04, frame)
   }
 
   path
@@ -55,19 +53,19 @@ fn side_vein(rib: Curve, edge: Curve, x: F64, frame: Frame) -> Text {
 
 // Every part winds the same way, so filling this paints their union.
 pub fn silhouette(anatomy: Anatomy, frame: Frame = unit) -> Text {
-  anatomy.parts.map(part => whole(part.outline, frame: frame.holding(part.frame))).join("")
+  anatomy.parts.map(part => whole(part.shape, frame: frame.holding(part.frame))).join("")
 }
 
 // The veins with which an insect's broad parts pass for leaves.
 pub fn markings(anatomy: Anatomy) -> Text {
   blades = anatomy.parts.filter(part => part.kind == :blade)
-  blades.map(part => veins(part.outline, frame: part.frame)).join("")
+  blades.map(part => veins(part.shape, frame: part.frame)).join("")
 }
 
 // The edges of those broad parts.
 pub fn trunk(anatomy: Anatomy) -> Text {
   blades = anatomy.parts.filter(part => part.kind == :blade)
-  blades.map(part => whole(part.outline, frame: part.frame)).join("")
+  blades.map(part => whole(part.shape, frame: part.frame)).join("")
 }
 
 pub fn eyes(anatomy: Anatomy) -> Text {

@@ -1,4 +1,8 @@
 // What happens when the searcher points at something.
+//
+// A touch *centers on* what's under its very middle, and *reaches* what's under any of the
+// fingertip. An insect's parts are its body and its outline. A part is *open* where no card, leaf
+// or other insect's body is in front of it.
 import ./hideout { Hideout }
 import ./insect { Insect }
 import ./journal { Page }
@@ -24,80 +28,97 @@ fn Touch.card_hides(self, point: Vector) -> Bool {
     and card.top_left.y <= point.y <= card.bottom_right.y
 }
 
-// Whether the very middle of the fingertip is within an insect's body or its outline.
-fn Touch.is_within(self, insect: Insect) -> Bool {
-  insect.has(@point, @glance) or insect.rim_has(@point, @glance)
+// Whatever may be in front.
+fn Touch.centers_on_any_part(self, insect: Insect) -> Bool {
+  insect.has(@point, @glance) or insect.outline_has(@point, @glance)
 }
 
-// The same, with no card, leaf or body in front.
-fn Touch.is_on(self, hideout: Hideout, perch: Int) -> Bool {
+fn Touch.centers_on_open_part(self, hideout: Hideout, perch: Int) -> Bool {
   not @card_hides(@point)
-    and @is_within(hideout.perches[perch].insect)
+    and @centers_on_any_part(hideout.perches[perch].insect)
     and hideout.is_open(perch, @point, @glance)
 }
 
-// Whether this insect is what shows there. A nearer one's outline is painted over it.
-fn Touch.is_right_on(self, hideout: Hideout, perch: Int) -> Bool {
-  if not @is_on(hideout, perch) { return false }
+// Two insects are open at one point where the nearer one's outline is painted over the other.
+fn Touch.centers_on_frontmost_part(self, hideout: Hideout, perch: Int) -> Bool {
+  if not @centers_on_open_part(hideout, perch) { return false }
   for other in 0..hideout.perches.size {
-    if hideout.is_in_front(other, perch) and @is_on(hideout, other) { return false }
+    if hideout.is_in_front(other, perch) and @centers_on_open_part(hideout, other) { return false }
   }
 
   true
 }
 
-// The points of an insect that the rest of the fingertip may reach.
-fn Touch.marks_on(self, insect: Insect) -> List<Vector> {
-  insect.spots(@glance) + insect.rim_near(@point, @glance)
-}
-
-fn Touch.reaches(self, spot: Vector) -> Bool {
-  (spot - @point).length() <= @reach and not @card_hides(@point) and not @card_hides(spot)
-}
-
-// Whether any of the fingertip is on a part of the insect that has nothing in front of it.
-fn Touch.lands_on(self, hideout: Hideout, perch: Int) -> Bool {
-  marks = @marks_on(hideout.perches[perch].insect)
-  @is_on(hideout, perch)
-    or marks.any(mark => @reaches(mark) and hideout.is_open(perch, mark, @glance))
-}
-
-// Of some insects that the fingertip lands on, the one that's closest to its middle.
-fn Touch.closest(self, hideout: Hideout, perches: [Int]) -> Int? {
-  claim if result is some(perch) { perches.has(perch) } else { perches.is_empty() }
-
-  perches.min_by(perch => {
-    @marks_on(hideout.perches[perch].insect)
-        .filter(mark => @reaches(mark) and hideout.is_open(perch, mark, @glance))
-        .map(mark => (mark - @point).length())
-        .min()
-      else @reach
-  })
-}
-
-fn Touch.target(self, hideout: Hideout) -> Int? {
+// The insect that shows at the touch's middle.
+fn Touch.frontmost(self, hideout: Hideout) -> Int? {
   claim if result is some(perch) { 0 <= perch < hideout.perches.size }
 
   // Only one insect can show at a point.
   claim every perch in 0..hideout.perches.size {
-    @is_right_on(hideout, perch) == (result == some(perch))
+    @centers_on_frontmost_part(hideout, perch) == (result == some(perch))
   }
 
   for perch in 0..hideout.perches.size {
-    if @is_right_on(hideout, perch) { return perch }
+    if @centers_on_frontmost_part(hideout, perch) { return perch }
   }
 
   none
 }
 
-// Whether this point of an insect has no leaf over it, and no insect that's nearer.
-spec fn is_bare(insect: Insect, point: Vector, hideout: Hideout, glance: Glance) -> Bool {
-  not is_covered(insect.surroundings(hideout.thicket, glance), insect.layer, point)
-    and every it in hideout.perches {
-      not (it.insect.pose.depth < insect.pose.depth and it.insect.has(point, glance))
-    }
+// The points of an insect that the rest of the fingertip may reach.
+fn Touch.marks_on(self, insect: Insect) -> List<Vector> {
+  insect.spots(@glance) + insect.outline_near(@point, @glance)
 }
 
+fn Touch.reaches(self, mark: Vector) -> Bool {
+  (mark - @point).length() <= @reach and not @card_hides(@point) and not @card_hides(mark)
+}
+
+fn Touch.reaches_open_mark(self, hideout: Hideout, perch: Int, mark: Vector) -> Bool {
+  @reaches(mark) and hideout.is_open(perch, mark, @glance)
+}
+
+// In a close view a fingertip can fall between the marks, so its middle counts too.
+fn Touch.reaches_open_part(self, hideout: Hideout, perch: Int) -> Bool {
+  @centers_on_open_part(hideout, perch)
+    or @marks_on(hideout.perches[perch].insect)
+      .any(mark => @reaches_open_mark(hideout, perch, mark))
+}
+
+fn Touch.insects_reached(self, hideout: Hideout) -> List<Int> {
+  claim every perch in result {
+    0 <= perch < hideout.perches.size and @reaches_open_part(hideout, perch)
+  }
+
+  claim every perch in 0..hideout.perches.size {
+    if @reaches_open_part(hideout, perch) { result.has(perch) }
+  }
+
+  var reached = List<Int>()
+  for perch in 0..hideout.perches.size {
+    if @reaches_open_part(hideout, perch) { reached.push(perch) }
+  }
+
+  reached
+}
+
+// Of some insects that the fingertip reaches, the one with an open mark closest to its middle.
+fn Touch.closest(self, hideout: Hideout, perches: [Int]) -> Int? {
+  claim if result is some(perch) { perches.has(perch) } else { perches.is_empty() }
+
+  perches.min_by(perch => {
+    gaps = @marks_on(hideout.perches[perch].insect)
+      .filter(mark => @reaches_open_mark(hideout, perch, mark))
+      .map(mark => (mark - @point).length())
+
+    // An insect with no mark in reach is touched only by the middle. The frontmost one there has
+    // had its turn, so this is one behind it, and it counts as being as far off as any can be.
+    gaps.min() else @reach
+  })
+}
+
+// The claims below write 0.015 and 0.02 out on purpose. Those are README.md's numbers, so a slip in
+// a constant breaks the proof, and doesn't change what's promised.
 fn Touch.can_make_out(self, hideout: Hideout, perch: Int) -> Bool {
   require 0 <= perch < hideout.perches.size
   spec hider = hideout.perches[perch].insect
@@ -111,74 +132,47 @@ fn Touch.can_make_out(self, hideout: Hideout, perch: Int) -> Bool {
     or insect.looseness(hideout.thicket, @glance.eye) >= faintest_outline
 }
 
+// Whether this point of an insect has no leaf over it, and no insect that's nearer. It restates
+// Hideout.is_open on purpose, since a claim that called that would share any slip in it.
+spec fn is_bare(insect: Insect, point: Vector, hideout: Hideout, glance: Glance) -> Bool {
+  not is_covered(insect.surroundings(hideout.thicket, glance), insect.layer, point)
+    and every it in hideout.perches {
+      not (it.insect.pose.depth < insect.pose.depth and it.insect.has(point, glance))
+    }
+}
+
+// A touch goes to the first of these that there is:
+// 1. The card, if it centers on that.
+// 2. The frontmost insect at its middle, if that's hidden and can be made out.
+// 3. The closest hidden insect that it reaches and that can be made out. If the frontmost is a
+//    found one, this has to be clearly exposed, or a second click could make a lucky find.
+// 4. The frontmost insect, if that's found.
+// 5. The closest found insect that it reaches.
+// 6. The leaves.
 pub fn outcome_of(touch: Touch, hideout: Hideout, page: Page) -> Outcome {
-  // Only a hidden insect that's under the finger is ever found.
+  // THE CARD. Pointing at it does nothing else, and nothing is found by reaching under its edge.
+  // `reaches` sees to that already, and the claim says it again in case that slips.
+  claim (result == :card) == touch.card_hides(touch.point)
+  claim if result is :found(perch) {
+    insect = hideout.perches[perch].insect
+    touch.centers_on_any_part(insect)
+      or any mark in touch.marks_on(insect) { touch.reaches(mark) and not touch.card_hides(mark) }
+  }
+
+  // WHAT'S NEVER GIVEN AWAY. Only a hidden insect that's under the finger is ever found.
   claim if result is :found(perch) {
     0 <= perch < hideout.perches.size
       and not page.has_found(perch)
-      and touch.lands_on(hideout, perch)
+      and touch.reaches_open_part(hideout, perch)
   }
 
   // It's never found through a leaf, or through an insect that's nearer.
   claim if result is :found(perch) {
     insect = hideout.perches[perch].insect
-    (touch.is_within(insect) and is_bare(insect, touch.point, hideout, touch.glance))
+    (touch.centers_on_any_part(insect) and is_bare(insect, touch.point, hideout, touch.glance))
       or any mark in touch.marks_on(insect) {
         touch.reaches(mark) and is_bare(insect, mark, hideout, touch.glance)
       }
-  }
-
-  // Pointing at the card does nothing else, and nothing is found by reaching under its edge.
-  claim (result == :card) == touch.card_hides(touch.point)
-  claim if result is :found(perch) {
-    insect = hideout.perches[perch].insect
-    touch.is_within(insect)
-      or any mark in touch.marks_on(insect) { touch.reaches(mark) and not touch.card_hides(mark) }
-  }
-
-  // Pointing at an outline that can be seen, with nothing in front of it, is never a miss.
-  claim every perch, it in hideout.perches {
-    if it.insect.rim_has(touch.point, touch.glance)
-        and hideout.is_open(perch, touch.point, touch.glance)
-        and (page.has_found(perch)
-          or it.insect.looseness(hideout.thicket, touch.glance.eye) >= 0.02) {
-      result is not :leaves
-    }
-  }
-
-  // Pointing at a hidden insect that's clearly exposed is never a miss.
-  claim every perch in 0..hideout.perches.size {
-    if not page.has_found(perch)
-        and hideout.is_clear(perch, touch.glance)
-        and touch.lands_on(hideout, perch) {
-      result is :found(_)
-    }
-  }
-
-  // A touch that's right on a hidden insect finds that one, and not its neighbor.
-  claim every perch, it in hideout.perches {
-    if not page.has_found(perch)
-        and it.insect.contrast(hideout.thicket, touch.glance) >= 0.015
-        and touch.is_right_on(hideout, perch) {
-      result == :found(perch)
-    }
-  }
-
-  // An outline that the page has drawn is never "only leaves", and a touch right on it finds it.
-  claim every perch, it in hideout.perches {
-    if not page.has_found(perch)
-        and it.insect.looseness(hideout.thicket, touch.glance.eye) >= 0.02
-        and touch.lands_on(hideout, perch) {
-      result is not :leaves and (if touch.is_right_on(hideout, perch) { result == :found(perch) })
-    }
-  }
-
-  // A touch that's right on a found insect finds no other, unless that one is clearly exposed.
-  claim every perch in 0..hideout.perches.size {
-    if page.has_found(perch) and touch.is_right_on(hideout, perch) {
-      result == :found_before(perch)
-        or (result is :found(other) and hideout.is_clear(other, touch.glance))
-    }
   }
 
   // Nothing is ever found from the start, even by luck.
@@ -186,51 +180,83 @@ pub fn outcome_of(touch: Touch, hideout: Hideout, page: Page) -> Outcome {
 
   // Saying "already found" never gives away an insect that's still hidden.
   claim if result is :found_before(perch) {
-    0 <= perch < hideout.perches.size and page.has_found(perch) and touch.lands_on(hideout, perch)
+    0 <= perch < hideout.perches.size
+      and page.has_found(perch)
+      and touch.reaches_open_part(hideout, perch)
+  }
+
+  // WHAT'S NEVER A MISS. Reaching a hidden insect that's clearly exposed makes a find.
+  claim every perch in 0..hideout.perches.size {
+    if not page.has_found(perch)
+        and hideout.is_clear(perch, touch.glance)
+        and touch.reaches_open_part(hideout, perch) {
+      result is :found(_)
+    }
+  }
+
+  // Pointing at an outline that can be seen, with nothing in front of it, is never "only leaves".
+  claim every perch, it in hideout.perches {
+    if it.insect.outline_has(touch.point, touch.glance)
+        and hideout.is_open(perch, touch.point, touch.glance)
+        and (page.has_found(perch)
+          or it.insect.looseness(hideout.thicket, touch.glance.eye) >= 0.02) {
+      result is not :leaves
+    }
+  }
+
+  // Nor is reaching a hidden insect whose outline can be seen, and centering on it finds it.
+  claim every perch, it in hideout.perches {
+    if not page.has_found(perch)
+        and it.insect.looseness(hideout.thicket, touch.glance.eye) >= 0.02
+        and touch.reaches_open_part(hideout, perch) {
+      result is not :leaves
+        and (if touch.centers_on_frontmost_part(hideout, perch) { result == :found(perch) })
+    }
+  }
+
+  // WHICH INSECT WINS. A hidden one at the middle beats its neighbors, once its skin has slipped.
+  claim every perch, it in hideout.perches {
+    if not page.has_found(perch)
+        and it.insect.contrast(hideout.thicket, touch.glance) >= 0.015
+        and touch.centers_on_frontmost_part(hideout, perch) {
+      result == :found(perch)
+    }
+  }
+
+  // A found one at the middle gives way only to a hidden one that's clearly exposed.
+  claim every perch in 0..hideout.perches.size {
+    if page.has_found(perch) and touch.centers_on_frontmost_part(hideout, perch) {
+      result == :found_before(perch)
+        or (result is :found(other) and hideout.is_clear(other, touch.glance))
+    }
   }
 
   if touch.card_hides(touch.point) { return :card }
-  target = touch.target(hideout)
-  if target is some(perch) and not page.has_found(perch) and touch.can_make_out(hideout, perch) {
+  frontmost = touch.frontmost(hideout)
+  if frontmost is some(perch) and not page.has_found(perch) and touch.can_make_out(hideout, perch) {
     return :found(perch)
   }
 
-  is_on_a_find = target is some(perch) and page.has_found(perch)
-  var findable = List<Int>(), known = List<Int>()
-  for perch in 0..hideout.perches.size {
-    invariant every it in known {
-      0 <= it < perch and page.has_found(it) and touch.lands_on(hideout, it)
-    }
+  is_on_a_find = frontmost is some(perch) and page.has_found(perch)
+  reached = touch.insects_reached(hideout)
+  known = reached.filter(perch => page.has_found(perch))
+  findable = reached.filter(perch => {
+    not page.has_found(perch)
+      and touch.can_make_out(hideout, perch)
+      and (not is_on_a_find or hideout.is_clear(perch, touch.glance))
+  })
 
-    invariant every it in findable {
-      0 <= it < perch
-        and not page.has_found(it)
-        and touch.lands_on(hideout, it)
-        and touch.can_make_out(hideout, it)
-        and (not is_on_a_find or hideout.is_clear(it, touch.glance))
-    }
-
-    invariant every passed in 0..perch {
-      if touch.lands_on(hideout, passed) {
-        if page.has_found(passed) {
-          not known.is_empty()
-        } else if hideout.is_clear(passed, touch.glance)
-            or (not is_on_a_find and touch.can_make_out(hideout, passed)) {
-          not findable.is_empty()
-        }
-      }
-    }
-
-    if not touch.lands_on(hideout, perch) { continue }
+  // An insect in reach is in neither list only if it's hidden, and too faint for this touch.
+  prove every perch in reached {
     if page.has_found(perch) {
-      known.push(perch)
-    } else if touch.can_make_out(hideout, perch)
-        and (not is_on_a_find or hideout.is_clear(perch, touch.glance)) {
-      findable.push(perch)
+      not known.is_empty()
+    } else if hideout.is_clear(perch, touch.glance)
+        or (not is_on_a_find and touch.can_make_out(hideout, perch)) {
+      not findable.is_empty()
     }
   }
 
   if touch.closest(hideout, findable) is some(perch) { return :found(perch) }
-  if target is some(perch) and is_on_a_find { return :found_before(perch) }
+  if frontmost is some(perch) and is_on_a_find { return :found_before(perch) }
   if touch.closest(hideout, known) is some(perch) { :found_before(perch) } else { :leaves }
 }

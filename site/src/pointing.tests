@@ -47,7 +47,7 @@ test "an insect can't be found through the leaves that cover it" {
 // Points that lie close together all along an insect's edges, in its own space.
 fn edge_points(insect: Insect) -> List<Vector> {
   insect.species.anatomy().parts.flat_map(part => {
-    [part.outline.low, part.outline.high].flat_map(edge => {
+    [part.shape.low, part.shape.high].flat_map(edge => {
       List.filled_by(201, i => part.frame.place(edge.point_at((F64(i) / 200.0).powi(2))))
     })
   })
@@ -79,7 +79,7 @@ fn insect_showing_at(point: Vector, hideout: Hideout, glance: Glance) -> Int? {
 
 fn is_behind_a_leaf(point: Vector, depth: F64, hideout: Hideout, glance: Glance) -> Bool {
   hideout.thicket.blades.any(it => {
-    it.pose.depth <= depth and it.outline.half_at(it.pose.frame(glance).locate(point)) is not none
+    it.pose.depth <= depth and it.shape.half_at(it.pose.frame(glance).locate(point)) is not none
   })
 }
 
@@ -131,8 +131,8 @@ test "a broad fingertip takes the insect at its middle, though it reaches anothe
         .first_where(spot => { insect_showing_at(spot, hideout, glance) == some(perch) })
       else panic("it's out of sight")
     touch = Touch { glance, point, reach: 50.0 }
-    expect touch.lands_on(hideout, near) and touch.lands_on(hideout, far)
-    expect not touch.lands_on(hideout, 0)
+    expect touch.reaches_open_part(hideout, near) and touch.reaches_open_part(hideout, far)
+    expect not touch.reaches_open_part(hideout, 0)
     expect outcome_of(touch, hideout, page_with([])) == :found(perch)
 
     // Only the one in front is clear enough to be found by a touch on the other's body.
@@ -194,7 +194,7 @@ test "a fingertip beside a card doesn't reach the insect that's under it" {
 fn points_of_outline(insect: Insect, glance: Glance, edit rng: Rng) -> List<Vector> {
   var points = List<Vector>()
   for part in insect.species.anatomy().parts {
-    for edge in [part.outline.low, part.outline.high] {
+    for edge in [part.shape.low, part.shape.high] {
       for x in [0.0, rng.float() * 0.1, rng.float(), rng.float(), 1.0] {
         on_body = part.frame.place(edge.point_at(x)) + Vector.polar(rng.float() * tau, 0.012)
         points.push(insect.pose.frame(glance).place(on_body))
@@ -263,7 +263,9 @@ test "a touch just beside an outline is at that insect, though it reaches anothe
         .max_by(point => (point - insect.middle(glance)).length())
       else panic("it's out of sight")
     touch = Touch { glance, point: beside, reach: 300.0 }
-    expect [0, far, near].all(it => touch.lands_on(hideout, it) and not touch.is_on(hideout, it))
+    expect [0, far, near].all(
+      it => touch.reaches_open_part(hideout, it) and not touch.centers_on_open_part(hideout, it)
+    )
     expect outcome_of(touch, hideout, page_with([])) == :found(perch)
     expect outcome_of(touch, hideout, page_with([0, 1, 2, 3])) == :found_before(perch)
   }

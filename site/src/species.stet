@@ -38,9 +38,9 @@ test "every body fits its radius with its outline, and has enough spots to be ju
     expect species.spots().size >= 30
     for part in species.anatomy().parts {
       for tenths in 0..=10 {
-        for edge in [part.outline.low, part.outline.high] {
+        for edge in [part.shape.low, part.shape.high] {
           on_edge = part.frame.place(edge.point_at(F64(tenths) / 10.0))
-          expect on_edge.length() + anatomy.rim_width / 2.0 <= anatomy.body_radius
+          expect on_edge.length() + anatomy.outline_width / 2.0 <= anatomy.body_radius
         }
       }
     }

@@ -1,15 +1,15 @@
 // A thicket, and what an eye sees in it.
 import ./color { Color }
 import ./habitat { Habitat }
-import ./outline { Outline, most_height }
 import ./pose { Glance, Pose }
+import ./shape { Shape, most_height }
 import ./stance
 import ./vector { Frame, Vector }
 
 const furthest_eye = F64(stance.most_across).hypot(F64(stance.most_rise))
 
 // A leaf or a stem. Each side of its rib is one flat color.
-pub data Blade { outline: Outline, pose: Pose, lit: Color, shaded: Color, vein: Color }
+pub data Blade { shape: Shape, pose: Pose, lit: Color, shaded: Color, vein: Color }
 
 // A circle that holds a blade from every stance and in every gust, once it has slid with the eye.
 data Bounds { x: F64, y: F64, depth: F64, radius: F64 }
@@ -47,7 +47,7 @@ pub fn Thicket.layer_at(self, depth: F64) -> Int {
 }
 
 // A blade, as one glance sees it.
-pub data Seen { layer: Int, outline: Outline, frame: Frame }
+pub data Seen { layer: Int, shape: Shape, frame: Frame }
 
 // The blades that may show within `reach` of a point, across and down, from back to front.
 pub fn Thicket.seen_near(self, middle: Vector, reach: Vector, glance: Glance) -> List<Seen> {
@@ -80,7 +80,7 @@ fn Thicket.seen_between(
     if (bounds.x + glance.eye.x * bounds.depth - middle.x).abs() <= reach.x + bounds.radius
         and (bounds.y + glance.eye.y * bounds.depth - middle.y).abs() <= reach.y + bounds.radius {
       blade = @blades[layer]
-      seen.push(Seen { layer, outline: blade.outline, frame: blade.pose.frame(glance) })
+      seen.push(Seen { layer, shape: blade.shape, frame: blade.pose.frame(glance) })
     }
   }
 
@@ -89,14 +89,14 @@ fn Thicket.seen_between(
 
 // Whether any of these blades, from this layer forward, is over a point.
 pub fn is_covered(seen: [Seen], layer: Int, point: Vector) -> Bool {
-  seen.any(it => it.layer >= layer and it.outline.half_at(it.frame.locate(point)) is not none)
+  seen.any(it => it.layer >= layer and it.shape.half_at(it.frame.locate(point)) is not none)
 }
 
 // The color that shows at a point if this layer and all that's in front of it is taken away.
 pub fn Thicket.color_behind(self, seen: [Seen], layer: Int, point: Vector, eye: Vector) -> Color {
   for it in reverse seen {
     if it.layer >= layer { continue }
-    half = it.outline.half_at(it.frame.locate(point)) else continue
+    half = it.shape.half_at(it.frame.locate(point)) else continue
     return if half == :low { @blades[it.layer].lit } else { @blades[it.layer].shaded }
   }
 

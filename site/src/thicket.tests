@@ -7,7 +7,7 @@ const blue = Color.hex(0x0000ff)
 // A leaf that runs from (0, 0) to (100, 0), lit above its rib and black below.
 fn leaf(depth: F64, lit: Color) -> Blade {
   rest = Frame { origin: Vector {}, along: Vector { x: 100.0 }, across: Vector { y: 40.0 } }
-  Blade { outline: :lobe, pose: Pose { rest, depth }, lit, shaded: Color.hex(0), vein: lit }
+  Blade { shape: :lobe, pose: Pose { rest, depth }, lit, shaded: Color.hex(0), vein: lit }
 }
 
 fn color_at(thicket: Thicket, layer: Int, point: Vector, eye: Vector) -> Color {
@@ -45,7 +45,7 @@ test "no part of a blade is ever outside its bounds" (seed: u8, place: stance.St
     (bounds, frame) = (thicket.bounds[layer], blade.pose.frame(glance))
     middle = Vector { x: bounds.x, y: bounds.y } + glance.eye * bounds.depth
     for x in [0.0, 0.1, 0.3, 0.6, 1.0] {
-      for edge in [blade.outline.low, blade.outline.high] {
+      for edge in [blade.shape.low, blade.shape.high] {
         expect (frame.place(edge.point_at(x)) - middle).length() <= bounds.radius
       }
     }
@@ -61,8 +61,8 @@ test "every blade that's over one of some points is seen there" (seed: u8, place
   layers = thicket.seen_over(points, from, to, glance).map(it => it.layer)
   expect layers == layers.sorted() and layers.all(layer => from <= layer < to)
   for layer in from..to {
-    Blade { outline, pose, .. } = thicket.blades[layer]
-    is_over = points.any(point => outline.half_at(pose.frame(glance).locate(point)) is not none)
+    Blade { shape, pose, .. } = thicket.blades[layer]
+    is_over = points.any(point => shape.half_at(pose.frame(glance).locate(point)) is not none)
     expect layers.has(layer) or not is_over
   }
 }
