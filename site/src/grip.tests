@@ -1,8 +1,8 @@
 import test_tabs { BrowserTab, wait }
 import ./framing { most_zoom }
 import ./helpers {
-  Ring, is_spent, look_around, open_walk, press, ring, ring_next, tall_plan, thicket_canvas,
-  wide_plan,
+  Ring, is_spent, look_around, old_journal, open_walk, press, ring, ring_next, tall_plan,
+  thicket_canvas, wide_plan,
 }
 import ./journal { Journal }
 
@@ -182,4 +182,27 @@ test "two fingers carry the picture just as a drag with Shift does, in any order
       }
     }
   }
+}
+
+// It stays down through a turn of the window, or into a new thicket.
+test "a finger that the page has forgotten has no part in the next two" with test_tabs {
+  set_time_limit(120s)
+  is_turning = each(true, false)
+  tab = if is_turning {
+    open_walk(Journal(wide_plan), width: 800, height: 390)
+  } else {
+    open_walk(Journal(tall_plan), width: 390, height: 800)
+  }
+
+  tab.finger_down(thicket_canvas, 300.0, 200.0, finger: 3)
+  if is_turning {
+    tab.resize(390, 800)
+  } else {
+    tab.store(:local, "journal", old_journal(wide_plan))
+  }
+
+  wait(1s)
+  expect ring_next(tab).is_about(220.0, 423.0, 154.0)
+  slide(tab, [rightward(150.0, 400.0, 140.0), rightward(80.0, 400.0, 140.0)], 2)
+  expect ring(tab).is_about(360.0, 423.0, 154.0)
 }

@@ -1,8 +1,7 @@
 // Turns taps, drags, pinches, the wheel and held keys into the searcher's moves.
-import page { Rect }
 import extra/gestures { Motion }
 import ./framing { is_turned }
-import ./grip { Grip }
+import ./gesture { Gesture }
 import ./hunt
 import ./searcher
 import ./vector { Vector }
@@ -16,10 +15,8 @@ const lean_speed = 520.0
 // In pixels a second.
 const aim_speed = 380.0
 
-var pointers = gestures.Pointers.new()
-var grip = Grip()
+var gesture = Gesture()
 var was_turned = false
-var card_at_press: Rect? = none
 var held_arrows = Set<Text>()
 var is_shift_held = false
 
@@ -33,58 +30,48 @@ pub live focal_pixel = @aim else searcher.screen.clearing_middle
 task forget_last_thicket {
   restart on walk.plan
 
-  @pointers = gestures.Pointers.new()
+  @gesture = Gesture()
   @aimed = none
 }
 
 // A finger that's down as the window turns lands somewhere else in it, and mustn't lean or miss.
 // Its event may come before the next frame has measured the screen, so this asks the window.
-fn forget_pointers_on_turning() {
+fn forget_gesture_on_turning() {
   (width, height) = Window.size()
   is_turned_now = is_turned(Vector { x: F64(width), y: F64(height) }, walk.plan.field)
-  if is_turned_now != @was_turned { @pointers = gestures.Pointers.new() }
+  if is_turned_now != @was_turned { @gesture = Gesture() }
   @was_turned = is_turned_now
 }
 
 pub fn press(event: PointerEvent) {
   if walk.was_waiting_at(event.time_stamp) { return }
-  forget_pointers_on_turning()
+  forget_gesture_on_turning()
   @aimed = none
-  @card_at_press = hunt.card_box()
-  if event.button != 0 { return }
-  if @pointers.count() == 0 { @grip = Grip() }
-  @pointers.press(event)
-  @grip.press(event.id, Vector { x: event.x, y: event.y })
+  @gesture.press(event, hunt.card_box())
 }
 
 pub fn move(event: PointerEvent) {
-  forget_pointers_on_turning()
-  (pixel, field) = (Vector { x: event.x, y: event.y }, walk.plan.field)
-  gripped =
-    @grip.move(event.id, pixel, event.time_stamp, searcher.goal_framing, searcher.screen, field)
-  motion = @pointers.move(event) else return
-  if motion.pointer_count > 1 {
-    if gripped is some(framing) { searcher.take_view(framing) }
-  } else if event.shift {
-    reframe(motion)
-  } else {
-    scale = searcher.screen.least_scale(field)
-    searcher.lean(Vector { x: motion.dx, y: motion.dy } * (drag_gain / scale))
+  forget_gesture_on_turning()
+  field = walk.plan.field
+  movement = @gesture.move(event, searcher.goal_framing, searcher.screen, field) else return
+  match movement {
+    :carry(framing) => searcher.take_view(framing)
+    :drag(motion) if event.shift => reframe(motion)
+    :drag(motion) => {
+      scale = searcher.screen.least_scale(field)
+      searcher.lean(Vector { x: motion.dx, y: motion.dy } * (drag_gain / scale))
+    }
   }
 }
 
 pub fn lift(event: PointerEvent) {
-  forget_pointers_on_turning()
-  @grip.lift(event.id)
-  if @pointers.lift(event) {
-    hunt.point_at(Vector { x: event.x, y: event.y }, box_at_press: @card_at_press)
+  forget_gesture_on_turning()
+  if @gesture.lift(event) {
+    hunt.point_at(Vector { x: event.x, y: event.y }, box_at_press: @gesture.card_box)
   }
 }
 
-pub fn cancel(event: PointerEvent) {
-  @pointers.cancel(event)
-  @grip.lift(event.id)
-}
+pub fn cancel(event: PointerEvent) { @gesture.cancel(event) }
 
 pub fn turn_wheel(event: PointerEvent) {
   event.prevent_default()
