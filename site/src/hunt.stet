@@ -1,11 +1,11 @@
 // Pointing at things, and what the page says about it.
-import browser
 import page { Rect }
 import ./hints
 import ./pointing { Card, Touch, outcome_of }
 import ./searcher
 import ./species { Species }
 import ./stance { start }
+import ./stray_taps
 import ./vector { Vector }
 import ./walk
 import ./worth { miss_cost }
@@ -14,9 +14,6 @@ must only panic explicitly
 
 // How near a click or a fingertip has to be, in pixels.
 const pointer_reach = 14.0
-
-// A press that begins within this many milliseconds of a find may be the rest of a double tap.
-const double_tap_time = 500.0
 
 type Remark = found(Species) | found_before(Species) | only_leaves | missed | too_soon
 
@@ -28,13 +25,6 @@ pub var ripple: Ripple? = none
 
 // The perch of the latest find, for as long as its sketch is on show.
 pub var fresh_find: Int? = none
-
-// When this tab's latest find was made, by the clock that events use.
-var found_at: F64? = none
-
-pub fn was_just_after_find(time: F64) -> Bool {
-  @found_at is some(found) and time <= found + double_tap_time
-}
 
 pub live advice = match @remark {
   _ if walk.is_waiting => walk.pushing_on
@@ -110,7 +100,7 @@ pub fn point_at(pixel: Vector, box_at_press: Rect? = none) {
     :card => @fresh_find = none
     :found(perch) => {
       walk.record(perch, start.leaned_by(searcher.eye), hideout.perches.size)
-      @found_at = window.performance.now()
+      stray_taps.note_find()
       show_off(perch)
       say(:found(hideout.perches[perch].insect.species))
     }

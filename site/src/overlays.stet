@@ -9,6 +9,7 @@ import ./plates { Plates }
 import ./scores { FindPoints, WalkTotal, search_result }
 import ./searcher
 import ./stance { start }
+import ./stray_taps
 import ./tally { Silhouette }
 import ./walk
 
@@ -70,15 +71,7 @@ view SketchCard(hideout: Frozen<Hideout>, find: Find) {
 }
 
 pub view Farewell() {
-  var pressed_at: F64? = none
-
   live ends_walk = walk.plan.number == walk_length
-
-  // The card may come up under the finger that made the last find. A key's click has no count.
-  fn is_meant(click: PointerEvent) -> Bool {
-    began = @pressed_at.take() else click.time_stamp
-    click.click_count == 0 or not hunt.was_just_after_find(began)
-  }
 
   if walk.remaining != some(0) { return }
   <section class="farewell" class.ends-walk={@ends_walk} aria-label="This search's result">
@@ -90,12 +83,12 @@ pub view Farewell() {
       }
     </hgroup>
     if @ends_walk { <WalkTotal/> }
-    <div class="ways-on" on.pointerdown={@pressed_at = event.time_stamp}>
-      <button class="primary" on.click={if is_meant(event) { walk.walk_on() }}>
+    <div class="ways-on" on.pointerdown={stray_taps.note_press(event)}>
+      <button class="primary" on.click={if stray_taps.is_meant(event) { walk.walk_on() }}>
         "Walk deeper"
       </button>
       if @ends_walk {
-        <button on.click={if is_meant(event) { await commands.start_over() }}>
+        <button on.click={if stray_taps.is_meant(event) { await commands.start_over() }}>
           "Start a new walk"
         </button>
       }

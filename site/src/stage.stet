@@ -8,6 +8,7 @@ import ./input
 import ./painter { Painter, Shot, Showing }
 import ./searcher
 import ./sharpness { Sharpness }
+import ./stray_taps
 import ./vector { Vector }
 import ./walk
 
@@ -41,8 +42,7 @@ pub view Stage() {
     on.pointermove={input.move(event)}
     on.pointerup={input.lift(event)}
     on.pointercancel={input.cancel(event)}
-    // A tap's click comes after its find, and would press a closing card's button that has come up.
-    on.touchend={event.prevent_default()}
+    on.touchend={stray_taps.cancel_click(event)}
     on.wheel={input.turn_wheel(event)}
     on.mount={await animate(element, hideout)}
   ></canvas>

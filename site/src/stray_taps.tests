@@ -1,4 +1,3 @@
-// Which presses the closing card takes, just after the last find.
 import test_tabs { BrowserTab, becomes_true, css, wait }
 import ./helpers {
   closing_score, find_by_hint, nearly_done, open_saved, open_walk, press, text_of, with_finds,
