@@ -2,11 +2,11 @@
 import icons { Icon }
 import widgets/dialog { ConfirmDialog }
 import widgets/tooltips { Tooltips }
+import ./advice
 import ./cast { Cast, FullCast }
 import ./commands
 import ./controls { Controls, MoveButton }
 import ./help { Help }
-import ./hunt
 import ./input
 import ./overlays { Caption, Farewell, FreshSketch, HintRing, LostWalk, Ripple }
 import ./pointing
@@ -60,7 +60,7 @@ view Page() {
     </header>
     <div id="clearing"><LostWalk/><Caption/><Farewell/><FreshSketch/></div>
     <footer>
-      <p class="advice" role="status">{hunt.advice}</p>
+      <p class="advice" role="status">{advice.words}</p>
       <Controls/>
     </footer>
     match commands.open_dialog {

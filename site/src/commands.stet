@@ -1,10 +1,11 @@
 // What the buttons and their keys do.
 import widgets/dialog
 import widgets/shortcuts { Command }
+import ./advice
 import ./hints
-import ./hunt
 import ./input
 import ./searcher
+import ./sketch_card
 import ./stance { start }
 import ./walk
 
@@ -60,7 +61,9 @@ pub fn run(move: Move, asked_at: F64) {
     :zoom_in => searcher.zoom(zoom_factor, input.focal_pixel)
     :zoom_out => searcher.zoom(1.0 / zoom_factor, input.focal_pixel)
     :hint => {
-      hunt.hush()
+      // The latest remark would stand in for the hint's words, and the card could cover its insect.
+      advice.hush()
+      sketch_card.put_away()
       hints.ask()
     }
     :open_sketchbook => open(:sketchbook)

@@ -1,7 +1,7 @@
 import test_tabs { css, wait }
 import ./helpers {
   click_at, color_on, drag, find_insect, is_found_walking_leaf, is_spent, lean_to, open_walk,
-  pixel_of, press, ring, ring_next, text_of, thicket_canvas, whereabouts, wide_plan, with_finds,
+  pixel_of, press, ring, ring_next, text_of, thicket_canvas, whereabouts, wide_plan,
 }
 import ./hideout { Hideout }
 import ./journal { Journal }
@@ -93,46 +93,6 @@ test "an insect is found where it's drawn in a close view, in the breeze" {
     .filter(it => it.x < 1280.0)
     .map(it => color_on(tab, thicket_canvas, it))
   expect colors.count(is_found_walking_leaf) * 2 > colors.size
-}
-
-test "a glide back to the start ends exactly there" {
-  tab = open_walk(Journal(first), is_still: false)
-  tab.click("Step right")
-  wait(1s)
-  tab.click("Step left")
-  wait(2s)
-  click_at(tab, Vector { x: 640.0, y: 400.0 })
-  expect text_of(tab, ".advice") == "From here they can't be seen at all. Lean first."
-}
-
-test "once all are found, the advice is to see them from the start" {
-  tab = open_walk(with_finds(wide_plan, [0, 1, 2]))
-  expect text_of(tab, ".remaining") == "All found" and text_of(tab, ".score") == "Score 30"
-  expect text_of(tab, ".advice") == "They were in plain sight all along."
-  press(tab, "d")
-  expect text_of(tab, ".advice") == "Go back to the start to see where they all were."
-  press(tab, "s")
-  expect text_of(tab, ".advice") == "They were in plain sight all along."
-}
-
-test "the advice to lean first goes once the searcher has moved" {
-  tab = open_walk(Journal(first))
-  click_at(tab, Vector { x: 640.0, y: 400.0 })
-  press(tab, "d")
-  expect text_of(tab, ".advice") == "Point at any outline that comes loose."
-}
-
-test "however the searcher leaves the start, the page stops saying that nothing can be seen" {
-  set_time_limit(120s)
-  too_soon = "From here they can't be seen at all. Lean first."
-  tab = open_walk(Journal(first))
-  for key in [none, some("a"), some("d"), some("left"), some("up"), some("h")] {
-    press(tab, "s")
-    click_at(tab, Vector { x: 640.0, y: 400.0 })
-    expect text_of(tab, ".advice") == too_soon
-    if key is some(name) { tab.press(name) } else { drag(tab, 100.0, 0.0) }
-    expect text_of(tab, ".advice") != too_soon
-  }
 }
 
 test "a click on the outline of a body up close, or of a leg in a large window, finds the insect" {

@@ -4,6 +4,7 @@ import ./framing { is_turned }
 import ./gesture { Gesture }
 import ./hunt
 import ./searcher
+import ./sketch_card
 import ./vector { Vector }
 import ./walk
 
@@ -47,7 +48,7 @@ pub fn press(event: PointerEvent) {
   if walk.was_waiting_at(event.time_stamp) { return }
   forget_gesture_on_turning()
   @aimed = none
-  @gesture.press(event, hunt.card_box())
+  @gesture.press(event, sketch_card.box())
 }
 
 pub fn move(event: PointerEvent) {

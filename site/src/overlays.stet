@@ -2,12 +2,13 @@
 import ./commands
 import ./hideout { Hideout }
 import ./hints
-import ./hunt
 import ./journal { Find, walk_length }
 import ./painter { Painter }
 import ./plates { Plates }
+import ./ripple
 import ./scores { FindPoints, WalkTotal, search_result }
 import ./searcher
+import ./sketch_card
 import ./stance { start }
 import ./stray_taps
 import ./tally { Silhouette }
@@ -52,7 +53,7 @@ pub view LostWalk() {
 pub view FreshSketch() {
   hideout = walk.hideout else return
 
-  if hunt.fresh_find is some(perch) and walk.page.find_of(perch) is some(find) {
+  if sketch_card.shown is some(perch) and walk.page.find_of(perch) is some(find) {
     <SketchCard hideout={hideout} find={find} key={find}/>
   }
 }
@@ -112,13 +113,13 @@ pub view HintRing() {
 }
 
 pub view Ripple() {
-  ripple = hunt.ripple else return
+  latest = ripple.latest else return
 
   <div
     class="ripple"
-    class.find={ripple.is_find}
-    key={ripple.number}
-    style.left="{ripple.pixel.x}px"
-    style.top="{ripple.pixel.y}px"
+    class.find={latest.is_find}
+    key={latest.number}
+    style.left="{latest.pixel.x}px"
+    style.top="{latest.pixel.y}px"
   ></div>
 }
