@@ -118,25 +118,6 @@ main > header { display: flex; align-items: center; gap: 8px; padding: 0 20px }
 }
 
 .caption h2, .farewell h2 { margin: 0; font-family: var(--font-heading); font-weight: 500; line-height: 1.2 }
-.caption p { margin: 0 }
-.caption b { color: var(--sap); font-weight: 600 }
-
-.caption {
-  place-self: end center;
-  display: grid;
-  grid-template-columns: auto 1fr;
-  align-items: center;
-  gap: 4px 18px;
-  max-width: 38rem;
-  margin-bottom: 12px;
-  padding: 18px 26px 20px 18px;
-}
-
-.caption .silhouette { grid-row: span 2; width: 84px; height: 84px; fill: var(--sap); animation: rock 1.3s ease-in-out infinite alternate }
-.caption h2 { font-size: 1.7rem }
-.caption.turned p { grid-column: -2; font-size: 0.9rem; line-height: 1.35 }
-.caption.turned .silhouette { grid-row: span 3 }
-.caption .looking { color: var(--amber); font-weight: 600 }
 
 .lost-walk {
   place-self: start center;
@@ -150,12 +131,76 @@ main > header { display: flex; align-items: center; gap: 8px; padding: 0 20px }
   text-wrap: balance;
 }
 
-/* A low clearing hasn't room for both. */
-@container (max-height: 210px) {
-  .lost-walk ~ .caption { display: none }
-}
+/* The opening caption. Each window gets just one of five layouts, by whether it's turned and by the
+   size of its clearing. A turned window's has more words, so it gives things up sooner.
+
+   Window      Clearing's height                           Layout
+   not turned  over 175px                                  full
+               up to 175px                                 words only
+   turned      over 270px, or 345px if up to 400px wide    full
+               in between                                  small words
+               up to 125px, or 175px if up to 500px wide   fewest words */
+.caption { place-self: end center; grid-template-columns: auto 1fr; align-items: center; max-width: 38rem }
+.caption p { margin: 0 }
+.caption b { color: var(--sap); font-weight: 600 }
+.caption .looking { color: var(--amber); font-weight: 600 }
+.caption .silhouette { fill: var(--sap); animation: rock 1.3s ease-in-out infinite alternate }
 
 @keyframes rock { from { rotate: -6deg } to { rotate: 6deg } }
+
+/* A full layout has its picture beside all of the words, or on a phone beside just the heading. */
+@media (width > 720px) {
+  .caption { --full-heading: 1.7rem; --full-padding: 18px 26px 20px 18px; gap: 4px 18px }
+  .caption .silhouette { width: 84px; height: 84px }
+  .caption:not(.turned) .silhouette { grid-row: span 2 }
+  .caption.turned .silhouette { grid-row: span 3 }
+}
+
+@media (width <= 720px) {
+  .caption { --full-heading: 1.35rem; --full-padding: 14px 16px; gap: 6px 12px }
+  .caption .silhouette { width: 56px; height: 56px }
+  .caption p { grid-column: span 2 }
+}
+
+/* Not turned, and full. */
+@container (height > 175px) {
+  .caption:not(.turned) { display: grid; margin-bottom: 12px; padding: var(--full-padding) }
+  .caption:not(.turned) h2 { font-size: var(--full-heading) }
+}
+
+/* Not turned, with words only. */
+@container (height <= 175px) {
+  .caption:not(.turned) { margin-bottom: 4px; padding: 10px 16px }
+  .caption:not(.turned) h2 { font-size: var(--full-heading) }
+  .caption:not(.turned) .silhouette { display: none }
+}
+
+/* Turned, and full. */
+@container (height > 345px) or ((height > 270px) and (width > 400px)) {
+  .caption.turned { display: grid; margin-bottom: 12px; padding: var(--full-padding) }
+  .caption.turned h2 { font-size: var(--full-heading) }
+  .caption.turned p { font-size: 0.9rem; line-height: 1.35 }
+}
+
+/* Turned, with small words. */
+@container ((270px < height <= 345px) and (width <= 400px)) or (175px < height <= 270px) or ((125px < height <= 175px) and (width > 500px)) {
+  .caption.turned { margin-bottom: 2px; padding: 5px 12px }
+  .caption.turned h2 { font-size: 1.2rem }
+  .caption.turned p { font-size: 0.8rem; line-height: 1.25 }
+  .caption.turned .silhouette { display: none }
+}
+
+/* Turned, with the fewest words: the heading, and how to look around. */
+@container (height <= 125px) or ((height <= 175px) and (width <= 500px)) {
+  .caption.turned { margin-bottom: 2px; padding: 3px 12px }
+  .caption.turned h2 { font-size: 1rem }
+  .caption.turned p { font-size: 0.8rem; line-height: 1.2 }
+  .caption.turned :is(.silhouette, .looking ~ p) { display: none }
+}
+
+/* A low clearing hasn't room for both the notice and the caption. */
+@container (height <= 210px) { .lost-walk ~ .caption:not(.turned) { display: none } }
+@container (height <= 220px) { .lost-walk ~ .caption.turned { display: none } }
 
 .farewell { z-index: 1; place-self: end center; display: flex; flex-wrap: wrap; justify-content: center; align-items: center; gap: 10px 24px; margin-bottom: 4px; padding: 14px 22px }
 .farewell h2 { font-size: 1.3rem }
@@ -350,10 +395,6 @@ main > header { display: flex; align-items: center; gap: 8px; padding: 0 20px }
   .path-map { width: clamp(64px, 100vw - 256px, 150px) }
   .controls { gap: 6px }
   .advice { font-size: 0.8rem; white-space: nowrap }
-  .caption { gap: 6px 12px; padding: 14px 16px }
-  .caption .silhouette, .caption.turned .silhouette { grid-row: auto; width: 56px; height: 56px }
-  .caption h2 { font-size: 1.35rem }
-  .caption p, .caption.turned p { grid-column: span 2 }
   .farewell { text-align: center }
   .farewell hgroup { grid-template-columns: auto }
   .sketchbook { padding: 14px 12px 10px; border-left-width: 8px }
@@ -383,32 +424,6 @@ main > header { display: flex; align-items: center; gap: 8px; padding: 0 20px }
   .tally { order: 0; grid-column: auto }
   .farewell .onward { display: none }
   .fresh-sketch { max-width: 190px }
-}
-
-/* The caption gives up its picture to keep all its words in a very low clearing. */
-@container (max-height: 175px) {
-  .caption { display: block; margin-bottom: 4px; padding: 10px 16px }
-  .caption .silhouette { display: none }
-}
-
-/* A turned window's has more words, so it gives up its picture sooner, and then shrinks. */
-@container (max-height: 270px) or ((max-height: 345px) and (max-width: 400px)) {
-  .caption.turned { display: block; margin-bottom: 2px; padding: 5px 12px }
-  .caption.turned .silhouette { display: none }
-  .caption.turned h2 { font-size: 1.2rem }
-  .caption.turned p { font-size: 0.8rem; line-height: 1.25 }
-}
-
-@container (max-height: 220px) {
-  .lost-walk ~ .caption.turned { display: none }
-}
-
-/* The words on looking around are the last to go. */
-@container (max-height: 125px) or ((max-height: 175px) and (max-width: 500px)) {
-  .caption.turned { padding: 3px 12px }
-  .caption.turned h2 { font-size: 1rem }
-  .caption.turned p { line-height: 1.2 }
-  .caption .looking ~ p { display: none }
 }
 
 @media (prefers-reduced-motion: reduce) {
