@@ -5,6 +5,7 @@
 :root {
   --font-heading: "Iowan Old Style", "Palatino Linotype", Palatino, Georgia, serif;
   --cream: #fbf6df;
+  /* The page's own accents. Two of them match a species' color, but don't have to. */
   --sap: #d7f25c;
   --amber: #ffac63;
   --shade: rgb(10 20 14 / 0.78);
@@ -98,11 +99,7 @@ main > header { display: flex; align-items: center; gap: 8px; padding: 0 20px }
 .score b { font-weight: 600 }
 .score .worth { color: var(--sap) }
 .silhouette { width: 32px; height: 32px; fill: rgb(251 246 223 / 0.42); transition: fill 0.7s }
-.silhouette.found.walking_leaf { fill: #d7f25c }
-.silhouette.found.giant_leaf { fill: #ffd04d }
-.silhouette.found.katydid { fill: #ff9db8 }
-.silhouette.found.moth { fill: #8ff5d4 }
-.silhouette.found.mantis { fill: #ffac63 }
+.silhouette.found { fill: var(--true-color) }
 
 .advice { margin: 0; padding: 3px 14px; border-radius: 99px; background: var(--shade); font-size: 0.9rem; text-align: center }
 

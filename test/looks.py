@@ -55,6 +55,19 @@ def check_tracing(tab):
             sys.exit(f"The tracing doesn't follow its switch {'on' if is_on else 'off'}.")
 
 
+def check_found_colors(tab):
+    """This thicket has every species, and all but its last insect are found."""
+    open_game(tab, {"seed": 3, "number": 5, "field": "wide", "edition": "second"}, range(5))
+    time.sleep(1)
+    fills = [style_of(tab, f".tally .silhouette:nth-child({n})", "fill") for n in range(1, 7)]
+    if fills != [
+        "rgb(255, 172, 99)", "rgb(143, 245, 212)", "rgb(255, 157, 184)", "rgb(255, 208, 77)",
+        "rgb(215, 242, 92)", "rgba(251, 246, 223, 0.42)",
+    ]:
+        sys.exit(f"The top bar's insects have the wrong colors: {fills}")
+
+
 if __name__ == "__main__":
     with open_tab() as tab:
         check_tracing(tab)
+        check_found_colors(tab)

@@ -16,6 +16,11 @@ const rows = 12
 // Beyond this depth, the haze makes both halves of a leaf one color.
 const deepest_gloss = 0.3
 
+// How far the head can go, across and up. These are stance.stet's `most_across` and `most_rise`,
+// and are written out so that a saved plan grows the same leaves even if those change. A longer
+// path would need a new Edition, with its own reach.
+const path_reach = Vector { x: 900.0, y: 300.0 }
+
 const bark = Color.hex(0x4a3a22)
 
 // Fills a picture that reaches this far from its middle, whatever the searcher's stance.
@@ -23,7 +28,7 @@ pub fn grow(habitat: Habitat, reach: Vector, edit rng: Rng) -> Thicket {
   var blades = List<Blade>()
   for row in 0..rows {
     depth = nearest + (furthest - nearest) * F64(row) / F64(rows - 1)
-    row_reach = reach + Vector { x: 900.0, y: 300.0 } * depth.abs()
+    row_reach = reach + path_reach * depth.abs()
 
     // The front rows are thin, so that there are windows to look through.
     gap = if depth < -0.15 { 2000.0 } else if depth < 0.0 { 1200.0 } else { 680.0 - depth * 700.0 }

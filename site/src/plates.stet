@@ -11,7 +11,7 @@ import ./stance { Stance, start }
 import ./vector { Vector }
 
 // A plate is a square of this many pixels.
-const side = 440.0
+const side = 440
 
 pub view Plates(hideout: Frozen<Hideout>, painter: Frozen<Painter>, find: Find) {
   insect = hideout.perches[find.perch].insect
@@ -20,8 +20,8 @@ pub view Plates(hideout: Frozen<Hideout>, painter: Frozen<Painter>, find: Find) 
   <div class="plates">
     <figure class="hidden-plate">
       <canvas
-        width="440"
-        height="440"
+        width={side}
+        height={side}
         role="img"
         aria-label="Nothing but leaves"
         on.mount={paint(element, hideout.value, painter.value, find.perch, start)}
@@ -31,8 +31,8 @@ pub view Plates(hideout: Frozen<Hideout>, painter: Frozen<Painter>, find: Find) 
     </figure>
     <figure class="exposed-plate">
       <canvas
-        width="440"
-        height="440"
+        width={side}
+        height={side}
         role="img"
         aria-label="The insect, with its outline loose"
         on.mount={paint(element, hideout.value, painter.value, find.perch, exposed)}
@@ -43,8 +43,8 @@ pub view Plates(hideout: Frozen<Hideout>, painter: Frozen<Painter>, find: Find) 
 }
 
 fn lens_on(insect: Insect, glance: Glance) -> Lens {
-  size = Vector { x: side, y: side }
-  Lens.aimed(size, insect.middle(glance), size / 2.0, side / (2.3 * insect.radius()))
+  size = Vector { x: F64(side), y: F64(side) }
+  Lens.aimed(size, insect.middle(glance), size / 2.0, size.x / (2.3 * insect.radius()))
 }
 
 fn paint(

@@ -2,7 +2,7 @@
 import ./anatomy { Anatomy }
 import ./vector { Vector }
 
-// `length` is in the picture's units, and `color` is what it blushes to once it's found.
+// `length` is in the picture's units. Once it's found it blushes to `color`, in the top bar too.
 pub table Species | title: Str          | latin: Str                  | length: F64 | color: Int {
   walking_leaf    | "Walking leaf"      | "Phyllium philippinicum"    | 150.0       | 0xd7f25c
   giant_leaf      | "Giant leaf insect" | "Pulchriphyllium giganteum" | 165.0       | 0xffd04d

@@ -1,4 +1,5 @@
 // The bar along the top, which says where the searcher is, who's still hiding, and the score.
+import ./color { Color }
 import ./paths
 import ./scores { RunningScore }
 import ./species { Species }
@@ -36,9 +37,12 @@ pub view Tally() {
 pub view Silhouette(species: Species, is_found: Bool = false) {
   live label = "{species.title}, {if is_found { "found" } else { "hiding" }}"
 
+  color = Color.hex(species.color)
+
   <svg
-    class="silhouette {species.name}"
+    class="silhouette"
     class.found={is_found}
+    style.--true-color="rgb({color.red} {color.green} {color.blue})"
     viewBox="-0.64 -0.64 1.28 1.28"
     role="img"
     aria-label={@label}
